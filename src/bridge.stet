@@ -1,0 +1,114 @@
+// A bridge walks from planned revenue to actual revenue, by way of five effects.
+import ./money { Cents, Exact, MilliUnits, exact_per_cent }
+
+// What was planned for one budget line, or for all of a quarter's, at the plan's exchange rates.
+pub data Plan { units: MilliUnits = 0, revenue: Exact = 0 }
+
+// What was sold. `actual` is at the actual exchange rates.
+pub data Sold { units: MilliUnits = 0, at_plan_rate: Exact = 0, actual: Cents = 0 }
+
+pub fn Plan.plus(self, other: Plan) -> Plan {
+  Plan { units: @units + other.units, revenue: @revenue + other.revenue }
+}
+
+pub fn Sold.plus(self, other: Sold) -> Sold {
+  Sold {
+    units: @units + other.units,
+    at_plan_rate: @at_plan_rate + other.at_plan_rate,
+    actual: @actual + other.actual,
+  }
+}
+
+// What `units` are worth at this plan's average price.
+fn Plan.value_of(self, units: MilliUnits) -> Cents {
+  require @units >= 1
+
+  money.share(@revenue, units, @units)
+}
+
+pub type Bridge {
+  pub readonly plan: Cents = 0,
+  pub readonly price: Cents = 0,
+  pub readonly volume: Cents = 0,
+  pub readonly mix: Cents = 0,
+  pub readonly exchange: Cents = 0,
+  pub readonly unplanned: Cents = 0,
+  pub readonly actual: Cents = 0,
+}
+  // The effects add up to the gap.
+  claim @price + @volume + @mix + @exchange + @unplanned == @actual - @plan
+
+// The figures of a bridge, in the order of the walk.
+pub type Column = plan | price | volume | mix | exchange | unplanned | actual
+
+pub fn Bridge.get(self, column: Column) -> Cents {
+  match column {
+    :plan => @plan
+    :price => @price
+    :volume => @volume
+    :mix => @mix
+    :exchange => @exchange
+    :unplanned => @unplanned
+    :actual => @actual
+  }
+}
+
+pub fn Bridge.gap(self) -> Cents { @actual - @plan }
+
+pub fn Bridge.zero() -> Bridge { Bridge {} }
+
+pub fn Bridge.plus(self, other: Bridge) -> Bridge {
+  claim every column: Column { result.get(column) == @get(column) + other.get(column) }
+
+  Bridge {
+    plan: @plan + other.plan,
+    price: @price + other.price,
+    volume: @volume + other.volume,
+    mix: @mix + other.mix,
+    exchange: @exchange + other.exchange,
+    unplanned: @unplanned + other.unplanned,
+    actual: @actual + other.actual,
+  }
+}
+
+// The bridge for a product with no budget.
+pub fn Bridge.of_unplanned(sold: Sold) -> Bridge {
+  claim result.unplanned == sold.actual and result.actual == sold.actual
+  claim result.price == 0 and result.volume == 0 and result.mix == 0 and result.exchange == 0
+
+  Bridge { unplanned: sold.actual, actual: sold.actual }
+}
+
+// The bridge for one budget line. `quarter` is the total of all the lines in its quarter.
+//
+// Each effect is the difference between two values that are already rounded, so no cent is left
+// over.
+pub fn Bridge.of_line(line: Plan, quarter: Plan, sold: Sold) -> Bridge {
+  require line.units >= 1, quarter.units >= 1
+  claim if succeeds {
+    money.is_nearest(result.plan, line.revenue, 1, 1)
+      and result.actual == sold.actual
+      and result.unplanned == 0
+  }
+
+  // Nothing is blamed that didn't change.
+  claim if succeeds and sold.units == line.units { result.volume == 0 and result.mix == 0 }
+  claim if succeeds and sold.at_plan_rate * line.units == line.revenue * sold.units {
+    result.price == 0
+  }
+
+  claim if succeeds and sold.at_plan_rate == sold.actual * exact_per_cent { result.exchange == 0 }
+
+  plan = line.value_of(line.units)
+  at_plan_price = line.value_of(sold.units)
+  at_plan_rate = money.round(sold.at_plan_rate)
+  volume = quarter.value_of(sold.units) - quarter.value_of(line.units)
+  Bridge {
+    plan,
+    price: at_plan_rate - at_plan_price,
+    volume,
+    mix: at_plan_price - plan - volume,
+    exchange: sold.actual - at_plan_rate,
+    actual: sold.actual,
+  }
+}

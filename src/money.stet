@@ -1,0 +1,46 @@
+// The numbers that the program works with, and the one place where they're rounded.
+
+// Numbers as the input files write them.
+pub type Amount = Decimal(2)
+pub type Units = Decimal(3)
+pub type Rate = Decimal(10)
+
+// Totals are held in 128 bits. Each of their terms fits in an Amount, so no file that fits in
+// memory can overflow one.
+pub type Cents = i128
+pub type MilliUnits = i128
+
+// Converted money that hasn't been rounded, with `exact_per_cent` to the cent.
+pub type Exact = i128
+pub const exact_per_cent = 10_000_000_000
+
+// The failure for a result that doesn't fit in an Amount.
+pub data TooLarge {}
+
+// Whether `cents` is within half a cent of `exact * numerator / denominator`.
+pub spec fn is_nearest(cents: Int, exact: Int, numerator: Int, denominator: Int) -> Bool {
+  divisor = denominator * exact_per_cent
+  -divisor <= 2 * (cents * divisor - exact * numerator) <= divisor
+}
+
+// Returns `exact * numerator / denominator` to the nearest cent. A tie goes away from zero, so that
+// a refund undoes its sale.
+pub fn share(exact: Exact, numerator: i128, denominator: i128) -> Cents {
+  require denominator >= 1
+  claim if succeeds { is_nearest(result, exact, numerator, denominator) }
+
+  cents = exact.mul_div(numerator, denominator * exact_per_cent, :half_up) else fail TooLarge {}
+  Int.of(cents) else fail TooLarge {}
+}
+
+pub fn round(exact: Exact) -> Cents { share(exact, 1, 1) }
+
+test "half a cent rounds away from zero" {
+  expect round(4_999_999_999) == 0
+  expect round(5_000_000_000) == 1
+  expect round(-5_000_000_000) == -1
+  expect share(100 * exact_per_cent, 2, 3) == 67
+}
+
+expect share(exact_per_cent, Int.max_value(), 1) == Int.max_value()
+expect share(2 * exact_per_cent, Int.max_value(), 1) fails TooLarge {}
