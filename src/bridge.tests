@@ -1,10 +1,4 @@
-fn plan(units: Int, cents: Int) -> Plan {
-  Plan { units: units * 1000, revenue: i128(cents) * exact_per_cent }
-}
-
-fn sold(units: Int, cents_at_plan_rate: Int, actual: Int) -> Sold {
-  Sold { units: units * 1000, at_plan_rate: i128(cents_at_plan_rate) * exact_per_cent, actual }
-}
+import ./samples { plan, sold }
 
 test "a line's gap is divided into four effects" {
   // The plan was 10 at 300, in a quarter whose average is 200. It sold 8 at 290.

@@ -1,0 +1,20 @@
+// Short ways to write the values that tests need.
+import ./bridge { Plan, Sold }
+import ./budget { Scope }
+import ./money { exact_per_cent }
+import ./period { Quarter }
+import ./product { Product }
+
+pub fn named(path: Str) -> Product { Product.read(path) else panic("a test names a product") }
+
+pub fn scope(quarter: Int, path: Str) -> Scope {
+  Scope { quarter: Quarter { year: 2026, number: quarter }, product: named(path) }
+}
+
+pub fn plan(units: Int, cents: Int) -> Plan {
+  Plan { units: units * 1000, revenue: i128(cents) * exact_per_cent }
+}
+
+pub fn sold(units: Int, cents_at_plan_rate: Int, actual: Int) -> Sold {
+  Sold { units: units * 1000, at_plan_rate: i128(cents_at_plan_rate) * exact_per_cent, actual }
+}
