@@ -1,0 +1,93 @@
+// Rolls sales up to budget lines, and gives each line and each unplanned product its bridge.
+import ./bridge { Bridge, Sold }
+import ./budget { Budget, Scope }
+
+// `accounts` has one entry for each budget line that isn't zero, and one for each product that was
+// sold with no budget.
+pub type Ledger { pub readonly budget: Budget, pub readonly accounts: Map<Scope, Sold> }
+  // A line that sells nothing is still reported.
+  claim every line, plan in @budget.lines { plan.units < 1 or @accounts.has(line) }
+
+pub data Entry { scope: Scope, planned_units: i128, sold_units: i128, bridge: Bridge }
+
+// A line of zero has no price to compare with, so it's the same as no budget.
+fn is_planned(budget: Budget, scope: Scope) -> Bool {
+  claim result == (budget.lines.has(scope) and budget.lines[scope].units > 0)
+
+  budget.lines.get(scope) is some(plan) and plan.units >= 1
+}
+
+pub fn Ledger.new(take budget: Budget) -> Ledger {
+  claim result.takings() == 0
+
+  var accounts = Map<Scope, Sold>()
+  for line, plan in budget.lines {
+    if plan.units >= 1 { accounts[line] = Sold {} }
+  }
+
+  Ledger { budget, accounts }
+}
+
+// The actual revenue of all the sales that were posted.
+pub spec fn Ledger.takings(self) -> Int { @accounts.values().sum(sold => sold.actual) }
+
+// The account that a sale goes to: its budget line, or else an unplanned one for its own product.
+fn account_for(budget: Budget, sale: Scope) -> Scope {
+  claim if budget.covering_line(sale) is some(line) and is_planned(budget, line) {
+    result == line
+  } else {
+    result == sale and not is_planned(budget, result)
+  }
+
+  if budget.covering_line(sale) is some(line) and is_planned(budget, line) { line } else { sale }
+}
+
+pub fn Ledger.post(edit self, sale: Scope, sold: Sold) {
+  // The whole sale goes to one account, and no other account changes.
+  spec chosen = account_for(old @budget, sale)
+  claim @accounts.get(chosen) == ((old @accounts).get(chosen) else Sold {}).plus(sold)
+  claim every other: Scope {
+    other == chosen or @accounts.get(other) == (old @accounts).get(other)
+  }
+
+  claim @takings() == (old self).takings() + sold.actual
+  claim identical(@budget, old @budget)
+
+  edit account = @accounts.get_or_insert(account_for(@budget, sale), Sold {})
+  account = account.plus(sold)
+}
+
+fn entry_for(budget: Budget, scope: Scope, sold: Sold) -> Entry {
+  if not is_planned(budget, scope) {
+    return Entry {
+      scope,
+      planned_units: 0,
+      sold_units: sold.units,
+      bridge: Bridge.of_unplanned(sold),
+    }
+  }
+
+  line = budget.lines[scope]
+  quarter = budget.total(scope.quarter) else panic("a quarter with a line has a total")
+  bridge = Bridge.of_line(line, quarter, sold)
+  Entry { scope, planned_units: line.units, sold_units: sold.units, bridge }
+}
+
+pub fn Ledger.entries(self) -> List<Entry> {
+  claim if succeeds { result.sum(entry => entry.bridge.actual) == @takings() }
+
+  // All the revenue of a product with no budget is unplanned, and none of a budget line's is.
+  claim if succeeds {
+    every entry in result {
+      if is_planned(@budget, entry.scope) {
+        entry.bridge.unplanned == 0
+      } else {
+        entry.bridge.unplanned == entry.bridge.actual and entry.bridge.price == 0
+      }
+    }
+  }
+
+  var entries = List<Entry>()
+  for scope, sold in @accounts { entries.push(entry_for(@budget, scope, sold)) }
+  entries
+}
