@@ -6,6 +6,8 @@ import ./product { Product }
 // A product or a family, in one quarter.
 pub data Scope { quarter: Quarter, product: Product }
 
+pub Scope is Ordered
+
 pub spec fn covers(line: Scope, sale: Scope) -> Bool {
   line.quarter == sale.quarter and product.covers(line.product, sale.product)
 }

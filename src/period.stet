@@ -4,7 +4,7 @@ import time
 pub data Quarter { year: time.Year, number: QuarterNumber }
 pub type QuarterNumber = Int where 1 <= it <= 4
 
-Quarter is Ordered
+pub Quarter is Ordered
 
 pub Quarter is Shown, FromText {
   misfit = "must be a quarter, such as 2026-Q1"

@@ -4,6 +4,8 @@ import unicode
 
 pub data Product { path: List<Text> } where path.size >= 1
 
+pub Product is Ordered
+
 pub Product is Shown, FromText {
   misfit = "must be a product, such as Bikes or Bikes/Road, with no empty part"
 
