@@ -1,0 +1,44 @@
+// Reads the rows of a CSV file as records.
+import csv
+
+// Why a row can't be accepted. `each_row` adds where it is.
+pub data Refusal { reason: Text }
+
+// What's wrong with a file, in words for the person who has to mend it.
+pub data Mistake { message: Text }
+
+pub fn at_line(line: Int, reason: Str) -> Mistake { Mistake { message: "line {line}: {reason}" } }
+
+fn open<T: csv.Csv>(text: Str) -> csv.Reader {
+  var reader = csv.named_reader(text, ',')
+  reader.rename_columns(name => name.trim().lower_ascii())
+
+  // This is checked here so that a wrong file is refused even if it has no rows.
+  columns = csv.column_names<T>()
+  if columns.first_where(column => not reader.names.has(column)) is some(missing) {
+    fail Mistake { message: "there's no column {missing}. The header needs {columns.join(",")}" }
+  }
+
+  reader
+}
+
+// Calls `handle` with each row and its line number, and stops at the first that's refused.
+pub fn each_row<T: csv.Csv + Owned>(contents: [u8], handle: fn(T, Int) fails Refusal) {
+  text = contents.utf8() else fail Mistake { message: "it isn't UTF-8. Save it as CSV UTF-8" }
+  {
+    var reader = open<T>(text)
+    while reader.next() {
+      // A spreadsheet writes an empty row as a line of commas.
+      if reader.row.all(cell => cell.is_blank()) { continue }
+
+      row = reader.decode<T>(csv.RecordOptions { trim_cells: true })
+      handle(row, reader.line) catch refusal { fail at_line(reader.line, refusal.reason) }
+    }
+  } catch e {
+    match e {
+      Mistake(mistake) => fail mistake
+      csv.ParseError(error) => fail at_line(error.line, "{error.kind.message()}")
+      csv.RecordError(error) => fail at_line(error.line, "{error.column} {error.message}")
+    }
+  }
+}
