@@ -39,7 +39,15 @@ pub type Bridge {
   claim @price + @volume + @mix + @exchange + @unplanned == @actual - @plan
 
 // The figures of a bridge, in the order of the walk.
-pub type Column = plan | price | volume | mix | exchange | unplanned | actual
+pub table Column | heading: Str {
+  plan           | "Plan"
+  price          | "Price"
+  volume         | "Volume"
+  mix            | "Mix"
+  exchange       | "Exchange"
+  unplanned      | "Unplanned"
+  actual         | "Actual"
+}
 
 pub fn Bridge.get(self, column: Column) -> Cents {
   match column {

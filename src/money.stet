@@ -35,6 +35,20 @@ pub fn share(exact: Exact, numerator: i128, denominator: i128) -> Cents {
 
 pub fn round(exact: Exact) -> Cents { share(exact, 1, 1) }
 
+// Writes a count of hundredths or thousandths as a decimal number.
+fn decimal_text(count: i128, places: Size) -> Text {
+  digits = "{count.abs()}".pad_start(places + 1, '0')
+  point = digits.size - places
+  "{if count < 0 { "-" } else { "" }}{digits[..point]}.{digits[point..]}"
+}
+
+// Writes money for a person, as in -1,234.50.
+pub fn text(cents: Cents) -> Text { decimal_text(cents, 2).with_commas() }
+
+expect text(0) == "0.00"
+expect text(-5) == "-0.05"
+expect text(-123_456_789) == "-1,234,567.89"
+
 test "half a cent rounds away from zero" {
   expect round(4_999_999_999) == 0
   expect round(5_000_000_000) == 1

@@ -18,6 +18,9 @@ pub Product is Shown, FromText {
   }
 }
 
+// The last part of the path.
+pub fn Product.name(self) -> Str { @path[@path.size - 1] }
+
 // The family that's named by the first `depth` parts of the path.
 pub fn Product.family(self, depth: Int) -> Product {
   require 1 <= depth <= @path.size

@@ -91,3 +91,10 @@ pub fn build(entries: [Entry]) -> Row {
 
   Row.of_group(:total, nest(entries.sorted_by(entry => entry.scope), 0))
 }
+
+// Calls `visit` with this row and each row under it, from the top of the report down, along with
+// how deeply it's nested.
+pub fn Row.each(self, visit: fn(Row, Size), depth: Size = 0) {
+  visit(self, depth)
+  for child in @children { child.each(visit, depth + 1) }
+}

@@ -1,0 +1,57 @@
+// These tests run the real main on a simulated machine.
+import server/scenarios { CommandResult, run_command, write_file }
+
+const budget_csv = """
+  quarter,product,units,revenue
+  2026-Q1,Bikes,10,1000
+  2026-Q1,Bikes/Road,10,3000
+  """
+
+const sales_csv = """
+  date,product,units,revenue
+  2026-01-05,Bikes/Road/Aero,6,1700
+  2026-02-05,Bikes/Kids,12,1230
+  2026-03-05,Socks,5,25
+  """
+
+fn with_tool(scene: fn()) {
+  files = [("budget", budget_csv), ("sales", sales_csv)]
+  scenarios.run(main, autostart: false, files: files.map(x => (x.0, x.1.bytes)), scene)
+}
+
+fn refused(exit_code: u8, message: Str) -> CommandResult {
+  CommandResult { exit_code, stderr: "revenue-gap: {message}\n" }
+}
+
+test "the whole report" with scenarios {
+  with_tool(() => {
+    expect run_command("budget sales") == CommandResult {
+      stdout: """
+                                   Plan    Price   Volume      Mix  Exchange  Unplanned    Actual        Gap
+        Total                  4,000.00   -70.00  -400.00  -600.00      0.00      25.00  2,955.00  -1,045.00
+          2026-Q1              4,000.00   -70.00  -400.00  -600.00      0.00      25.00  2,955.00  -1,045.00
+            Bikes              4,000.00   -70.00  -400.00  -600.00      0.00       0.00  2,930.00  -1,070.00
+              Other Bikes      1,000.00    30.00   400.00  -200.00      0.00       0.00  1,230.00     230.00
+              Road             3,000.00  -100.00  -800.00  -400.00      0.00       0.00  1,700.00  -1,300.00
+            Socks (unplanned)      0.00     0.00     0.00     0.00      0.00      25.00     25.00      25.00
+
+        """,
+    }
+  })
+}
+
+test "a bad file stops the report, and is named" with scenarios {
+  with_tool(() => {
+    expect run_command("budget nothing") == refused(2, "nothing: no such file or folder")
+    write_file("sales", "{sales_csv}\n2026-02-30,Socks,1,5")
+    expect run_command("budget sales")
+      == refused(1, "sales: line 5: date must be a date, such as 2026-01-02")
+  })
+}
+
+test "a figure that's too large is refused" with scenarios {
+  with_tool(() => {
+    write_file("sales", "{sales_csv}\n2026-01-05,Bikes,9000000000000000,1")
+    expect run_command("budget sales") == refused(1, "a figure is too large to report")
+  })
+}
