@@ -7,13 +7,25 @@ import ./ledger { Ledger }
 import ./money { Amount, Units, exact_per_cent }
 import ./period { Quarter }
 import ./product { Product }
+import ./renames { Renames }
 import ./sheet { Refusal }
 
 data BudgetRow { quarter: Quarter, product: Product, units: Units, revenue: Amount }
 data SaleRow { date: time.Date, product: Product, units: Units, revenue: Amount }
+data RenameRow { old_name: Product, new_name: Product }
 
 BudgetRow is csv.Csv
 SaleRow is csv.Csv
+RenameRow is csv.Csv { old_name as "old", new_name as "new" }
+
+pub fn read_renames(contents: [u8]) -> Renames {
+  var renames = Renames.new()
+  sheet.each_row<RenameRow>(contents, (row, _) => renames.add(row.old_name, row.new_name))
+
+  // Loops are looked for once the table is whole, so that the order of its rows doesn't matter.
+  sheet.each_row<RenameRow>(contents, (row, _) => { _ = renames.current_name(row.old_name) })
+  renames
+}
 
 fn BudgetRow.check(self) {
   if @units < 0 or @revenue < 0 {
@@ -25,11 +37,11 @@ fn BudgetRow.check(self) {
   }
 }
 
-pub fn read_budget(contents: [u8]) -> Budget {
+pub fn read_budget(contents: [u8], renames: Renames) -> Budget {
   var budget = Budget.new(), first_lines = Map<Scope, Int>()
   sheet.each_row<BudgetRow>(contents, (row, line) => {
     row.check()
-    scope = Scope { quarter: row.quarter, product: row.product }
+    scope = Scope { quarter: row.quarter, product: renames.current_name(row.product) }
     if first_lines.get(scope) is some(earlier) {
       fail Refusal { reason: "line {earlier} already budgets {scope.product} in {scope.quarter}" }
     }
@@ -42,9 +54,13 @@ pub fn read_budget(contents: [u8]) -> Budget {
   budget
 }
 
-pub fn post_sales(edit ledger: Ledger, contents: [u8]) {
+pub fn post_sales(edit ledger: Ledger, contents: [u8], renames: Renames) {
   sheet.each_row<SaleRow>(contents, (row, _) => {
-    scope = Scope { quarter: Quarter.containing(row.date), product: row.product }
+    scope = Scope {
+      quarter: Quarter.containing(row.date),
+      product: renames.current_name(row.product),
+    }
+
     at_plan_rate = i128(row.revenue.units) * exact_per_cent
     ledger.post(scope, Sold { units: row.units.units, at_plan_rate, actual: row.revenue.units })
   })

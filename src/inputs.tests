@@ -2,7 +2,7 @@ import ./samples { plan, scope, sold }
 import ./sheet { Mistake }
 
 fn budget_mistake(text: Str) -> Text {
-  _ = read_budget(text) catch mistake { return mistake.message }
+  _ = read_budget(text, Renames.new()) catch mistake { return mistake.message }
   "accepted"
 }
 
@@ -11,13 +11,16 @@ fn row_mistake(rows: Str) -> Text { budget_mistake("quarter,product,units,revenu
 test "a budget is read as a spreadsheet saves it" {
   text = "\u{feff}Product, Owner, Revenue ,UNITS,Quarter\r\n"
     + "\"Bikes, used / Road\",Ann, 10.5 ,2,2026-Q1\r\n,,,,\r\n\r\n"
-  expect read_budget(text).lines == Map.of_pairs([(scope(1, "Bikes, used/Road"), plan(2, 1050))])
+  expect read_budget(text, Renames.new()).lines
+    == Map.of_pairs([(scope(1, "Bikes, used/Road"), plan(2, 1050))])
 }
 
 test "a file that isn't a budget is refused" {
   expect budget_mistake(each("", "date,product,units,revenue\n"))
     == "there's no column quarter. The header needs quarter,product,units,revenue"
-  expect read_budget([0xff]) fails Mistake { message: "it isn't UTF-8. Save it as CSV UTF-8" }
+  expect read_budget([0xff], Renames.new()) fails Mistake {
+    message: "it isn't UTF-8. Save it as CSV UTF-8",
+  }
 }
 
 test "a cell that can't be read is refused with its line" {
@@ -45,7 +48,20 @@ test "a budget line needs a price, and is only given once" {
 test "sales and returns are posted to the quarter of their day" {
   var ledger = Ledger.new(Budget.new())
   text = "date,product,units,revenue\n2026-03-31,A,3,30\n2026-04-01,A,1,9\n2026-01-01,A,-1,-10\n"
-  post_sales(edit ledger, text)
+  post_sales(edit ledger, text, Renames.new())
   expect ledger.accounts
     == Map.of_pairs([(scope(1, "A"), sold(2, 2000, 2000)), (scope(2, "A"), sold(1, 900, 900))])
+}
+
+test "a loop in the renames is refused even if nothing is sold under those names" {
+  expect read_renames("old,new\nX,Y\nA,B\nB,A\n") fails Mistake {
+    message: "line 3: the renames of A loop back to A",
+  }
+}
+
+test "a product can't be budgeted under both of its names" {
+  text = "quarter,product,units,revenue\n2026-Q1,B,1,1\n2026-Q1,A,1,1\n"
+  expect read_budget(text, read_renames("old,new\nA,B\n")) fails Mistake {
+    message: "line 3: line 2 already budgets B in 2026-Q1",
+  }
 }

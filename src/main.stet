@@ -5,14 +5,16 @@ import system
 import ./inputs
 import ./ledger { Ledger }
 import ./money
+import ./renames { Renames }
 import ./report
 import ./sheet
 import ./text_report
 
 // Explains the gap between planned and actual revenue.
 data Options {
-  budget: cli.File,  // CSV with quarter, product, units, revenue
-  sales: cli.File,   // CSV with date, product, units, revenue
+  budget: cli.File,    // CSV with quarter, product, units, revenue
+  sales: cli.File,     // CSV with date, product, units, revenue
+  renames: cli.File?,  // CSV with old, new
 }
 
 Options is cli.Cli { budget as "BUDGET", sales as "SALES" }
@@ -33,10 +35,20 @@ fn read_file<T: Owned>(file: cli.File, parse: fn([u8]) -> T fails sheet.Mistake)
   }
 }
 
-fn run(options: Options) {
-  var ledger = Ledger.new(read_file(options.budget, contents => inputs.read_budget(contents)))
-  read_file(options.sales, contents => inputs.post_sales(edit ledger, contents))
+fn read_ledger(options: Options) -> Ledger {
+  renames = match options.renames {
+    some(file) => read_file(file, contents => inputs.read_renames(contents))
+    none => Renames.new()
+  }
 
+  var ledger =
+    Ledger.new(read_file(options.budget, contents => inputs.read_budget(contents, renames)))
+  read_file(options.sales, contents => inputs.post_sales(edit ledger, contents, renames))
+  ledger
+}
+
+fn run(options: Options) {
+  ledger = read_ledger(options)
   entries = ledger.entries() catch money.TooLarge(_) {
     fail Failure { exit_code: bad_data, message: "a figure is too large to report" }
   }

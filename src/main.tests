@@ -55,3 +55,12 @@ test "a figure that's too large is refused" with scenarios {
     expect run_command("budget sales") == refused(1, "a figure is too large to report")
   })
 }
+
+test "old names in either file give the same report" with scenarios {
+  with_tool(() => {
+    write_file("old-budget", budget_csv.replace("Bikes", "Cycles"))
+    write_file("old-sales", sales_csv.replace("Bikes/Road/Aero", "SKU-1"))
+    write_file("renames", "old,new\nCycles,Bikes\nSKU-1,Cycles/Road/Aero\n")
+    expect run_command("old-budget old-sales --renames renames") == run_command("budget sales")
+  })
+}
