@@ -4,19 +4,49 @@ import time
 import ./bridge { Plan, Sold }
 import ./budget { Budget, Scope }
 import ./ledger { Ledger }
-import ./money { Amount, Units, exact_per_cent }
-import ./period { Quarter }
+import ./money { Amount, Rate, Units }
+import ./period { Period, Quarter }
 import ./product { Product }
+import ./rates { Currency, Rates }
 import ./renames { Renames }
 import ./sheet { Refusal }
 
-data BudgetRow { quarter: Quarter, product: Product, units: Units, revenue: Amount }
-data SaleRow { date: time.Date, product: Product, units: Units, revenue: Amount }
+data BudgetRow {
+  quarter: Quarter,
+  product: Product,
+  units: Units,
+  revenue: Amount,
+  currency: Currency,
+}
+
+data SaleRow {
+  date: time.Date,
+  product: Product,
+  units: Units,
+  revenue: Amount,
+  currency: Currency,
+}
+
 data RenameRow { old_name: Product, new_name: Product }
+data RateRow { period: Period, currency: Currency, plan: Rate?, actual: Rate? }
 
 BudgetRow is csv.Csv
 SaleRow is csv.Csv
 RenameRow is csv.Csv { old_name as "old", new_name as "new" }
+RateRow is csv.Csv
+
+// The tables that the budget and the sales are read with.
+pub data Lookups { renames: Renames, rates: Rates }
+
+pub fn read_rates(contents: [u8], home: Currency) -> Rates {
+  var rates = Rates.new(home)
+  sheet.each_row<RateRow>(contents, (row, _) => {
+    if row.plan is some(rate) { rates.add_plan(row.currency, row.period, rate) }
+    if row.actual is some(rate) { rates.add_actual(row.currency, row.period, rate) }
+  })
+
+  rates
+}
 
 pub fn read_renames(contents: [u8]) -> Renames {
   var renames = Renames.new()
@@ -37,31 +67,47 @@ fn BudgetRow.check(self) {
   }
 }
 
-pub fn read_budget(contents: [u8], renames: Renames) -> Budget {
-  var budget = Budget.new(), first_lines = Map<Scope, Int>()
+fn convert(amount: Amount, rate: Rate) -> money.Exact {
+  money.convert(amount, rate) catch money.TooLarge(_) {
+    fail Refusal { reason: "revenue is too large to convert" }
+  }
+}
+
+// A line may have a row for each currency that it's planned in.
+pub fn read_budget(contents: [u8], lookups: Lookups) -> Budget {
+  var budget = Budget.new(), first_lines = Map<(Scope, Currency), Int>()
   sheet.each_row<BudgetRow>(contents, (row, line) => {
     row.check()
-    scope = Scope { quarter: row.quarter, product: renames.current_name(row.product) }
-    if first_lines.get(scope) is some(earlier) {
+    scope = Scope { quarter: row.quarter, product: lookups.renames.current_name(row.product) }
+    if first_lines.get((scope, row.currency)) is some(earlier) {
       fail Refusal { reason: "line {earlier} already budgets {scope.product} in {scope.quarter}" }
     }
 
-    first_lines[scope] = line
-    revenue = i128(row.revenue.units) * exact_per_cent
+    first_lines[(scope, row.currency)] = line
+    revenue = convert(row.revenue, lookups.rates.plan_rate(row.currency, row.quarter))
     budget.add(scope, Plan { units: row.units.units, revenue })
   })
 
   budget
 }
 
-pub fn post_sales(edit ledger: Ledger, contents: [u8], renames: Renames) {
-  sheet.each_row<SaleRow>(contents, (row, _) => {
-    scope = Scope {
-      quarter: Quarter.containing(row.date),
-      product: renames.current_name(row.product),
-    }
+// Actual revenue is rounded sale by sale, so that it's the same whatever the budget's lines are.
+// Revenue at the plan's rate is left exact, or those roundings would add up to a price effect.
+fn SaleRow.sold(self, rates: Rates) -> Sold {
+  at_plan_rate = convert(@revenue, rates.plan_rate(@currency, Quarter.containing(@date)))
+  actual = money.round(
+    convert(@revenue, rates.actual_rate(@currency, @date))
+  ) catch money.TooLarge(_) {
+    panic("what was converted fits in an Amount")
+  }
 
-    at_plan_rate = i128(row.revenue.units) * exact_per_cent
-    ledger.post(scope, Sold { units: row.units.units, at_plan_rate, actual: row.revenue.units })
+  Sold { units: @units.units, at_plan_rate, actual }
+}
+
+pub fn post_sales(edit ledger: Ledger, contents: [u8], lookups: Lookups) {
+  sheet.each_row<SaleRow>(contents, (row, _) => {
+    quarter = Quarter.containing(row.date)
+    scope = Scope { quarter, product: lookups.renames.current_name(row.product) }
+    ledger.post(scope, row.sold(lookups.rates))
   })
 }

@@ -1,24 +1,33 @@
 import ./samples { plan, scope, sold }
 import ./sheet { Mistake }
 
+fn lookups() -> Lookups {
+  text = "period,currency,plan,actual\n2026-Q1,EUR,1.085,\n2026-01,eur,,1.2\n"
+  rates = read_rates(text, Currency.dollars()) catch mistake { panic("{mistake.message}") }
+  Lookups { renames: Renames.new(), rates }
+}
+
 fn budget_mistake(text: Str) -> Text {
-  _ = read_budget(text, Renames.new()) catch mistake { return mistake.message }
+  _ = read_budget(text, lookups()) catch mistake { return mistake.message }
   "accepted"
 }
 
-fn row_mistake(rows: Str) -> Text { budget_mistake("quarter,product,units,revenue\n{rows}") }
+// The rows are all in dollars.
+fn row_mistake(rows: Str) -> Text {
+  budget_mistake("quarter,product,units,revenue,currency\n{rows.replace("\n", ",USD\n")},USD")
+}
 
 test "a budget is read as a spreadsheet saves it" {
-  text = "\u{feff}Product, Owner, Revenue ,UNITS,Quarter\r\n"
-    + "\"Bikes, used / Road\",Ann, 10.5 ,2,2026-Q1\r\n,,,,\r\n\r\n"
-  expect read_budget(text, Renames.new()).lines
+  text = "\u{feff}Product, Owner, Revenue ,UNITS,Quarter,Currency\r\n"
+    + "\"Bikes, used / Road\",Ann, 10.5 ,2,2026-Q1,USD\r\n,,,,,\r\n\r\n"
+  expect read_budget(text, lookups()).lines
     == Map.of_pairs([(scope(1, "Bikes, used/Road"), plan(2, 1050))])
 }
 
 test "a file that isn't a budget is refused" {
   expect budget_mistake(each("", "date,product,units,revenue\n"))
-    == "there's no column quarter. The header needs quarter,product,units,revenue"
-  expect read_budget([0xff], Renames.new()) fails Mistake {
+    == "there's no column quarter. The header needs quarter,product,units,revenue,currency"
+  expect read_budget([0xff], lookups()) fails Mistake {
     message: "it isn't UTF-8. Save it as CSV UTF-8",
   }
 }
@@ -47,8 +56,9 @@ test "a budget line needs a price, and is only given once" {
 
 test "sales and returns are posted to the quarter of their day" {
   var ledger = Ledger.new(Budget.new())
-  text = "date,product,units,revenue\n2026-03-31,A,3,30\n2026-04-01,A,1,9\n2026-01-01,A,-1,-10\n"
-  post_sales(edit ledger, text, Renames.new())
+  text = "date,product,units,revenue,currency\n"
+    + "2026-03-31,A,3,30,USD\n2026-04-01,A,1,9,USD\n2026-01-01,A,-1,-10,USD\n"
+  post_sales(edit ledger, text, lookups())
   expect ledger.accounts
     == Map.of_pairs([(scope(1, "A"), sold(2, 2000, 2000)), (scope(2, "A"), sold(1, 900, 900))])
 }
@@ -60,8 +70,28 @@ test "a loop in the renames is refused even if nothing is sold under those names
 }
 
 test "a product can't be budgeted under both of its names" {
-  text = "quarter,product,units,revenue\n2026-Q1,B,1,1\n2026-Q1,A,1,1\n"
-  expect read_budget(text, read_renames("old,new\nA,B\n")) fails Mistake {
-    message: "line 3: line 2 already budgets B in 2026-Q1",
-  }
+  text = "quarter,product,units,revenue,currency\n2026-Q1,B,1,1,USD\n2026-Q1,A,1,1,USD\n"
+  expect read_budget(text, Lookups {
+    ..lookups(),
+    renames: read_renames("old,new\nA,B\n"),
+  }) fails Mistake { message: "line 3: line 2 already budgets B in 2026-Q1" }
+}
+
+test "a line's rows in different currencies are added at the plan's rates" {
+  text = "quarter,product,units,revenue,currency\n2026-Q1,A,1,100,USD\n2026-Q1,A,2,200,EUR\n"
+  expect read_budget(text, lookups()).lines == Map.of_pairs([(scope(1, "A"), plan(3, 31700))])
+}
+
+test "many small foreign sales at the planned price have no price effect" {
+  text = "quarter,product,units,revenue,currency\n2026-Q1,A,100,999,EUR\n"
+  var ledger = Ledger.new(read_budget(text, lookups()))
+  sales = "date,product,units,revenue,currency\n" + "2026-01-05,A,1,9.99,EUR\n".repeat(1000)
+  post_sales(edit ledger, sales, lookups())
+  bridge = ledger.entries()[0].bridge
+  expect (bridge.price, bridge.exchange, bridge.actual) == (0, 1_199_000 - 1_083_915, 1_199_000)
+}
+
+test "revenue that's too large to convert is refused" {
+  text = "quarter,product,units,revenue,currency\n2026-Q1,A,1,90000000000000000,EUR\n"
+  expect budget_mistake(text) == "line 2: revenue is too large to convert"
 }

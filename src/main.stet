@@ -5,6 +5,7 @@ import system
 import ./inputs
 import ./ledger { Ledger }
 import ./money
+import ./rates { Currency, Rates }
 import ./renames { Renames }
 import ./report
 import ./sheet
@@ -12,12 +13,16 @@ import ./text_report
 
 // Explains the gap between planned and actual revenue.
 data Options {
-  budget: cli.File,    // CSV with quarter, product, units, revenue
-  sales: cli.File,     // CSV with date, product, units, revenue
-  renames: cli.File?,  // CSV with old, new
+  budget: cli.File,                         // CSV with quarter, product, units, revenue, currency
+  sales: cli.File,                          // CSV with date, product, units, revenue, currency
+  renames: cli.File?,                       // CSV with old, new
+  rates: cli.File?,                         // CSV with period, currency, plan, actual
+  currency: Currency = Currency.dollars(),  // the currency of the report
 }
 
-Options is cli.Cli { budget as "BUDGET", sales as "SALES" }
+Options is cli.Cli {
+  budget as "BUDGET", sales as "SALES", currency as "--currency CODE"
+}
 
 data Failure { exit_code: u8, message: Text }
 
@@ -35,15 +40,24 @@ fn read_file<T: Owned>(file: cli.File, parse: fn([u8]) -> T fails sheet.Mistake)
   }
 }
 
-fn read_ledger(options: Options) -> Ledger {
-  renames = match options.renames {
-    some(file) => read_file(file, contents => inputs.read_renames(contents))
-    none => Renames.new()
+fn read_lookups(options: Options) -> inputs.Lookups {
+  inputs.Lookups {
+    renames: match options.renames {
+      some(file) => read_file(file, contents => inputs.read_renames(contents))
+      none => Renames.new()
+    },
+    rates: match options.rates {
+      some(file) => read_file(file, contents => inputs.read_rates(contents, options.currency))
+      none => Rates.new(options.currency)
+    },
   }
+}
 
-  var ledger =
-    Ledger.new(read_file(options.budget, contents => inputs.read_budget(contents, renames)))
-  read_file(options.sales, contents => inputs.post_sales(edit ledger, contents, renames))
+fn read_ledger(options: Options) -> Ledger {
+  lookups = read_lookups(options)
+  budget = read_file(options.budget, contents => inputs.read_budget(contents, lookups))
+  var ledger = Ledger.new(budget)
+  read_file(options.sales, contents => inputs.post_sales(edit ledger, contents, lookups))
   ledger
 }
 

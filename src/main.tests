@@ -2,16 +2,16 @@
 import server/scenarios { CommandResult, run_command, write_file }
 
 const budget_csv = """
-  quarter,product,units,revenue
-  2026-Q1,Bikes,10,1000
-  2026-Q1,Bikes/Road,10,3000
+  quarter,product,units,revenue,currency
+  2026-Q1,Bikes,10,1000,USD
+  2026-Q1,Bikes/Road,10,3000,USD
   """
 
 const sales_csv = """
-  date,product,units,revenue
-  2026-01-05,Bikes/Road/Aero,6,1700
-  2026-02-05,Bikes/Kids,12,1230
-  2026-03-05,Socks,5,25
+  date,product,units,revenue,currency
+  2026-01-05,Bikes/Road/Aero,6,1700,USD
+  2026-02-05,Bikes/Kids,12,1230,USD
+  2026-03-05,Socks,5,25,USD
   """
 
 fn with_tool(scene: fn()) {
@@ -43,7 +43,7 @@ test "the whole report" with scenarios {
 test "a bad file stops the report, and is named" with scenarios {
   with_tool(() => {
     expect run_command("budget nothing") == refused(2, "nothing: no such file or folder")
-    write_file("sales", "{sales_csv}\n2026-02-30,Socks,1,5")
+    write_file("sales", "{sales_csv}\n2026-02-30,Socks,1,5,USD")
     expect run_command("budget sales")
       == refused(1, "sales: line 5: date must be a date, such as 2026-01-02")
   })
@@ -51,7 +51,7 @@ test "a bad file stops the report, and is named" with scenarios {
 
 test "a figure that's too large is refused" with scenarios {
   with_tool(() => {
-    write_file("sales", "{sales_csv}\n2026-01-05,Bikes,9000000000000000,1")
+    write_file("sales", "{sales_csv}\n2026-01-05,Bikes,9000000000000000,1,USD")
     expect run_command("budget sales") == refused(1, "a figure is too large to report")
   })
 }
@@ -62,5 +62,17 @@ test "old names in either file give the same report" with scenarios {
     write_file("old-sales", sales_csv.replace("Bikes/Road/Aero", "SKU-1"))
     write_file("renames", "old,new\nCycles,Bikes\nSKU-1,Cycles/Road/Aero\n")
     expect run_command("old-budget old-sales --renames renames") == run_command("budget sales")
+  })
+}
+
+test "a report in another currency needs rates for the dollar" with scenarios {
+  with_tool(() => {
+    expect run_command("budget sales --currency EUR")
+      == refused(1, "budget: line 2: --rates has no plan rate from USD to EUR for 2026-Q1")
+    write_file("rates", "period,currency,plan,actual\n2026-Q1,USD,0.5,0.6\n")
+    lines = run_command("budget sales --currency EUR --rates rates").stdout
+      .lines()
+      .map(line => line.words().list().join(" "))
+    expect lines.has("Total 2,000.00 -35.00 -200.00 -300.00 293.00 15.00 1,773.00 -227.00")
   })
 }

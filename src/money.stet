@@ -17,6 +17,13 @@ pub const exact_per_cent = 10_000_000_000
 // The failure for a result that doesn't fit in an Amount.
 pub data TooLarge {}
 
+// A Rate has as many places as an Exact has below the cent, so nothing is rounded here.
+pub fn convert(amount: Amount, rate: Rate) -> Exact {
+  exact = i128(amount.units) * rate.units
+  if exact.abs() > i128(Int.max_value()) * exact_per_cent { fail TooLarge {} }
+  exact
+}
+
 // Whether `cents` is within half a cent of `exact * numerator / denominator`.
 pub spec fn is_nearest(cents: Int, exact: Int, numerator: Int, denominator: Int) -> Bool {
   divisor = denominator * exact_per_cent
@@ -44,6 +51,9 @@ fn decimal_text(count: i128, places: Size) -> Text {
 
 // Writes money for a person, as in -1,234.50.
 pub fn text(cents: Cents) -> Text { decimal_text(cents, 2).with_commas() }
+
+expect convert(9.99, 1.085) == 10_839_150_000_000
+expect convert(90_000_000_000_000_000, 2) fails TooLarge {}
 
 expect text(0) == "0.00"
 expect text(-5) == "-0.05"

@@ -1,4 +1,4 @@
-// The calendar that the budget is written in.
+// The calendar that the budget and the exchange rates are written in.
 import time
 
 pub data Quarter { year: time.Year, number: QuarterNumber }
@@ -25,6 +25,31 @@ pub fn Quarter.containing(date: time.Date) -> Quarter {
   claim result.year == date.year and 3 * result.number - 2 <= date.month <= 3 * result.number
 
   Quarter { year: date.year, number: (date.month + 2) / 3 }
+}
+
+// A time that an exchange rate is given for.
+pub type Period = day(time.Date) | month(time.YearMonth) | quarter(Quarter)
+
+pub Period is Shown, FromText {
+  misfit = "must be a quarter, a month or a day, such as 2026-Q1, 2026-03 or 2026-03-31"
+
+  fn text(self) -> Text {
+    match self {
+      :day(date) => "{date}"
+      :month(month) => "{month}"
+      :quarter(quarter) => "{quarter}"
+    }
+  }
+
+  fn read(text: Str) -> Period? {
+    if time.Date.read(text) is some(date) { return :day(date) }
+    if time.YearMonth.read(text) is some(month) { return :month(month) }
+    :quarter(try Quarter.read(text))
+  }
+}
+
+test "a period reads back as it's written" (period: Period) {
+  expect Period.read("{period}") == period
 }
 
 test "a quarter reads back as it's written" (quarter: Quarter) {

@@ -1,0 +1,75 @@
+// Exchange rates, each of which is what one unit of a currency is worth in the report's currency.
+import time
+import ./money { Rate }
+import ./period { Period, Quarter }
+import ./sheet { Refusal }
+
+pub type Currency { code: Text }
+
+pub fn Currency.dollars() -> Currency { Currency { code: "USD" } }
+
+pub Currency is Shown, FromText {
+  misfit = "must be a code of three letters, such as USD"
+
+  fn text(self) -> Text { @code }
+
+  fn read(text: Str) -> Currency? {
+    if text.size != 3 or not text.bytes.all(byte => byte.is_letter()) { return none }
+    Currency { code: text.upper_ascii() }
+  }
+}
+
+pub type Rates {
+  home: Currency,
+  plan: Map<(Currency, Period), Rate> = Map(),
+  actual: Map<(Currency, Period), Rate> = Map(),
+}
+
+// `home` is the report's currency.
+pub fn Rates.new(home: Currency) -> Rates { Rates { home } }
+
+fn Rates.check(self, currency: Currency, rate: Rate) {
+  if rate <= 0 { fail Refusal { reason: "a rate must be above zero" } }
+
+  // Any other rate means that the table converts to some other currency.
+  if currency == @home and rate != 1 {
+    fail Refusal { reason: "the report is in {@home}, so its rate must be 1. See --currency" }
+  }
+}
+
+pub fn Rates.add_plan(edit self, currency: Currency, period: Period, rate: Rate) {
+  @check(currency, rate)
+  if period is not :quarter(_) { fail Refusal { reason: "a plan rate must be for a quarter" } }
+  if @plan.has((currency, period)) {
+    fail Refusal { reason: "{currency} already has a plan rate for {period}" }
+  }
+
+  @plan[(currency, period)] = rate
+}
+
+pub fn Rates.add_actual(edit self, currency: Currency, period: Period, rate: Rate) {
+  @check(currency, rate)
+  if @actual.has((currency, period)) {
+    fail Refusal { reason: "{currency} already has an actual rate for {period}" }
+  }
+
+  @actual[(currency, period)] = rate
+}
+
+pub fn Rates.plan_rate(self, currency: Currency, quarter: Quarter) -> Rate {
+  if currency == @home { return 1 }
+  @plan.get((currency, :quarter(quarter))) else fail Refusal {
+    reason: "--rates has no plan rate from {currency} to {@home} for {quarter}",
+  }
+}
+
+// Returns the rate for the day, or else for its month, or else for its quarter.
+pub fn Rates.actual_rate(self, currency: Currency, date: time.Date) -> Rate {
+  if currency == @home { return 1 }
+  periods: [Period; 3] = [:day(date), :month(date.year_month()), :quarter(Quarter.containing(date))]
+  for period in periods {
+    if @actual.get((currency, period)) is some(rate) { return rate }
+  }
+
+  fail Refusal { reason: "--rates has no actual rate from {currency} to {@home} for {date}" }
+}
