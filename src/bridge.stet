@@ -39,14 +39,14 @@ pub type Bridge {
   claim @price + @volume + @mix + @exchange + @unplanned == @actual - @plan
 
 // The figures of a bridge, in the order of the walk.
-pub table Column | heading: Str {
-  plan           | "Plan"
-  price          | "Price"
-  volume         | "Volume"
-  mix            | "Mix"
-  exchange       | "Exchange"
-  unplanned      | "Unplanned"
-  actual         | "Actual"
+pub table Column | heading: Str | title: Str {
+  plan           | "Plan"       | "Planned revenue"
+  price          | "Price"      | "Price"
+  volume         | "Volume"     | "Volume"
+  mix            | "Mix"        | "Product mix"
+  exchange       | "Exchange"   | "Exchange rate"
+  unplanned      | "Unplanned"  | "Unplanned products"
+  actual         | "Actual"     | "Actual revenue"
 }
 
 pub fn Bridge.get(self, column: Column) -> Cents {

@@ -7,7 +7,6 @@ import ./ledger { Ledger }
 import ./money
 import ./rates { Currency, Rates }
 import ./renames { Renames }
-import ./report
 import ./sheet
 import ./text_report
 
@@ -18,6 +17,7 @@ data Options {
   renames: cli.File?,                       // CSV with old, new
   rates: cli.File?,                         // CSV with period, currency, plan, actual
   currency: Currency = Currency.dollars(),  // the currency of the report
+  top: Size = 5,                            // how many causes to name
 }
 
 Options is cli.Cli {
@@ -67,7 +67,8 @@ fn run(options: Options) {
     fail Failure { exit_code: bad_data, message: "a figure is too large to report" }
   }
 
-  output = text_report.render(report.build(entries))
+  layout = text_report.Layout { currency: options.currency, cause_count: options.top }
+  output = text_report.render(entries, layout)
   io.with_stdout(print => print(output)) catch e {
     fail Failure { exit_code: output_lost, message: "the report is incomplete: {e}" }
   }

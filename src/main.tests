@@ -27,6 +27,23 @@ test "the whole report" with scenarios {
   with_tool(() => {
     expect run_command("budget sales") == CommandResult {
       stdout: """
+        Revenue missed plan by 1,045.00 USD (26.1%).
+
+        Planned revenue       4,000.00
+          Price                 -70.00
+          Volume               -400.00
+          Product mix          -600.00
+          Exchange rate           0.00
+          Unplanned products    +25.00
+        Actual revenue        2,955.00
+
+        Largest causes
+          -1,200.00  Volume and mix     2026-Q1 Bikes/Road  sold 6, planned 10 (volume -800.00, mix -400.00)
+            +200.00  Volume and mix     2026-Q1 Bikes       sold 12, planned 10 (volume +400.00, mix -200.00)
+            -100.00  Price              2026-Q1 Bikes/Road  5.6% below the planned price
+             +30.00  Price              2026-Q1 Bikes       2.5% above the planned price
+             +25.00  Unplanned product  2026-Q1 Socks       sold 5, with no budget
+
                                    Plan    Price   Volume      Mix  Exchange  Unplanned    Actual        Gap
         Total                  4,000.00   -70.00  -400.00  -600.00      0.00      25.00  2,955.00  -1,045.00
           2026-Q1              4,000.00   -70.00  -400.00  -600.00      0.00      25.00  2,955.00  -1,045.00
@@ -74,5 +91,22 @@ test "a report in another currency needs rates for the dollar" with scenarios {
       .lines()
       .map(line => line.words().list().join(" "))
     expect lines.has("Total 2,000.00 -35.00 -200.00 -300.00 293.00 15.00 1,773.00 -227.00")
+  })
+}
+
+test "the causes that --top leaves out share a line" with scenarios {
+  with_tool(() => {
+    expect run_command("budget sales --top 1").stdout.contains("\n    +155.00  4 other causes\n")
+    expect not run_command("budget sales --top 0").stdout.contains("causes")
+  })
+}
+
+test "the headline says when revenue beat the plan, or met it" with scenarios {
+  with_tool(() => {
+    write_file("budget", "quarter,product,units,revenue,currency\n")
+    expect run_command("budget sales").stdout.starts_with("Revenue beat plan by 2,955.00 USD.\n")
+    write_file("sales", "date,product,units,revenue,currency\n")
+    expect run_command("budget sales").stdout
+      .starts_with("Revenue met plan exactly, at 0.00 USD.\n")
   })
 }

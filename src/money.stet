@@ -42,7 +42,7 @@ pub fn share(exact: Exact, numerator: i128, denominator: i128) -> Cents {
 
 pub fn round(exact: Exact) -> Cents { share(exact, 1, 1) }
 
-// Writes a count of hundredths or thousandths as a decimal number.
+// Writes a count of tenths, hundredths or thousandths as a decimal number.
 fn decimal_text(count: i128, places: Size) -> Text {
   digits = "{count.abs()}".pad_start(places + 1, '0')
   point = digits.size - places
@@ -51,6 +51,26 @@ fn decimal_text(count: i128, places: Size) -> Text {
 
 // Writes money for a person, as in -1,234.50.
 pub fn text(cents: Cents) -> Text { decimal_text(cents, 2).with_commas() }
+
+// Writes a change, with a + if it's a gain.
+pub fn signed_text(cents: Cents) -> Text {
+  if cents > 0 { "+{text(cents)}" } else { text(cents) }
+}
+
+pub fn units_text(units: MilliUnits) -> Text {
+  decimal_text(units, 3).without_trailing_zeros().with_commas()
+}
+
+// Writes the size of `part` as a percentage of `whole`, or returns none unless `whole` is positive.
+pub fn percent_text(part: Cents, whole: Cents) -> Text? {
+  if whole <= 0 { return none }
+  tenths = (part.abs() * 1000).div_round(whole, :half_up) else never
+  "{decimal_text(tenths, 1).with_commas()}%"
+}
+
+expect [1_000_000, 2500, 0].map(units => units_text(units)) == ["1,000", "2.5", "0"]
+expect percent_text(-2, 3) == "66.7%"
+expect percent_text(1, 0) is none
 
 expect convert(9.99, 1.085) == 10_839_150_000_000
 expect convert(90_000_000_000_000_000, 2) fails TooLarge {}

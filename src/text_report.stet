@@ -1,8 +1,71 @@
 // Writes the report for a person to read.
 import unicode
-import ./bridge { Column }
-import ./money
+import ./bridge { Bridge, Column }
+import ./causes { Cause }
+import ./ledger { Entry }
+import ./money { Cents }
+import ./rates { Currency }
 import ./report { Row, Subject }
+
+pub data Layout { currency: Currency, cause_count: Size }
+
+fn headline(total: Bridge, currency: Currency) -> Text {
+  gap = total.gap()
+  if gap == 0 {
+    return "Revenue met plan exactly, at {money.text(total.actual)} {currency}.\n"
+  }
+
+  verb = if gap < 0 { "missed" } else { "beat" }
+  percent = money.percent_text(gap, total.plan).map(text => " ({text})") else ""
+  "Revenue {verb} plan by {money.text(gap.abs())} {currency}{percent}.\n"
+}
+
+fn walk(total: Bridge) -> Text {
+  rows: List<List<Text>> = Column.all.map(column => match column {
+    :plan | :actual => [column.title, money.text(total.get(column))]
+    else => ["  {column.title}", money.signed_text(total.get(column))]
+  })
+
+  unicode.format_table(rows, [:left, :right])
+}
+
+// Says how far `change` took revenue from `base`, or nothing if that can't be put as a percentage.
+fn comparison(change: Cents, base: Cents, what: Str) -> Text {
+  percent = money.percent_text(change, base) else return ""
+  "{percent} {if change < 0 { "below" } else { "above" }} {what}"
+}
+
+fn explanation(cause: Cause) -> Text {
+  bridge = cause.entry.bridge
+  sold = "sold {money.units_text(cause.entry.sold_units)}"
+  at_plan_price = bridge.plan + bridge.volume + bridge.mix
+  match cause.kind {
+    :price => comparison(bridge.price, at_plan_price, "the planned price")
+    :units => "{sold}, planned {money.units_text(cause.entry.planned_units)} "
+      + "(volume {money.signed_text(bridge.volume)}, mix {money.signed_text(bridge.mix)})"
+    :exchange => comparison(bridge.exchange, at_plan_price + bridge.price, "the plan's rates")
+    :unplanned => "{sold}, with no budget"
+  }
+}
+
+// The causes after the first `count` share one line, so that the list still adds up to the gap.
+fn largest_causes(ranked: [Cause], count: Size) -> Text {
+  named = ranked.first_items(count)
+  var rows: List<List<Text>> = named.map(cause => [
+    "  {money.signed_text(cause.cents)}",
+    cause.kind.title,
+    "{cause.entry.scope.quarter} {cause.entry.scope.product}",
+    explanation(cause),
+  ])
+
+  rest = ranked[named.size..]
+  if not rest.is_empty() {
+    cents = rest.sum(cause => cause.cents)
+    rows.push(["  {money.signed_text(cents)}", rest.size.with_noun("other cause", "other causes")])
+  }
+
+  "Largest causes\n" + unicode.format_table(rows, [:right])
+}
 
 // A family's own entry is nested under the family's row, where it stands for whatever the narrower
 // rows beside it don't cover.
@@ -34,4 +97,14 @@ fn nested_table(top: Row) -> Text {
   unicode.format_table(rows, alignments)
 }
 
-pub fn render(top: Row) -> Text { nested_table(top) }
+pub fn render(entries: [Entry], layout: Layout) -> Text {
+  top = report.build(entries)
+  var sections: List<Text> = [headline(top.bridge, layout.currency), walk(top.bridge)]
+  ranked = causes.rank(entries)
+  if layout.cause_count > 0 and not ranked.is_empty() {
+    sections.push(largest_causes(ranked, layout.cause_count))
+  }
+
+  sections.push(nested_table(top))
+  sections.join("\n")
+}
