@@ -35,8 +35,11 @@ SaleRow is csv.Csv
 RenameRow is csv.Csv { old_name as "old", new_name as "new" }
 RateRow is csv.Csv
 
-// The tables that the budget and the sales are read with.
-pub data Lookups { renames: Renames, rates: Rates }
+// What the budget and the sales are read with. If `quarters` is empty, every quarter is wanted.
+pub data Lookups { renames: Renames, rates: Rates, quarters: List<Quarter> = [] }
+
+// Other quarters' rows are left out before they're converted, so they need no rates.
+fn Lookups.wants(self, quarter: Quarter) -> Bool { @quarters.is_empty() or @quarters.has(quarter) }
 
 pub fn read_rates(contents: [u8], home: Currency) -> Rates {
   var rates = Rates.new(home)
@@ -77,6 +80,7 @@ fn convert(amount: Amount, rate: Rate) -> money.Exact {
 pub fn read_budget(contents: [u8], lookups: Lookups) -> Budget {
   var budget = Budget.new(), first_lines = Map<(Scope, Currency), Int>()
   sheet.each_row<BudgetRow>(contents, (row, line) => {
+    if not lookups.wants(row.quarter) { return }
     row.check()
     scope = Scope { quarter: row.quarter, product: lookups.renames.current_name(row.product) }
     if first_lines.get((scope, row.currency)) is some(earlier) {
@@ -107,6 +111,7 @@ fn SaleRow.sold(self, rates: Rates) -> Sold {
 pub fn post_sales(edit ledger: Ledger, contents: [u8], lookups: Lookups) {
   sheet.each_row<SaleRow>(contents, (row, _) => {
     quarter = Quarter.containing(row.date)
+    if not lookups.wants(quarter) { return }
     scope = Scope { quarter, product: lookups.renames.current_name(row.product) }
     ledger.post(scope, row.sold(lookups.rates))
   })

@@ -5,6 +5,7 @@ import system
 import ./inputs
 import ./ledger { Ledger }
 import ./money
+import ./period { Quarter }
 import ./rates { Currency, Rates }
 import ./renames { Renames }
 import ./sheet
@@ -17,11 +18,14 @@ data Options {
   renames: cli.File?,                       // CSV with old, new
   rates: cli.File?,                         // CSV with period, currency, plan, actual
   currency: Currency = Currency.dollars(),  // the currency of the report
+  quarters: List<Quarter>,                  // report only on this quarter, such as 2026-Q1
+  depth: Size?,                             // show only N levels of products under each quarter
   top: Size = 5,                            // how many causes to name
 }
 
 Options is cli.Cli {
   budget as "BUDGET", sales as "SALES", currency as "--currency CODE"
+  quarters as "--quarter QUARTER"
 }
 
 data Failure { exit_code: u8, message: Text }
@@ -50,6 +54,7 @@ fn read_lookups(options: Options) -> inputs.Lookups {
       some(file) => read_file(file, contents => inputs.read_rates(contents, options.currency))
       none => Rates.new(options.currency)
     },
+    quarters: options.quarters,
   }
 }
 
@@ -67,7 +72,18 @@ fn run(options: Options) {
     fail Failure { exit_code: bad_data, message: "a figure is too large to report" }
   }
 
-  layout = text_report.Layout { currency: options.currency, cause_count: options.top }
+  for quarter in options.quarters {
+    if not entries.any(entry => entry.scope.quarter == quarter) {
+      fail Failure { exit_code: bad_data, message: "{quarter} has no budget and no sales" }
+    }
+  }
+
+  layout = text_report.Layout {
+    currency: options.currency,
+    cause_count: options.top,
+    product_levels: options.depth,
+  }
+
   output = text_report.render(entries, layout)
   io.with_stdout(print => print(output)) catch e {
     fail Failure { exit_code: output_lost, message: "the report is incomplete: {e}" }

@@ -110,3 +110,37 @@ test "the headline says when revenue beat the plan, or met it" with scenarios {
       .starts_with("Revenue met plan exactly, at 0.00 USD.\n")
   })
 }
+
+test "--quarter leaves out other quarters, which then need no rates" with scenarios {
+  with_tool(() => {
+    expected = run_command("budget sales")
+    write_file("budget", "{budget_csv}\n2026-Q2,Bikes,1,100,EUR")
+    write_file("sales", "{sales_csv}\n2025-12-31,Bikes,1,100,EUR")
+    expect run_command("budget sales --quarter 2026-Q1") == expected
+    expect run_command("budget sales --quarter 2026-Q1 --quarter 2027-Q1")
+      == refused(1, "2027-Q1 has no budget and no sales")
+    expect run_command("budget sales --quarter Q1").exit_code == 2
+  })
+}
+
+test "a quarter with no sales counts as missed, and is pointed out" with scenarios {
+  with_tool(() => {
+    write_file("budget", "{budget_csv}\n2026-Q3,Bikes,1,100,USD\n2026-Q2,Bikes,1,100,USD")
+    expect run_command("budget sales").stdout.lines()[..2] == [
+      "Revenue missed plan by 1,245.00 USD (29.6%).",
+      "Nothing was sold in 2026-Q2, 2026-Q3. --quarter chooses the quarters to report on.",
+    ]
+  })
+}
+
+fn row_names(command: Str) -> List<Text> {
+  (_, rows) = run_command(command).stdout.cut_text("Gap\n")
+  (rows else panic("there's a table")).lines().map(line => Text(line.trim().cut_text("  ").0))
+}
+
+test "--depth hides the deeper rows" with scenarios {
+  with_tool(() => {
+    expect row_names("budget sales --depth 0") == ["Total", "2026-Q1"]
+    expect row_names("budget sales --depth 1") == ["Total", "2026-Q1", "Bikes", "Socks (unplanned)"]
+  })
+}

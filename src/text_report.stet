@@ -4,10 +4,11 @@ import ./bridge { Bridge, Column }
 import ./causes { Cause }
 import ./ledger { Entry }
 import ./money { Cents }
+import ./period { Quarter }
 import ./rates { Currency }
 import ./report { Row, Subject }
 
-pub data Layout { currency: Currency, cause_count: Size }
+pub data Layout { currency: Currency, cause_count: Size, product_levels: Size? }
 
 fn headline(total: Bridge, currency: Currency) -> Text {
   gap = total.gap()
@@ -18,6 +19,20 @@ fn headline(total: Bridge, currency: Currency) -> Text {
   verb = if gap < 0 { "missed" } else { "beat" }
   percent = money.percent_text(gap, total.plan).map(text => " ({text})") else ""
   "Revenue {verb} plan by {money.text(gap.abs())} {currency}{percent}.\n"
+}
+
+// A year's budget is often run against only the sales so far.
+fn idle_quarters_note(entries: [Entry]) -> Text {
+  var budgeted = Set<Quarter>(), busy = Set<Quarter>()
+  for entry in entries {
+    if entry.planned_units > 0 { budgeted.add(entry.scope.quarter) }
+    if entry.sold_units != 0 or entry.bridge.actual != 0 { busy.add(entry.scope.quarter) }
+  }
+
+  idle = budgeted.difference(busy).keys().sorted()
+  if idle.is_empty() { return "" }
+  names = idle.map(quarter => "{quarter}").join(", ")
+  "Nothing was sold in {names}. --quarter chooses the quarters to report on.\n"
 }
 
 fn walk(total: Bridge) -> Text {
@@ -83,10 +98,11 @@ fn label(subject: Subject, depth: Size) -> Text {
   }
 }
 
-fn nested_table(top: Row) -> Text {
+fn nested_table(top: Row, product_levels: Size?) -> Text {
   header: List<Text> = [""]
   var rows: List<List<Text>> = [header + Column.all.map(column => Text(column.heading)) + ["Gap"]]
   top.each((row, depth) => {
+    if product_levels is some(levels) and depth > levels + 1 { return }
     var cells: List<Text> = ["  ".repeat(depth) + label(row.subject, depth)]
     for column in Column.all { cells.push(money.text(row.bridge.get(column))) }
     cells.push(money.text(row.bridge.gap()))
@@ -99,12 +115,13 @@ fn nested_table(top: Row) -> Text {
 
 pub fn render(entries: [Entry], layout: Layout) -> Text {
   top = report.build(entries)
-  var sections: List<Text> = [headline(top.bridge, layout.currency), walk(top.bridge)]
+  opening = headline(top.bridge, layout.currency) + idle_quarters_note(entries)
+  var sections: List<Text> = [opening, walk(top.bridge)]
   ranked = causes.rank(entries)
   if layout.cause_count > 0 and not ranked.is_empty() {
     sections.push(largest_causes(ranked, layout.cause_count))
   }
 
-  sections.push(nested_table(top))
+  sections.push(nested_table(top, layout.product_levels))
   sections.join("\n")
 }
