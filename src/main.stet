@@ -2,12 +2,14 @@
 import cli
 import io
 import system
+import ./csv_report
 import ./inputs
-import ./ledger { Ledger }
+import ./ledger { Entry, Ledger }
 import ./money
 import ./period { Quarter }
 import ./rates { Currency, Rates }
 import ./renames { Renames }
+import ./report
 import ./sheet
 import ./text_report
 
@@ -21,10 +23,13 @@ data Options {
   quarters: List<Quarter>,                  // report only on this quarter, such as 2026-Q1
   depth: Size?,                             // show only N levels of products under each quarter
   top: Size = 5,                            // how many causes to name
+  csv: Bool,                                // print only the nested table, as CSV
 }
 
 Options is cli.Cli {
-  budget as "BUDGET", sales as "SALES", currency as "--currency CODE"
+  budget as "BUDGET"
+  sales as "SALES"
+  currency as "--currency CODE"
   quarters as "--quarter QUARTER"
 }
 
@@ -66,7 +71,7 @@ fn read_ledger(options: Options) -> Ledger {
   ledger
 }
 
-fn run(options: Options) {
+fn read_entries(options: Options) -> List<Entry> {
   ledger = read_ledger(options)
   entries = ledger.entries() catch money.TooLarge(_) {
     fail Failure { exit_code: bad_data, message: "a figure is too large to report" }
@@ -78,13 +83,25 @@ fn run(options: Options) {
     }
   }
 
+  entries
+}
+
+fn render(entries: [Entry], options: Options) -> Text {
+  if options.csv {
+    return csv_report.render(report.build(entries), options.depth)
+  }
+
   layout = text_report.Layout {
     currency: options.currency,
     cause_count: options.top,
     product_levels: options.depth,
   }
 
-  output = text_report.render(entries, layout)
+  text_report.render(entries, layout)
+}
+
+fn run(options: Options) {
+  output = render(read_entries(options), options)
   io.with_stdout(print => print(output)) catch e {
     fail Failure { exit_code: output_lost, message: "the report is incomplete: {e}" }
   }

@@ -1,4 +1,5 @@
 // These tests run the real main on a simulated machine.
+import csv
 import server/scenarios { CommandResult, run_command, write_file }
 
 const budget_csv = """
@@ -142,5 +143,31 @@ test "--depth hides the deeper rows" with scenarios {
   with_tool(() => {
     expect row_names("budget sales --depth 0") == ["Total", "2026-Q1"]
     expect row_names("budget sales --depth 1") == ["Total", "2026-Q1", "Bikes", "Socks (unplanned)"]
+  })
+}
+
+// The rows of a command's CSV, without the quotes that the writer adds to keep a spreadsheet safe.
+fn csv_rows(command: Str) -> List<Text> {
+  rows = csv.rows(run_command(command).stdout, ',') catch e { panic("the output isn't CSV: {e}") }
+  rows.map(cells => cells.join(","))
+}
+
+test "--csv prints the table for a spreadsheet" with scenarios {
+  with_tool(() => {
+    expect csv_rows("budget sales --csv --depth 1") == [
+      "kind,quarter,product,plan,price,volume,mix,exchange,unplanned,actual,gap",
+      "total,,,4000.00,-70.00,-400.00,-600.00,0.00,25.00,2955.00,-1045.00",
+      "quarter,2026-Q1,,4000.00,-70.00,-400.00,-600.00,0.00,25.00,2955.00,-1045.00",
+      "family,2026-Q1,Bikes,4000.00,-70.00,-400.00,-600.00,0.00,0.00,2930.00,-1070.00",
+      "unplanned,2026-Q1,Socks,0.00,0.00,0.00,0.00,0.00,25.00,25.00,25.00",
+    ]
+  })
+}
+
+test "a product's name can't run as a formula or drive the terminal" with scenarios {
+  with_tool(() => {
+    write_file("sales", "{sales_csv}\n2026-01-05,=1+1,1,900,USD\n2026-01-05,\u{1b}[2J,1,900,USD")
+    expect csv_rows("budget sales --csv").any(row => row.contains(",'=1+1,"))
+    expect not run_command("budget sales").stdout.contains("\u{1b}")
   })
 }

@@ -49,8 +49,11 @@ fn decimal_text(count: i128, places: Size) -> Text {
   "{if count < 0 { "-" } else { "" }}{digits[..point]}.{digits[point..]}"
 }
 
+// Writes money for a spreadsheet, as in -1234.50.
+pub fn plain_text(cents: Cents) -> Text { decimal_text(cents, 2) }
+
 // Writes money for a person, as in -1,234.50.
-pub fn text(cents: Cents) -> Text { decimal_text(cents, 2).with_commas() }
+pub fn text(cents: Cents) -> Text { plain_text(cents).with_commas() }
 
 // Writes a change, with a + if it's a gain.
 pub fn signed_text(cents: Cents) -> Text {

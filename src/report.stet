@@ -92,9 +92,10 @@ pub fn build(entries: [Entry]) -> Row {
   Row.of_group(:total, nest(entries.sorted_by(entry => entry.scope), 0))
 }
 
-// Calls `visit` with this row and each row under it, from the top of the report down, along with
-// how deeply it's nested.
-pub fn Row.each(self, visit: fn(Row, Size), depth: Size = 0) {
+// Calls `visit` with each row from the top of the report down, along with how deeply it's nested.
+// It stops `product_levels` below the quarters, if that's given.
+pub fn Row.each(self, product_levels: Size?, visit: fn(Row, Size), depth: Size = 0) {
   visit(self, depth)
-  for child in @children { child.each(visit, depth + 1) }
+  if product_levels is some(levels) and depth > levels { return }
+  for child in @children { child.each(product_levels, visit, depth + 1) }
 }

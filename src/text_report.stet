@@ -101,8 +101,7 @@ fn label(subject: Subject, depth: Size) -> Text {
 fn nested_table(top: Row, product_levels: Size?) -> Text {
   header: List<Text> = [""]
   var rows: List<List<Text>> = [header + Column.all.map(column => Text(column.heading)) + ["Gap"]]
-  top.each((row, depth) => {
-    if product_levels is some(levels) and depth > levels + 1 { return }
+  top.each(product_levels, (row, depth) => {
     var cells: List<Text> = ["  ".repeat(depth) + label(row.subject, depth)]
     for column in Column.all { cells.push(money.text(row.bridge.get(column))) }
     cells.push(money.text(row.bridge.gap()))
