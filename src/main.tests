@@ -1,6 +1,7 @@
 // These tests run the real main on a simulated machine.
 import csv
 import server/scenarios { CommandResult, run_command, write_file }
+import ./model { Fact }
 
 const budget_csv = """
   quarter,product,units,revenue,currency
@@ -169,5 +170,51 @@ test "a product's name can't run as a formula or drive the terminal" with scenar
     write_file("sales", "{sales_csv}\n2026-01-05,=1+1,1,900,USD\n2026-01-05,\u{1b}[2J,1,900,USD")
     expect csv_rows("budget sales --csv").any(row => row.contains(",'=1+1,"))
     expect not run_command("budget sales").stdout.contains("\u{1b}")
+  })
+}
+
+test "matches a plain model, in whatever order the rows come" (
+  planned: List<Fact>,
+  sales: List<Fact>,
+) with scenarios {
+  budget = model.as_budget(planned)
+  command = "budget sales --renames renames --rates rates"
+  with_tool(() => {
+    write_file("renames", model.renames_csv)
+    write_file("rates", model.rates_csv)
+    write_file("budget", model.budget_csv(budget))
+    write_file("sales", model.sales_csv(sales))
+    expect csv_rows("{command} --csv")[1..] == model.rows(budget, sales)
+
+    in_order = run_command(command)
+    expect in_order.exit_code == 0
+    write_file("budget", model.budget_csv(budget.reversed()))
+    write_file("sales", model.sales_csv(sales.reversed()))
+    expect run_command(command) == in_order
+  })
+}
+
+type Input = budget | sales | renames | rates
+
+test "a damaged file gives a report or a message, and never both" (
+  input: Input,
+  position: u16,
+  new_byte: u8?,
+) with scenarios {
+  with_tool(() => {
+    write_file("renames", model.renames_csv)
+    write_file("rates", model.rates_csv)
+    write_file("sales", "{sales_csv}\n2026-03-31,\"Older/x\",-1.5,-20.25,EUR\n")
+    var contents = scenarios.read_file_bytes(input.name) else panic("it was just written")
+    at = Int(position) % contents.size
+    if new_byte is some(byte) { contents[at] = byte } else { contents.truncate(at) }
+    write_file(input.name, contents)
+
+    outcome = run_command("budget sales --renames renames --rates rates")
+    expect (outcome.exit_code, outcome.stdout.is_empty(), outcome.stderr.is_empty()) is (
+      0,
+      false,
+      true,
+    ) | (1, true, false)
   })
 }
