@@ -23,3 +23,27 @@
    planned price gives no price effect.
 6. A renamed product is one product, whichever of its names a file uses.
 7. A row that can't be understood stops the report. It's never skipped or guessed at.
+
+## Other rules
+- Names are compared exactly, including their case, apart from spaces around each part. Headers and
+  currency codes may be in any case.
+- A budget line covers sales in every currency. It may have one row for each currency, and those are
+  added together. A second row in the same currency is refused, even if it only has the same name
+  after renaming, so two budgeted products that were merged need one row.
+- A budget can't be negative, or have revenue with no units.
+- A sale with revenue and no units, such as a rebate, is a price effect on its budget line.
+- A product's own rename comes before its family's. Two new names for one product are refused. So is
+  a loop, which is any chain that uses one rename twice, as renaming `A` to `A/Classic` does.
+- A product that's renamed into another family counts against that family's budget.
+- A rate must be above zero and given once, and the report's own currency can only have the rate 1.
+- Each sale's actual revenue is rounded to the cent, with halves going away from zero. The other
+  values are rounded once for each budget line, and the effects are differences between those. So
+  the rounding of sales falls in the exchange effect, and mix can be a few cents when every line grew
+  alike.
+- A converted amount, or a line's value at a planned or average price, is refused above about 92
+  quadrillion.
+- Causes are ranked by size, whether they helped or hurt, for each line in each quarter. A line's
+  volume and mix are one cause.
+- "Other Bikes" in the table is the entry for `Bikes` itself, when narrower rows stand beside it.
+- A budgeted quarter with no sales counts as missed, and the report says so. A `--quarter` with no
+  budget and no sales is refused. Rows outside `--quarter` must still be readable, but need no rates.

@@ -1,0 +1,2 @@
+old,new
+Bikes/Racing,Bikes/Road

@@ -1,0 +1,31 @@
+#!/bin/sh
+# Runs the built program, $PROGRAM, on README.md's example, and checks each exit code.
+set -eu
+project=$(dirname "$0")/..
+example=$project/example
+
+expect_exit() {
+  expected_code=$1
+  shift
+  code=0
+  "$@" > out 2> err || code=$?
+  if [ "$code" != "$expected_code" ]; then
+    echo "$*: expected exit code $expected_code, but got $code: $(cat err)"
+    exit 1
+  fi
+}
+
+run_example() {
+  "$PROGRAM" "$example/budget.csv" "$example/sales.csv" \
+    --renames "$example/renames.csv" --rates "$example/rates.csv"
+}
+
+expect_exit 0 run_example
+sed -n '/^```text$/,/^```$/p' "$project/README.md" | sed '1d;$d' | diff - out
+
+expect_exit 0 "$PROGRAM" --help
+expect_exit 1 "$PROGRAM" "$example/sales.csv" "$example/budget.csv"
+expect_exit 2 "$PROGRAM" missing.csv missing.csv
+
+run_into_full_disk() { run_example > /dev/full; }
+[ ! -c /dev/full ] || expect_exit 3 run_into_full_disk
