@@ -61,7 +61,13 @@ pub fn Bridge.get(self, column: Column) -> Cents {
   }
 }
 
-pub fn Bridge.gap(self) -> Cents { @actual - @plan }
+pub fn Bridge.gap(self) -> Cents {
+  // The report is printed through `get`, so the columns have to add up as it returns them.
+  claim result == @get(:actual) - @get(:plan)
+  claim result == @get(:price) + @get(:volume) + @get(:mix) + @get(:exchange) + @get(:unplanned)
+
+  @actual - @plan
+}
 
 pub fn Bridge.zero() -> Bridge { Bridge {} }
 

@@ -1,6 +1,7 @@
 // Rolls sales up to budget lines, and gives each line and each unplanned product its bridge.
 import ./bridge { Bridge, Sold }
 import ./budget { Budget, Scope }
+import ./money { MilliUnits }
 
 // `accounts` has one entry for each budget line that isn't zero, and one for each product that was
 // sold with no budget.
@@ -8,7 +9,8 @@ pub type Ledger { pub readonly budget: Budget, pub readonly accounts: Map<Scope,
   // A line that sells nothing is still reported.
   claim every line, plan in @budget.lines { plan.units < 1 or @accounts.has(line) }
 
-pub data Entry { scope: Scope, planned_units: i128, sold_units: i128, bridge: Bridge }
+// `planned_units` is zero for a product with no budget.
+pub data Entry { scope: Scope, planned_units: MilliUnits, sold_units: MilliUnits, bridge: Bridge }
 
 // A line of zero has no price to compare with, so it's the same as no budget.
 fn is_planned(budget: Budget, scope: Scope) -> Bool {
@@ -75,6 +77,13 @@ fn entry_for(budget: Budget, scope: Scope, sold: Sold) -> Entry {
 
 pub fn Ledger.entries(self) -> List<Entry> {
   claim if succeeds { result.sum(entry => entry.bridge.actual) == @takings() }
+  claim if succeeds {
+    every entry in result {
+      @accounts.get(entry.scope) is some(sold)
+        and entry.bridge.actual == sold.actual
+        and (entry.planned_units > 0) == is_planned(@budget, entry.scope)
+    }
+  }
 
   // All the revenue of a product with no budget is unplanned, and none of a budget line's is.
   claim if succeeds {
