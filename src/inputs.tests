@@ -95,3 +95,25 @@ test "revenue that's too large to convert is refused" {
   text = "quarter,product,units,revenue,currency\n2026-Q1,A,1,90000000000000000,EUR\n"
   expect budget_mistake(text) == "line 2: revenue is too large to convert"
 }
+
+test "the largest and smallest numbers are reported or refused, and never overflow" {
+  most = "92233720368547758.07"
+  rate = each("0.0000000001", "1", "922337203.6854775807")
+  rates = read_rates("period,currency,plan,actual\n2026-Q1,EUR,{rate},1\n", Currency.dollars())
+  extreme = Lookups { renames: Renames.new(), rates }
+  planned = "{each("0.001", "9223372036854775.807")},{each("0.01", most)}"
+  sale = "2026-01-01,A,{each("0.001", "-9223372036854775.808")},{each(most, "-{most}")},EUR\n"
+  {
+    budget = "quarter,product,units,revenue,currency\n"
+      + "2026-Q1,A,{planned},EUR\n2026-Q1,B,{planned},USD\n"
+    var ledger = Ledger.new(read_budget(budget, extreme))
+    post_sales(edit ledger, "date,product,units,revenue,currency\n{sale}{sale}", extreme)
+    entries = ledger.entries()
+    expect entries.sum(entry => entry.bridge.actual).abs() == 2 * i128(Int.max_value())
+  } catch e {
+    match e {
+      Mistake(mistake) => expect mistake.message == "line 2: revenue is too large to convert"
+      money.TooLarge(_) => {}
+    }
+  }
+}

@@ -7,7 +7,7 @@ pub data Refusal { reason: Text }
 // What's wrong with a file, in words for the person who has to mend it.
 pub data Mistake { message: Text }
 
-pub fn at_line(line: Int, reason: Str) -> Mistake { Mistake { message: "line {line}: {reason}" } }
+fn at_line(line: Int, reason: Str) -> Mistake { Mistake { message: "line {line}: {reason}" } }
 
 fn open<T: csv.Csv>(text: Str) -> csv.Reader {
   var reader = csv.named_reader(text, ',')
