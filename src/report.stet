@@ -37,11 +37,7 @@ fn Row.of_group(take subject: Subject, take children: List<Row>) -> Row {
   claim every column: Column { result.bridge.get(column) == total_of_rows(children, column) }
 
   var bridge = Bridge.zero()
-  for at, child in children {
-    invariant every column: Column { bridge.get(column) == total_of_rows(children[..at], column) }
-
-    bridge = bridge.plus(child.bridge)
-  }
+  for child in children { bridge = bridge.plus(child.bridge) }
 
   Row { subject, bridge, children }
 }
