@@ -98,6 +98,14 @@ pub fn read_budget(contents: [u8], lookups: Lookups) -> Budget {
 // Actual revenue is rounded sale by sale, so that it's the same whatever the budget's lines are.
 // Revenue at the plan's rate is left exact, or those roundings would add up to a price effect.
 fn SaleRow.sold(self, rates: Rates) -> Sold {
+  claim if succeeds {
+    result.units == @units.units
+      and rates.plan_rate(@currency, Quarter.containing(@date)) returns plan_rate
+      and result.at_plan_rate == @revenue.units * plan_rate.units
+      and rates.actual_rate(@currency, @date) returns actual_rate
+      and money.is_nearest(result.actual, @revenue.units * actual_rate.units, 1, 1)
+  }
+
   at_plan_rate = convert(@revenue, rates.plan_rate(@currency, Quarter.containing(@date)))
   actual = money.round(
     convert(@revenue, rates.actual_rate(@currency, @date))

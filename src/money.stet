@@ -19,6 +19,8 @@ pub data TooLarge {}
 
 // A Rate has as many places as an Exact has below the cent, so nothing is rounded here.
 pub fn convert(amount: Amount, rate: Rate) -> Exact {
+  claim if succeeds { result == amount.units * rate.units }
+
   exact = i128(amount.units) * rate.units
   if exact.abs() > i128(Int.max_value()) * exact_per_cent { fail TooLarge {} }
   exact

@@ -24,6 +24,9 @@ pub type Rates {
   plan: Map<(Currency, Period), Rate> = Map(),
   actual: Map<(Currency, Period), Rate> = Map(),
 }
+  // No conversion wipes out an amount, or changes its sign.
+  claim every _, rate in @plan { rate > 0 }
+  claim every _, rate in @actual { rate > 0 }
 
 // `home` is the report's currency.
 pub fn Rates.new(home: Currency) -> Rates { Rates { home } }
@@ -38,6 +41,11 @@ fn Rates.check(self, currency: Currency, rate: Rate) {
 }
 
 pub fn Rates.add_plan(edit self, currency: Currency, period: Period, rate: Rate) {
+  claim if succeeds { @plan.get((currency, period)) == rate }
+
+  // A rate that was given earlier is never replaced.
+  claim every key, earlier in old @plan { @plan.get(key) == earlier }
+
   @check(currency, rate)
   if period is not :quarter(_) { fail Refusal { reason: "a plan rate must be for a quarter" } }
   if @plan.has((currency, period)) {
@@ -48,6 +56,11 @@ pub fn Rates.add_plan(edit self, currency: Currency, period: Period, rate: Rate)
 }
 
 pub fn Rates.add_actual(edit self, currency: Currency, period: Period, rate: Rate) {
+  claim if succeeds { @actual.get((currency, period)) == rate }
+
+  // A rate that was given earlier is never replaced.
+  claim every key, earlier in old @actual { @actual.get(key) == earlier }
+
   @check(currency, rate)
   if @actual.has((currency, period)) {
     fail Refusal { reason: "{currency} already has an actual rate for {period}" }
@@ -57,6 +70,14 @@ pub fn Rates.add_actual(edit self, currency: Currency, period: Period, rate: Rat
 }
 
 pub fn Rates.plan_rate(self, currency: Currency, quarter: Quarter) -> Rate {
+  claim if currency == @home {
+    succeeds and result == 1
+  } else if @plan.get((currency, :quarter(quarter))) is some(rate) {
+    succeeds and result == rate
+  } else {
+    fails
+  }
+
   if currency == @home { return 1 }
   @plan.get((currency, :quarter(quarter))) else fail Refusal {
     reason: "--rates has no plan rate from {currency} to {@home} for {quarter}",
@@ -65,6 +86,17 @@ pub fn Rates.plan_rate(self, currency: Currency, quarter: Quarter) -> Rate {
 
 // Returns the rate for the day, or else for its month, or else for its quarter.
 pub fn Rates.actual_rate(self, currency: Currency, date: time.Date) -> Rate {
+  spec for_day = @actual.get((currency, :day(date)))
+  spec for_month = @actual.get((currency, :month(date.year_month())))
+  spec for_quarter = @actual.get((currency, :quarter(Quarter.containing(date))))
+  claim if currency == @home {
+    succeeds and result == 1
+  } else if (for_day else for_month else for_quarter) is some(rate) {
+    succeeds and result == rate
+  } else {
+    fails
+  }
+
   if currency == @home { return 1 }
   periods: [Period; 3] = [:day(date), :month(date.year_month()), :quarter(Quarter.containing(date))]
   for period in periods {
