@@ -7,6 +7,11 @@ pub data Plan { units: MilliUnits = 0, revenue: Exact = 0 }
 // What was sold. `actual` is at the actual exchange rates.
 pub data Sold { units: MilliUnits = 0, at_plan_rate: Exact = 0, actual: Cents = 0 }
 
+// A plan either has a price that isn't negative, or is zero.
+pub spec fn Plan.is_allowed(self) -> Bool {
+  (@units > 0 and @revenue >= 0) or (@units == 0 and @revenue == 0)
+}
+
 pub fn Plan.plus(self, other: Plan) -> Plan {
   Plan { units: @units + other.units, revenue: @revenue + other.revenue }
 }

@@ -13,12 +13,38 @@ pub spec fn covers(line: Scope, sale: Scope) -> Bool {
 }
 
 pub type Budget { pub readonly lines: Map<Scope, Plan> = Map(), totals: Map<Quarter, Plan> = Map() }
+  // No line is negative, or has revenue with no units.
+  claim every _, plan in @lines { plan.is_allowed() }
+  // The totals are never out of date.
+  claim every line, _ in @lines { @totals.has(line.quarter) }
+  claim every quarter: Quarter { is_total(@totals.get(quarter) else Plan {}, @lines, quarter) }
 
-pub fn Budget.new() -> Budget { Budget {} }
+// Whether `total` is the sum of the quarter's lines.
+pub spec fn is_total(total: Plan, lines: Map<Scope, Plan>, quarter: Quarter) -> Bool {
+  all = lines.entry_list()
+  total.units == all.sum(line => if line.key.quarter == quarter { line.value.units } else { 0 })
+    and total.revenue
+      == all.sum(line => if line.key.quarter == quarter { line.value.revenue } else { 0 })
+}
+
+pub fn Budget.new() -> Budget {
+  claim result.lines.is_empty()
+
+  Budget {}
+}
 
 // Adds to the scope's line, which may be planned in several parts.
 pub fn Budget.add(edit self, scope: Scope, plan: Plan) {
-  require plan.units >= 0
+  proved require plan.is_allowed()
+
+  // The whole plan goes to that line, and no other line changes.
+  spec earlier = (old @lines).get(scope) else Plan {}
+  claim @lines.get(scope) is some(now)
+    and now.units == earlier.units + plan.units
+    and now.revenue == earlier.revenue + plan.revenue
+  claim every other: Scope {
+    other == scope or @lines.get(other) == (old @lines).get(other)
+  }
 
   edit line = @lines.get_or_insert(scope, Plan {})
   line = line.plus(plan)
@@ -27,7 +53,15 @@ pub fn Budget.add(edit self, scope: Scope, plan: Plan) {
 }
 
 // The sum of the quarter's lines.
-pub fn Budget.total(self, quarter: Quarter) -> Plan? { @totals.get(quarter) }
+pub fn Budget.total(self, quarter: Quarter) -> Plan? {
+  claim if result is some(total) {
+    is_total(total, @lines, quarter)
+  } else {
+    every line, _ in @lines { line.quarter != quarter }
+  }
+
+  @totals.get(quarter)
+}
 
 // Returns the most specific line that covers the sale.
 pub fn Budget.covering_line(self, sale: Scope) -> Scope? {
