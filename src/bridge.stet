@@ -98,6 +98,29 @@ pub fn Bridge.of_unplanned(sold: Sold) -> Bridge {
   Bridge { unplanned: sold.actual, actual: sold.actual }
 }
 
+// README.md's formulas for a budget line, with each value rounded to the cent before it's used.
+pub spec fn Bridge.follows_formulas(self, line: Plan, quarter: Plan, sold: Sold) -> Bool {
+  plan = money.nearest(line.revenue, 1, 1)
+  at_plan_rate = money.nearest(sold.at_plan_rate, 1, 1)
+  at_plan_price = money.nearest(line.revenue, sold.units, line.units)
+  sold_at_average = money.nearest(quarter.revenue, sold.units, quarter.units)
+  planned_at_average = money.nearest(quarter.revenue, line.units, quarter.units)
+  @plan == plan
+    and @price == at_plan_rate - at_plan_price
+    and @volume == sold_at_average - planned_at_average
+    and @mix == (at_plan_price - plan) - (sold_at_average - planned_at_average)
+    and @exchange == sold.actual - at_plan_rate
+    and @unplanned == 0
+    and @actual == sold.actual
+}
+
+// Nothing is blamed that didn't change.
+pub spec fn Bridge.blames_only_changes(self, line: Plan, sold: Sold) -> Bool {
+  (sold.units != line.units or (@volume == 0 and @mix == 0))
+    and (sold.at_plan_rate * line.units != line.revenue * sold.units or @price == 0)
+    and (sold.at_plan_rate != sold.actual * exact_per_cent or @exchange == 0)
+}
+
 // The bridge for one budget line. `quarter` is the total of all the lines in its quarter.
 //
 // Each effect is the difference between two values that are already rounded, so no cent is left
@@ -110,14 +133,35 @@ pub fn Bridge.of_line(line: Plan, quarter: Plan, sold: Sold) -> Bridge {
       and result.unplanned == 0
   }
 
-  // Nothing is blamed that didn't change.
-  claim if succeeds and sold.units == line.units { result.volume == 0 and result.mix == 0 }
-  claim if succeeds and sold.at_plan_rate * line.units == line.revenue * sold.units {
-    result.price == 0
+  claim if succeeds { result.follows_formulas(line, quarter, sold) }
+  claim if succeeds { result.blames_only_changes(line, sold) }
+
+  // Rounding never shows a gain as a loss, or a loss as a gain.
+  spec overcharge = sold.at_plan_rate * line.units - line.revenue * sold.units
+  claim if succeeds and overcharge > 0 { result.price >= 0 }
+  claim if succeeds and overcharge < 0 { result.price <= 0 }
+  claim if succeeds and quarter.revenue >= 0 and sold.units > line.units { result.volume >= 0 }
+  claim if succeeds and quarter.revenue >= 0 and sold.units < line.units { result.volume <= 0 }
+
+  // A line at the quarter's average price has no mix.
+  claim if succeeds and line.revenue * quarter.units == quarter.revenue * line.units {
+    result.mix == 0
   }
 
-  claim if succeeds and sold.at_plan_rate == sold.actual * exact_per_cent { result.exchange == 0 }
-
+  proof money.rounding_keeps_order(sold.at_plan_rate, 1, 1, line.revenue, sold.units, line.units)
+  proof money.rounding_keeps_order(line.revenue, sold.units, line.units, sold.at_plan_rate, 1, 1)
+  proof money.rounding_keeps_order(
+    line.revenue, sold.units, line.units, quarter.revenue, sold.units, quarter.units,
+  )
+  proof money.rounding_keeps_order(
+    quarter.revenue, sold.units, quarter.units, line.revenue, sold.units, line.units,
+  )
+  proof money.rounding_keeps_order(
+    line.revenue, line.units, line.units, quarter.revenue, line.units, quarter.units,
+  )
+  proof money.rounding_keeps_order(
+    quarter.revenue, line.units, quarter.units, line.revenue, line.units, line.units,
+  )
   plan = line.value_of(line.units)
   at_plan_price = line.value_of(sold.units)
   at_plan_rate = money.round(sold.at_plan_rate)

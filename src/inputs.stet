@@ -103,7 +103,7 @@ fn SaleRow.sold(self, rates: Rates) -> Sold {
       and rates.plan_rate(@currency, Quarter.containing(@date)) returns plan_rate
       and result.at_plan_rate == @revenue.units * plan_rate.units
       and rates.actual_rate(@currency, @date) returns actual_rate
-      and money.is_nearest(result.actual, @revenue.units * actual_rate.units, 1, 1)
+      and result.actual == money.nearest(@revenue.units * actual_rate.units, 1, 1)
   }
 
   at_plan_rate = convert(@revenue, rates.plan_rate(@currency, Quarter.containing(@date)))

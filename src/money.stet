@@ -1,4 +1,5 @@
 // The numbers that the program works with, and the one place where they're rounded.
+part proofs/money
 
 // Numbers as the input files write them.
 pub type Amount = Decimal(2)
@@ -32,11 +33,34 @@ pub spec fn is_nearest(cents: Int, exact: Int, numerator: Int, denominator: Int)
   -divisor <= 2 * (cents * divisor - exact * numerator) <= divisor
 }
 
+// Whether `cents` is the whole number nearest to `top / divisor`, with a tie going away from zero.
+spec fn is_rounded(cents: Int, top: Int, divisor: Int) -> Bool {
+  excess = 2 * (cents * divisor - top)
+  if top >= 0 { -divisor < excess <= divisor } else { -divisor <= excess < divisor }
+}
+
+// `exact * numerator / denominator`, in whole cents.
+pub spec fn nearest(exact: Int, numerator: Int, denominator: Int) -> Int {
+  opaque
+
+  claim denominator < 1 or is_rounded(result, exact * numerator, denominator * exact_per_cent)
+
+  if denominator < 1 { return 0 }
+  top = exact * numerator
+  divisor = denominator * exact_per_cent
+  if top >= 0 {
+    (2 * top + divisor) / (2 * divisor)
+  } else {
+    -((divisor - 2 * top) / (2 * divisor))
+  }
+}
+
 // Returns `exact * numerator / denominator` to the nearest cent. A tie goes away from zero, so that
 // a refund undoes its sale.
 pub fn share(exact: Exact, numerator: i128, denominator: i128) -> Cents {
   require denominator >= 1
   claim if succeeds { is_nearest(result, exact, numerator, denominator) }
+  claim if succeeds { result == nearest(exact, numerator, denominator) }
 
   cents = exact.mul_div(numerator, denominator * exact_per_cent, :half_up) else fail TooLarge {}
   Int.of(cents) else fail TooLarge {}
