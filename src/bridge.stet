@@ -90,10 +90,19 @@ pub fn Bridge.plus(self, other: Bridge) -> Bridge {
   }
 }
 
+pub spec fn Bridge.is_all_unplanned(self, sold: Sold) -> Bool {
+  @unplanned == sold.actual
+    and @actual == sold.actual
+    and @plan == 0
+    and @price == 0
+    and @volume == 0
+    and @mix == 0
+    and @exchange == 0
+}
+
 // The bridge for a product with no budget.
 pub fn Bridge.of_unplanned(sold: Sold) -> Bridge {
-  claim result.unplanned == sold.actual and result.actual == sold.actual
-  claim result.price == 0 and result.volume == 0 and result.mix == 0 and result.exchange == 0
+  claim result.is_all_unplanned(sold)
 
   Bridge { unplanned: sold.actual, actual: sold.actual }
 }

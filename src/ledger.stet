@@ -8,6 +8,22 @@ import ./money { MilliUnits }
 pub type Ledger { pub readonly budget: Budget, pub readonly accounts: Map<Scope, Sold> }
   // A line that sells nothing is still reported.
   claim every line, plan in @budget.lines { plan.units < 1 or @accounts.has(line) }
+  // Between them, the accounts have the whole budget.
+  claim @accounts.entry_list().sum(account => planned_for(@budget, account.key))
+    == planned_in_all(@budget)
+
+spec fn planned_for(budget: Budget, scope: Scope) -> Int {
+  if budget.lines.get(scope) is some(line) and line.units > 0 {
+    money.nearest(line.revenue, 1, 1)
+  } else {
+    0
+  }
+}
+
+// The revenue of all the budget's lines, each of which is rounded to the cent.
+pub spec fn planned_in_all(budget: Budget) -> Int {
+  budget.lines.entry_list().sum(line => money.nearest(line.value.revenue, 1, 1))
+}
 
 // `planned_units` is zero for a product with no budget.
 pub data Entry { scope: Scope, planned_units: MilliUnits, sold_units: MilliUnits, bridge: Bridge }
@@ -21,9 +37,19 @@ fn is_planned(budget: Budget, scope: Scope) -> Bool {
 
 pub fn Ledger.new(take budget: Budget) -> Ledger {
   claim result.takings() == 0
+  claim identical(result.budget, budget)
+  claim every scope, sold in result.accounts { is_planned(budget, scope) and sold == Sold {} }
 
   var accounts = Map<Scope, Sold>()
+  spec all = budget.lines.entry_list()
+  spec var done = 0
   for line, plan in budget.lines {
+    invariant done == all.size - _rest.size()
+    invariant accounts.entry_list().sum(account => planned_for(budget, account.key))
+      == all[..done].sum(each => money.nearest(each.value.revenue, 1, 1))
+    invariant every scope, _ in accounts { not _rest.has(scope) }
+
+    spec done += 1
     if plan.units >= 1 { accounts[line] = Sold {} }
   }
 
@@ -59,7 +85,24 @@ pub fn Ledger.post(edit self, sale: Scope, sold: Sold) {
   account = account.plus(sold)
 }
 
+// Whether the entry's figures come from `sold`, its own budget line and its own quarter's total.
+spec fn Entry.is_worked_from(self, budget: Budget, sold: Sold) -> Bool {
+  if budget.lines.get(@scope) is some(line) and line.units > 0 {
+    @planned_units == line.units
+      and @sold_units == sold.units
+      and budget.total(@scope.quarter) is some(quarter)
+      and @bridge.follows_formulas(line, quarter, sold)
+      and @bridge.blames_only_changes(line, sold)
+  } else {
+    @planned_units == 0 and @sold_units == sold.units and @bridge.is_all_unplanned(sold)
+  }
+}
+
 fn entry_for(budget: Budget, scope: Scope, sold: Sold) -> Entry {
+  claim if succeeds {
+    result.scope == scope and result.is_worked_from(budget, sold)
+  }
+
   if not is_planned(budget, scope) {
     return Entry {
       scope,
@@ -94,6 +137,25 @@ pub fn Ledger.entries(self) -> List<Entry> {
         entry.bridge.unplanned == entry.bridge.actual and entry.bridge.price == 0
       }
     }
+  }
+
+  claim if succeeds {
+    every entry in result {
+      @accounts.get(entry.scope) is some(sold) and entry.is_worked_from(@budget, sold)
+    }
+  }
+
+  // Each account is reported just once, and so is each budget line that isn't zero.
+  claim if succeeds { result.map(entry => entry.scope) == @accounts.keys() }
+  claim if succeeds {
+    every line, plan in @budget.lines {
+      plan.units == 0 or result.count(entry => entry.scope == line) == 1
+    }
+  }
+
+  // Planned revenue is the whole budget's.
+  claim if succeeds {
+    result.sum(entry => entry.bridge.plan) == planned_in_all(@budget)
   }
 
   var entries = List<Entry>()
