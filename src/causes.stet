@@ -1,4 +1,5 @@
 // Ranks what caused the gap.
+import ./budget { Scope }
 import ./ledger { Entry }
 import ./money { Cents }
 
@@ -12,11 +13,58 @@ pub table Kind | title: Str {
 }
 
 pub data Cause { kind: Kind, cents: Cents, entry: read Entry }
+  where cents > i128.min_value()  // Causes are ranked by `abs`.
+
+// A line in the list of the largest causes.
+pub type Item = named(Cause) | others(count: Size, cents: Cents)
+
+pub fn Item.cents(self) -> Cents {
+  match self {
+    :named(cause) => cause.cents
+    :others(_, cents) => cents
+  }
+}
+
+spec fn gap_of(entries: [Entry]) -> Int {
+  entries.sum(entry => entry.bridge.actual - entry.bridge.plan)
+}
+
+spec fn effect_of(entry: Entry, kind: Kind) -> Int {
+  match kind {
+    :price => entry.bridge.price
+    :units => entry.bridge.volume + entry.bridge.mix
+    :exchange => entry.bridge.exchange
+    :unplanned => entry.bridge.unplanned
+  }
+}
+
+spec fn size_of(cause: Cause) -> Int {
+  if cause.cents < 0 { -cause.cents } else { cause.cents }
+}
+
+spec fn is_largest_first(causes: [Cause]) -> Bool {
+  every later in 0..causes.size {
+    every earlier in 0..later { size_of(causes[earlier]) >= size_of(causes[later]) }
+  }
+}
 
 // Returns every cause that isn't zero. The largest comes first, whether it helped or hurt.
-pub fn rank(entries: [Entry]) -> List<Cause> {
-  claim result.sum(cause => cause.cents)
-    == entries.sum(entry => entry.bridge.actual - entry.bridge.plan)
+fn rank(entries: [Entry]) -> List<Cause> {
+  claim result.sum(cause => cause.cents) == gap_of(entries)
+  claim is_largest_first(result)
+  claim every cause in result {
+    cause.cents != 0
+      and entries.has(cause.entry)
+      and cause.cents == effect_of(cause.entry, cause.kind)
+  }
+
+  // No effect is left out, or listed twice.
+  claim every scope: Scope {
+    every kind: Kind {
+      result.count(cause => cause.entry.scope == scope and cause.kind == kind)
+        == entries.count(entry => entry.scope == scope and effect_of(entry, kind) != 0)
+    }
+  }
 
   var causes = List<Cause>()
   for entry in entries {
@@ -28,8 +76,50 @@ pub fn rank(entries: [Entry]) -> List<Cause> {
   }
 
   causes.retain(cause => cause.cents != 0)
-  causes.sort_with((a, b) => a.comes_before(b))
+  sort_largest_first(edit causes)
   causes
+}
+
+fn sort_largest_first(edit causes: List<Cause>) {
+  claim is_permutation(causes, old causes) and is_largest_first(causes)
+
+  prove is_strict_weak_order(causes, (a, b) => a.comes_before(b)) by {
+    prove every a in causes {
+      every b in causes {
+        every c in causes {
+          not (a.comes_before(b) and b.comes_before(a))
+            and (not a.comes_before(c) or a.comes_before(b) or b.comes_before(c))
+        }
+      }
+    } by {
+      ranking_is_an_order(a, b, c)
+    }
+  }
+
+  causes.sort_with((a, b) => a.comes_before(b))
+}
+
+// Names the `count` largest causes. The rest share one item, so that the list adds up to the gap.
+pub fn largest(entries: [Entry], count: Size) -> List<Item> {
+  claim result.sum(item => item.cents()) == gap_of(entries)
+
+  spec all = rank(entries)
+  claim result.size == min(all.size, count + 1)
+  claim every at, item in result {
+    match item {
+      :named(cause) => at < count and cause == all[at]
+      :others(others, _) => at == count and others == all.size - count
+    }
+  }
+
+  ranked = rank(entries)
+  var items = ranked.first_items(count).map(cause => Item.named(cause))
+  rest = ranked[items.size..]
+  if not rest.is_empty() {
+    items.push(:others(rest.size, rest.sum(cause => cause.cents)))
+  }
+
+  items
 }
 
 // Ties go by quarter and name, so that the order of the input's rows doesn't matter.
@@ -37,4 +127,9 @@ fn Cause.comes_before(self, other: Cause) -> Bool {
   size = @cents.abs()
   other_size = other.cents.abs()
   if size != other_size { size > other_size } else { @entry.scope < other.entry.scope }
+}
+
+proof fn ranking_is_an_order(a: Cause, b: Cause, c: Cause) {
+  claim not (a.comes_before(b) and b.comes_before(a))
+  claim not a.comes_before(c) or a.comes_before(b) or b.comes_before(c)
 }

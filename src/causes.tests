@@ -16,3 +16,17 @@ test "causes are ranked by size whatever their sign, and ties by name" {
       "B exchange -20",
     ]
 }
+
+fn listed(count: Size) -> List<Text> {
+  entries = [unplanned("A", 5), unplanned("B", -5), unplanned("C", 70)]
+  largest(entries, count).map(item => match item {
+    :named(cause) => "{cause.entry.scope.product} {item.cents()}"
+    :others(others, _) => "{others} others {item.cents()}"
+  })
+}
+
+test "the causes that aren't named share an item, even if they cancel out" {
+  expect listed(1) == ["C 70", "2 others 0"]
+  expect listed(2) == ["C 70", "A 5", "1 others -5"]
+  expect listed(each(3, 4)) == ["C 70", "A 5", "B -5"]
+}

@@ -1,7 +1,7 @@
 // Writes the report for a person to read.
 import unicode
 import ./bridge { Bridge, Column }
-import ./causes { Cause }
+import ./causes { Cause, Item }
 import ./ledger { Entry }
 import ./money { Cents }
 import ./period { Quarter }
@@ -63,22 +63,19 @@ fn explanation(cause: Cause) -> Text {
   }
 }
 
-// The causes after the first `count` share one line, so that the list still adds up to the gap.
-fn largest_causes(ranked: [Cause], count: Size) -> Text {
-  named = ranked.first_items(count)
-  var rows: List<List<Text>> = named.map(cause => [
-    "  {money.signed_text(cause.cents)}",
-    cause.kind.title,
-    "{cause.entry.scope.quarter} {cause.entry.scope.product}",
-    explanation(cause),
-  ])
-
-  rest = ranked[named.size..]
-  if not rest.is_empty() {
-    cents = rest.sum(cause => cause.cents)
-    rows.push(["  {money.signed_text(cents)}", rest.size.with_noun("other cause", "other causes")])
+fn description(item: Item) -> List<Text> {
+  match item {
+    :named(cause) => [
+      cause.kind.title,
+      "{cause.entry.scope.quarter} {cause.entry.scope.product}",
+      explanation(cause),
+    ]
+    :others(count, _) => [count.with_noun("other cause", "other causes")]
   }
+}
 
+fn largest_causes(items: [Item]) -> Text {
+  rows = items.map(item => ["  {money.signed_text(item.cents())}"] + description(item))
   "Largest causes\n" + unicode.format_table(rows, [:right])
 }
 
@@ -116,10 +113,8 @@ pub fn render(entries: [Entry], layout: Layout) -> Text {
   top = report.build(entries)
   opening = headline(top.bridge, layout.currency) + idle_quarters_note(entries)
   var sections: List<Text> = [opening, walk(top.bridge)]
-  ranked = causes.rank(entries)
-  if layout.cause_count > 0 and not ranked.is_empty() {
-    sections.push(largest_causes(ranked, layout.cause_count))
-  }
+  items = causes.largest(entries, layout.cause_count)
+  if layout.cause_count > 0 and not items.is_empty() { sections.push(largest_causes(items)) }
 
   sections.push(nested_table(top, layout.product_levels))
   sections.join("\n")
