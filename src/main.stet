@@ -87,6 +87,8 @@ fn read_entries(options: Options) -> List<Entry> {
 }
 
 fn render(entries: [Entry], options: Options) -> Text {
+  proved require entries.all_distinct(entry => entry.scope)
+
   if options.csv {
     return csv_report.render(report.build(entries), options.depth)
   }

@@ -1,4 +1,6 @@
 // Nests the ledger's entries: the total, then each quarter, and then families to any depth.
+part proofs/report
+
 import ./bridge { Bridge, Column }
 import ./budget { Scope }
 import ./ledger { Entry }
@@ -23,6 +25,49 @@ spec fn total_of(entries: [Entry], column: Column) -> Int {
   entries.sum(entry => entry.bridge.get(column))
 }
 
+// Whether a row with this subject has to count the entry for `scope`.
+spec fn Subject.includes(self, scope: Scope) -> Bool {
+  match self {
+    :total => true
+    :quarter(quarter) => scope.quarter == quarter
+    :family(family) => budget.covers(family, scope)
+    :line(own) | :unplanned(own) => scope == own
+  }
+}
+
+spec fn entries_in(subject: Subject, entries: [Entry]) -> [Entry] {
+  entries.filter(entry => subject.includes(entry.scope))
+}
+
+// How far below the total a row may be. An entry is one level deeper inside its own family's row.
+spec fn Subject.can_be_at(self, level: Int) -> Bool {
+  match self {
+    :total => level == 0
+    :quarter(_) => level == 1
+    :family(scope) => level == scope.product.path.size + 1
+    :line(scope) | :unplanned(scope) => 1 <= level - scope.product.path.size <= 2
+  }
+}
+
+// Whether this row, and every row below it, has the right label and figures for these entries.
+spec fn Row.shows(self, entries: [Entry], level: Int) -> Bool {
+  @subject.can_be_at(level) and match @subject {
+    :line(scope) | :unplanned(scope) => entries.size == 1
+      and entries[0].scope == scope
+      and entries[0].bridge == @bridge
+      and (entries[0].planned_units > 0) == (@subject is :line(_))
+      and @children.is_empty()
+    else => (every column: Column { @bridge.get(column) == total_of(entries, column) })
+      and share_out(@children, entries)
+      and every child in @children { child.shows(entries_in(child.subject, entries), level + 1) }
+  }
+}
+
+// Whether each entry is in just one of the rows, in order.
+spec fn share_out(rows: [Row], entries: [Entry]) -> Bool {
+  rows.flat_map(row => entries_in(row.subject, entries)) == entries
+}
+
 fn Row.of_entry(entry: Entry) -> Row {
   subject: Subject = if entry.planned_units > 0 {
     :line(entry.scope)
@@ -35,6 +80,7 @@ fn Row.of_entry(entry: Entry) -> Row {
 
 fn Row.of_group(take subject: Subject, take children: List<Row>) -> Row {
   claim every column: Column { result.bridge.get(column) == total_of_rows(children, column) }
+  claim result.subject == subject and identical(result.children, children)
 
   var bridge = Bridge.zero()
   for child in children { bridge = bridge.plus(child.bridge) }
@@ -45,6 +91,9 @@ fn Row.of_group(take subject: Subject, take children: List<Row>) -> Row {
 // The row at `depth` that an entry is nested under, where quarters are at depth 0. It's none if the
 // entry's own row is less deep than that.
 fn heading(entry: Entry, depth: Size) -> Subject? {
+  claim (result is none) == (depth > entry.scope.product.path.size)
+  claim if result is some(subject) { is_heading(subject, entry.scope, depth) }
+
   Scope { quarter, product } = entry.scope
   if depth == 0 { return :quarter(quarter) }
   if depth > product.path.size { return none }
@@ -53,7 +102,10 @@ fn heading(entry: Entry, depth: Size) -> Subject? {
 
 // Returns the rows at `depth` for sorted entries that are all under one row.
 fn nest(entries: [Entry], depth: Size) -> List<Row> {
+  proved require can_be_nested(entries, depth)
   claim every column: Column { total_of_rows(result, column) == total_of(entries, column) }
+  claim share_out(result, entries)
+  claim every row in result { row.shows(entries_in(row.subject, entries), depth + 1) }
 
   var rows = List<Row>(), start = 0
   while start < entries.size {
@@ -62,16 +114,32 @@ fn nest(entries: [Entry], depth: Size) -> List<Row> {
       total_of_rows(rows, column) == total_of(entries[..start], column)
     }
 
+    invariant rows.flat_map(row => entries_in(row.subject, entries)) == entries[..start]
+    invariant every row in rows { row.shows(entries_in(row.subject, entries), depth + 1) }
+    invariant is_boundary(entries, start, depth)
+
     first = entries[start]
     subject = heading(first, depth)
     var end = start + 1
-    while end < entries.size and heading(entries[end], depth) == subject { end += 1 }
+    while end < entries.size and heading(entries[end], depth) == subject {
+      invariant start < end <= entries.size
+      invariant end == start + 1 or are_together(first.scope, entries[end - 1].scope, depth)
+
+      proof same_heading(entries, start, end, depth)
+      end += 1
+    }
+
+    prove is_boundary(entries, end, depth) by {
+      if end < entries.size { same_heading(entries, start, end, depth) }
+    }
 
     is_alone = end == start + 1 and first.scope.product.path.size == depth
     if subject is some(group) and not is_alone {
+      proof run_is_a_group(entries, start, end, depth, group)
       rows.push(Row.of_group(group, nest(entries[start..end], depth + 1)))
       start = end
     } else {
+      proof entry_is_alone(entries, start)
       rows.push(Row.of_entry(first))
       start += 1
     }
@@ -80,12 +148,22 @@ fn nest(entries: [Entry], depth: Size) -> List<Row> {
   rows
 }
 
+fn in_order(entries: [Entry]) -> List<Entry> {
+  claim is_permutation(result, entries)
+  claim if entries.all_distinct(entry => entry.scope) { is_ascending(result) }
+
+  entries.sorted_by(entry => entry.scope)
+}
+
 // Returns the report's top row.
 pub fn build(entries: [Entry]) -> Row {
+  proved require entries.all_distinct(entry => entry.scope)
+  claim result.shows(in_order(entries), 0)
+
   // Every entry is counted once.
   claim every column: Column { result.bridge.get(column) == total_of(entries, column) }
 
-  Row.of_group(:total, nest(entries.sorted_by(entry => entry.scope), 0))
+  Row.of_group(:total, nest(in_order(entries), 0))
 }
 
 // Calls `visit` with each row from the top of the report down, along with how deeply it's nested.

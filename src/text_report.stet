@@ -110,6 +110,8 @@ fn nested_table(top: Row, product_levels: Size?) -> Text {
 }
 
 pub fn render(entries: [Entry], layout: Layout) -> Text {
+  proved require entries.all_distinct(entry => entry.scope)
+
   top = report.build(entries)
   opening = headline(top.bridge, layout.currency) + idle_quarters_note(entries)
   var sections: List<Text> = [opening, walk(top.bridge)]

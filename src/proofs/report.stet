@@ -1,0 +1,92 @@
+// Why sorting the entries puts all of a family's next to each other.
+part of report
+
+// Whether two scopes have the same quarter, and the same first `depth` parts.
+spec fn are_together(a: Scope, b: Scope, depth: Int) -> Bool {
+  a.quarter == b.quarter
+    and 0 <= depth <= a.product.path.size
+    and depth <= b.product.path.size
+    and a.product.path[..depth] == b.product.path[..depth]
+}
+
+spec fn is_heading(subject: Subject, scope: Scope, depth: Int) -> Bool {
+  match subject {
+    :quarter(quarter) => depth == 0 and quarter == scope.quarter
+    :family(family) => family.product.path.size == depth and budget.covers(family, scope)
+    else => false
+  }
+}
+
+spec fn is_ascending(entries: [Entry]) -> Bool {
+  every j in 0..entries.size {
+    every i in 0..j { entries[i].scope < entries[j].scope }
+  }
+}
+
+spec fn can_be_nested(entries: [Entry], depth: Int) -> Bool {
+  is_ascending(entries)
+    and (depth == 0
+      or every entry in entries { are_together(entries[0].scope, entry.scope, depth - 1) })
+}
+
+// Whether one row at `depth` ends at this position, and the next begins.
+spec fn is_boundary(entries: [Entry], at: Int, depth: Int) -> Bool {
+  at <= 0 or at >= entries.size or not are_together(entries[at - 1].scope, entries[at].scope, depth)
+}
+
+proof fn between_is_together(a: Scope, b: Scope, c: Scope, depth: Size) {
+  claim if a <= b and b <= c and are_together(a, c, depth) {
+    are_together(a, b, depth) and are_together(b, c, depth)
+  }
+}
+
+proof fn same_heading(entries: [Entry], start: Int, end: Int, depth: Size) {
+  require can_be_nested(entries, depth), 0 <= start < end < entries.size
+  claim entries[end].scope.product.path.size >= depth
+
+  prove entries[start].scope < entries[end].scope
+  prove depth == 0 or are_together(entries[start].scope, entries[end].scope, depth - 1)
+}
+
+proof fn filter_is_run(entries: [Entry], start: Int, end: Int, subject: Subject) {
+  require 0 <= start <= end <= entries.size
+  require every at, entry in entries { subject.includes(entry.scope) == (start <= at < end) }
+  claim entries_in(subject, entries) == entries[start..end]
+}
+
+proof fn run_is_a_group(entries: [Entry], start: Int, end: Int, depth: Size, group: Subject) {
+  require is_ascending(entries), 0 <= start < end <= entries.size
+  require is_boundary(entries, start, depth), is_boundary(entries, end, depth)
+  require are_together(entries[start].scope, entries[end - 1].scope, depth)
+  require is_heading(group, entries[start].scope, depth)
+  claim entries_in(group, entries) == entries[start..end]
+  claim can_be_nested(entries[start..end], depth + 1)
+
+  first = entries[start].scope
+  prove every at, entry in entries {
+    are_together(first, entry.scope, depth) == (start <= at < end)
+  } by {
+    if at < start {
+      between_is_together(entry.scope, entries[start - 1].scope, first, depth)
+    } else if at < end {
+      between_is_together(first, entry.scope, entries[end - 1].scope, depth)
+    } else {
+      between_is_together(first, entries[end].scope, entry.scope, depth)
+    }
+  }
+
+  prove every entry in entries {
+    group.includes(entry.scope) == are_together(first, entry.scope, depth)
+  }
+
+  filter_is_run(entries, start, end, group)
+}
+
+proof fn entry_is_alone(entries: [Entry], at: Int) {
+  require is_ascending(entries), 0 <= at < entries.size
+  claim entries_in(:line(entries[at].scope), entries) == [entries[at]]
+  claim entries_in(:unplanned(entries[at].scope), entries) == [entries[at]]
+
+  filter_is_run(entries, at, at + 1, :line(entries[at].scope))
+  filter_is_run(entries, at, at + 1, :unplanned(entries[at].scope))
+}
