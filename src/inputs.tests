@@ -1,4 +1,5 @@
-import ./samples { plan, scope, sold }
+import ./model { Name, Rename }
+import ./samples { named, plan, scope, sold }
 import ./sheet { Mistake }
 
 fn lookups() -> Lookups {
@@ -66,6 +67,30 @@ test "sales and returns are posted to the quarter of their day" {
 test "a loop in the renames is refused even if nothing is sold under those names" {
   expect read_renames("old,new\nX,Y\nA,B\nB,A\n") fails Mistake {
     message: "line 3: the renames of A loop back to A",
+  }
+}
+
+test "any table of renames is followed or refused as the model says" (rows: List<Rename>) {
+  is_refused =
+    model.has_two_new_names(rows) or rows.any(row => model.current(row.from, rows) is none)
+  renames = read_renames(model.renames_csv(rows)) catch _ {
+    expect is_refused
+    return
+  }
+
+  expect not is_refused
+  for name in Name.all {
+    found: Text? = ("{renames.current_name(named(name.path))}") catch _ { none }
+    expect found == model.current(name, rows)
+  }
+}
+
+test "a loop that only one product's name runs into stops the report at its sale" {
+  looping = Lookups { ..lookups(), renames: read_renames("old,new\nA,B\nB/x,A/y\n") }
+  var ledger = Ledger.new(Budget.new())
+  sales = "date,product,units,revenue,currency\n2026-01-05,A/x,1,1,USD\n"
+  expect post_sales(edit ledger, sales, looping) fails Mistake {
+    message: "line 2: the renames of A/x loop back to A",
   }
 }
 

@@ -1,7 +1,7 @@
 // These tests run the real main on a simulated machine.
 import csv
 import server/scenarios { CommandResult, run_command, write_file }
-import ./model { Fact }
+import ./model { Books }
 
 const budget_csv = """
   quarter,product,units,revenue,currency
@@ -173,26 +173,37 @@ test "a product's name can't run as a formula or drive the terminal" with scenar
   })
 }
 
-test "matches a plain model, in whatever order the rows come" (
-  planned: List<Fact>,
-  sales: List<Fact>,
-) with scenarios {
-  budget = model.as_budget(planned)
-  command = "budget sales --renames renames --rates rates"
+fn write_books(books: Books) {
+  for (name, contents) in books.files() { write_file(name, contents) }
+}
+
+test "matches a plain model, in whatever order the rows come" (generated: Books) with scenarios {
+  renames = if each(true, false) {
+    model.usual_renames + generated.renames
+  } else {
+    generated.renames
+  }
+
+  books = Books { ..generated, renames }.allowed()
+  command = "budget sales --renames renames --rates rates --currency {books.home.code}"
   with_tool(() => {
-    write_file("renames", model.renames_csv)
-    write_file("rates", model.rates_csv)
-    write_file("budget", model.budget_csv(budget))
-    write_file("sales", model.sales_csv(sales))
-    expect csv_rows("{command} --csv")[1..] == model.rows(budget, sales)
+    write_books(books)
+    expect csv_rows("{command} --csv")[1..] == books.rows()
 
     in_order = run_command(command)
     expect in_order.exit_code == 0
-    write_file("budget", model.budget_csv(budget.reversed()))
-    write_file("sales", model.sales_csv(sales.reversed()))
+    write_books(books.reversed())
     expect run_command(command) == in_order
   })
 }
+
+const rates_csv = """
+  period,currency,plan,actual
+  2026-Q1,EUR,1.085,1.101
+  2026-03,EUR,,1.005
+  2026-Q2,EUR,1.093,1.2
+  2026-04-01,EUR,,1.093
+  """
 
 type Input = budget | sales | renames | rates
 
@@ -202,8 +213,8 @@ test "a damaged file gives a report or a message, and never both" (
   new_byte: u8?,
 ) with scenarios {
   with_tool(() => {
-    write_file("renames", model.renames_csv)
-    write_file("rates", model.rates_csv)
+    write_file("renames", model.renames_csv(model.usual_renames))
+    write_file("rates", rates_csv)
     write_file("sales", "{sales_csv}\n2026-03-31,\"Older/x\",-1.5,-20.25,EUR\n")
     var contents = scenarios.read_file_bytes(input.name) else panic("it was just written")
     at = Int(position) % contents.size

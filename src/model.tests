@@ -6,51 +6,156 @@ pub table Name | path: Str {
   a_x          | "A/x"
   a_x_1        | "A/x/1"
   a_xy         | "A/xy"
+  a_dash       | "A-"
   b            | "B"
   b_z          | "B/z"
   older        | "Older"
+  old_family   | "Old"
   old_x        | "Old/x"
   moved        | "Old/moved"
 }
 
-pub const renames_csv = "old,new\nOld,A\nOlder,Old\nOld/moved,B/z\n"
+pub data Rename { from: Name, to: Name }
 
-table current(name: Name) -> Str {
-  :older => "A"
-  :old_x => "A/x"
-  :moved => "B/z"
-  else   => name.path
+// A chain, a renamed family and a product that left that family.
+pub const usual_renames: List<Rename> = [
+  Rename { from: :old_family, to: :a },
+  Rename { from: :older, to: :old_family },
+  Rename { from: :moved, to: :b_z },
+]
+
+pub fn renames_csv(renames: [Rename]) -> Text {
+  "old,new\n" + renames.map(rename => "{rename.from.path},{rename.to.path}\n").join("")
 }
 
-// The rates are the euro's, in thousandths of a dollar.
-pub table Day  | date: Str    | quarter: Str | plan_rate: Int | actual_rate: Int {
-  new_year     | "2026-01-01" | "2026-Q1"    | 1085           | 1101
-  end_of_march | "2026-03-31" | "2026-Q1"    | 1085           | 1005
-  april        | "2026-04-01" | "2026-Q2"    | 1093           | 1093
+fn is_within(path: Str, family: Str) -> Bool { "{path}/".starts_with("{family}/") }
+
+// Returns none for a loop.
+pub fn current(name: Name, renames: [Rename]) -> Text? {
+  var path = Text(name.path), used = List<Name>()
+  loop {
+    fitting = renames.filter(one => one.from != one.to and is_within(path, one.from.path))
+    rename = fitting.max_by(one => one.from.path.size) else return path
+    if used.has(rename.from) { return none }
+    used.push(rename.from)
+    path = "{rename.to.path}{path[rename.from.path.size..]}"
+  }
 }
 
-pub const rates_csv = """
-  period,currency,plan,actual
-  2026-Q1,EUR,1.085,1.101
-  2026-03,EUR,,1.005
-  2026-Q2,EUR,1.093,1.2
-  2026-04-01,EUR,,1.093
-  """
+pub fn has_two_new_names(renames: [Rename]) -> Bool {
+  changes = renames.filter(one => one.from != one.to)
+  changes.any(a => changes.any(b => a.from == b.from and a.to != b.to))
+}
 
-// A row of either file. Its units are in thousandths.
-pub data Fact { day: Day, name: Name, units: i16, cents: i32, in_euros: Bool }
-
-// Turns generated rows into a budget that's allowed: nothing is negative or given twice, and
-// revenue has units.
-pub fn as_budget(facts: [Fact]) -> List<Fact> {
-  var budget = List<Fact>(), seen = Set<Text>()
-  for fact in facts {
-    if not seen.add("{fact.day.quarter} {current(fact.name)} {fact.in_euros}") { continue }
-    is_priced = fact.units > 0 and fact.cents >= 0
-    budget.push(if is_priced { fact } else { Fact { ..fact, units: 0, cents: 0 } })
+// Leaves out each rename that would get the table, or one of the names, refused.
+fn allowed_renames(wanted: [Rename]) -> List<Rename> {
+  var renames = List<Rename>()
+  for rename in wanted {
+    tried = renames + [rename]
+    if not has_two_new_names(tried) and Name.all.all(name => current(name, tried) is not none) {
+      renames = tried
+    }
   }
 
-  budget
+  renames
+}
+
+pub table Currency | code: Str {
+  dollar           | "USD"
+  euro             | "EUR"
+  yen              | "JPY"
+}
+
+pub table Day  | date: Str    | quarter: Str {
+  new_year     | "2026-01-01" | "2026-Q1"
+  mid_march    | "2026-03-15" | "2026-Q1"
+  end_of_march | "2026-03-31" | "2026-Q1"
+  april        | "2026-04-01" | "2026-Q2"
+  next_year    | "2027-01-01" | "2027-Q1"
+}
+
+// What a rate is for: the plan, or else the quarter, month or date of some day.
+pub type Span = plan | quarter | month | date
+
+fn Day.period(self, span: Span) -> Str {
+  match span {
+    :plan | :quarter => @quarter
+    :month => @date[..7]
+    :date => @date
+  }
+}
+
+// The rate is 0.5, plus a number of thousandths, plus a little in its last places.
+pub data Quote { currency: Currency, day: Day, span: Span, thousandths: u16, last_places: u8 }
+
+const rate_of_one = 10_000_000_000
+
+fn Quote.rate(self) -> Int { (500 + Int(@thousandths)) * 10_000_000 + @last_places }
+
+fn Quote.is_for(self, currency: Currency, day: Day, span: Span) -> Bool {
+  @currency == currency and @span == span and @day.period(span) == day.period(span)
+}
+
+// Leaves out repeats, and adds a different rate for each quarter that still lacks one.
+fn allowed_quotes(wanted: [Quote], home: Currency) -> List<Quote> {
+  var offered = copy wanted, quotes = List<Quote>()
+  for currency in Currency.all {
+    for day in Day.all {
+      for span in [Span.plan, :quarter] {
+        thousandths = u16(311 * Int(currency) + 47 * Int(day) + 16 * Int(span) + 274)
+        offered.push(Quote { currency, day, span, thousandths, last_places: 0 })
+      }
+    }
+  }
+
+  for quote in offered {
+    is_repeat = quotes.any(earlier => earlier.is_for(quote.currency, quote.day, quote.span))
+    if quote.currency != home and not is_repeat { quotes.push(quote) }
+  }
+
+  quotes
+}
+
+// A row of the budget or the sales. Its units are in thousandths.
+pub data Fact { day: Day, name: Name, units: i16, cents: i32, currency: Currency }
+
+// The four files, and the report's currency.
+pub data Books {
+  home: Currency,
+  renames: List<Rename>,
+  quotes: List<Quote>,
+  budget: List<Fact>,
+  sales: List<Fact>,
+}
+
+// Turns generated books into ones that are allowed. In the budget, nothing is negative or given
+// twice, and revenue has units.
+pub fn Books.allowed(self) -> Books {
+  var books = Books {
+    ..self,
+    renames: allowed_renames(@renames),
+    quotes: allowed_quotes(@quotes, @home),
+    budget: [],
+  }
+
+  var seen = Set<Text>()
+  for fact in @budget {
+    if not seen.add("{fact.day.quarter} {books.path_of(fact)} {fact.currency.code}") { continue }
+    is_priced = fact.units > 0 and fact.cents >= 0
+    books.budget.push(if is_priced { fact } else { Fact { ..fact, units: 0, cents: 0 } })
+  }
+
+  books
+}
+
+pub fn Books.reversed(self) -> Books {
+  Books {
+    home: @home,
+    renames: @renames.reversed(),
+    quotes: @quotes.reversed(),
+    budget: @budget.reversed(),
+    sales: @sales.reversed(),
+  }
 }
 
 fn dollars(cents: Int) -> Text {
@@ -58,18 +163,24 @@ fn dollars(cents: Int) -> Text {
 }
 
 fn Fact.cells(self) -> Text {
-  currency = if @in_euros { "EUR" } else { "USD" }
-  "{@name.path},{(F64(@units) / 1000.0).to_fixed(3)},{dollars(@cents)},{currency}\n"
+  "{@name.path},{(F64(@units) / 1000.0).to_fixed(3)},{dollars(@cents)},{@currency.code}\n"
 }
 
-pub fn budget_csv(budget: [Fact]) -> Text {
-  lines = budget.map(row => "{row.day.quarter},{row.cells()}")
-  "quarter,product,units,revenue,currency\n{lines.join("")}"
+fn Quote.cells(self) -> Text {
+  rate = "{@rate() / rate_of_one}.{(@rate() % rate_of_one).zero_pad(10)}"
+  "{@day.period(@span)},{@currency.code},{if @span == :plan { "{rate}," } else { ",{rate}" }}\n"
 }
 
-pub fn sales_csv(sales: [Fact]) -> Text {
-  lines = sales.map(row => "{row.day.date},{row.cells()}")
-  "date,product,units,revenue,currency\n{lines.join("")}"
+// Each file's name and contents.
+pub fn Books.files(self) -> List<(Text, Text)> {
+  planned = @budget.map(row => "{row.day.quarter},{row.cells()}").join("")
+  sold = @sales.map(row => "{row.day.date},{row.cells()}").join("")
+  [
+    ("budget", "quarter,product,units,revenue,currency\n{planned}"),
+    ("sales", "date,product,units,revenue,currency\n{sold}"),
+    ("renames", renames_csv(@renames)),
+    ("rates", "period,currency,plan,actual\n{@quotes.map(quote => quote.cells()).join("")}"),
+  ]
 }
 
 // Divides, and rounds a half away from zero.
@@ -77,51 +188,82 @@ fn nearest(top: i128, bottom: i128) -> Int {
   Int(top.sign() * ((2 * top.abs() + bottom) / (2 * bottom)))
 }
 
-fn units_of(facts: [Fact]) -> Int { facts.sum(fact => Int(fact.units)) }
-
-// In thousandths of a cent.
-fn Fact.at_rate(self, rate: Int) -> Int {
-  Int(@cents) * if @in_euros { rate } else { 1000 }
+fn Books.path_of(self, fact: Fact) -> Text {
+  current(fact.name, @renames) else panic("allowed books have no loop")
 }
 
-fn at_plan_rates(facts: [Fact]) -> i128 { facts.sum(fact => fact.at_rate(fact.day.plan_rate)) }
+// The revenue at the first of these kinds of rate that's given, with `rate_of_one` to the cent.
+fn Books.converted(self, fact: Fact, spans: [Span]) -> i128 {
+  if fact.currency == @home { return i128(fact.cents) * rate_of_one }
+  for span in spans {
+    if @quotes.first_where(one => one.is_for(fact.currency, fact.day, span)) is some(quote) {
+      return i128(fact.cents) * quote.rate()
+    }
+  }
 
-fn worth(units: Int, plan: [Fact]) -> Int {
-  nearest(at_plan_rates(plan) * units, units_of(plan) * 1000)
+  panic("allowed books have every rate")
 }
 
-fn is_within(path: Str, family: Str) -> Bool { "{path}/".starts_with("{family}/") }
+// A row under its current name, in the report's currency.
+data Converted { path: Text, units: Int, at_plan_rate: i128, actual: Int }
 
-fn rows_of(path: Str, budget: [Fact]) -> List<Fact> {
-  budget.filter(row => current(row.name) == path)
+fn Books.in_quarter(self, facts: [Fact], quarter: Str) -> List<Converted> {
+  facts.filter(fact => fact.day.quarter == quarter).map(fact => Converted {
+    path: @path_of(fact),
+    units: fact.units,
+    at_plan_rate: @converted(fact, [:plan]),
+    actual: nearest(@converted(fact, [:date, :month, :quarter]), rate_of_one),
+  })
+}
+
+fn units_of(facts: [Converted]) -> Int { facts.sum(fact => fact.units) }
+
+fn at_plan_rates(facts: [Converted]) -> i128 { facts.sum(fact => fact.at_plan_rate) }
+
+fn worth(units: Int, plan: [Converted]) -> Int {
+  nearest(at_plan_rates(plan) * units, i128(units_of(plan)) * rate_of_one)
+}
+
+fn rows_of(path: Str, budget: [Converted]) -> List<Converted> {
+  budget.filter(row => row.path == path)
 }
 
 // The path that a sale is reported under, given its quarter's budget.
-fn home_of(sale: Fact, budget: [Fact]) -> Text {
-  own = current(sale.name)
-  paths = budget.map(row => Text(current(row.name))).filter(path => is_within(own, path))
-  longest = paths.max_by(path => path.size) else return own
-  if units_of(rows_of(longest, budget)) > 0 { longest } else { own }
+fn home_of(sale: Converted, budget: [Converted]) -> Text {
+  covering = budget.filter(row => is_within(sale.path, row.path))
+  longest = covering.max_by(row => row.path.size) else return sale.path
+  if units_of(rows_of(longest.path, budget)) > 0 { longest.path } else { sale.path }
 }
 
 // `figures` are the plan, price, volume, mix, exchange, unplanned and actual.
 data Leaf { kind: Text, path: Text, figures: List<Int> }
 
-fn leaf(path: Str, budget: [Fact], all_sales: [Fact]) -> Leaf? {
+fn leaf(path: Str, budget: [Converted], all_sales: [Converted]) -> Leaf? {
   line = rows_of(path, budget)
   sales = all_sales.filter(sale => home_of(sale, budget) == path)
-  actual = sales.sum(sale => nearest(sale.at_rate(sale.day.actual_rate), 1000))
+  actual = sales.sum(sale => sale.actual)
   if units_of(line) == 0 {
     if sales.is_empty() { return none }
     return Leaf { kind: "unplanned", path, figures: [0, 0, 0, 0, 0, actual, actual] }
   }
 
-  plan = nearest(at_plan_rates(line), 1000)
-  steady = nearest(at_plan_rates(sales), 1000)
+  plan = nearest(at_plan_rates(line), rate_of_one)
+  steady = nearest(at_plan_rates(sales), rate_of_one)
   price = steady - worth(units_of(sales), line)
   volume = worth(units_of(sales), budget) - worth(units_of(line), budget)
   mix = steady - price - volume - plan
   Leaf { kind: "line", path, figures: [plan, price, volume, mix, actual - steady, 0, actual] }
+}
+
+// The paths of these rows and of all their families, in the report's order.
+fn paths_of(facts: [Converted]) -> List<Text> {
+  var paths = Set<List<Text>>()
+  for fact in facts {
+    parts = fact.path.split('/').map(part => Text(part))
+    for count in 1..=parts.size { paths.add(copy parts[..count]) }
+  }
+
+  paths.keys().sorted().map(parts => parts.join("/"))
 }
 
 fn row_text(subject: Str, leaves: [Leaf]) -> Text {
@@ -130,12 +272,12 @@ fn row_text(subject: Str, leaves: [Leaf]) -> Text {
 }
 
 // The rows that --csv should print after its header.
-pub fn rows(budget: [Fact], sales: [Fact]) -> List<Text> {
+pub fn Books.rows(self) -> List<Text> {
   var lines = List<Text>(), everything = List<Leaf>()
-  paths = Set.of(Name.all.map(name => Text(current(name)))).keys().sorted()
-  for quarter in ["2026-Q1", "2026-Q2"] {
-    planned = budget.filter(row => row.day.quarter == quarter)
-    sold = sales.filter(row => row.day.quarter == quarter)
+  for quarter in ["2026-Q1", "2026-Q2", "2027-Q1"] {
+    planned = @in_quarter(@budget, quarter)
+    sold = @in_quarter(@sales, quarter)
+    paths = paths_of(planned + sold)
     leaves = paths.filter_map(path => leaf(path, planned, sold))
     if not leaves.is_empty() { lines.push(row_text("quarter,{quarter},", leaves)) }
     for path in paths {
