@@ -1,7 +1,8 @@
 // These tests run the real main on a simulated machine.
 import csv
 import server/scenarios { CommandResult, run_command, write_file }
-import ./model { Books }
+import ./model { Books, Day }
+import ./text_model
 
 const budget_csv = """
   quarter,product,units,revenue,currency
@@ -173,6 +174,10 @@ test "a product's name can't run as a formula or drive the terminal" with scenar
   })
 }
 
+fn command_for(books: Books) -> Text {
+  "budget sales --renames renames --rates rates --currency {books.home.code}"
+}
+
 fn write_books(books: Books) {
   for (name, contents) in books.files() { write_file(name, contents) }
 }
@@ -185,15 +190,45 @@ test "matches a plain model, in whatever order the rows come" (generated: Books)
   }
 
   books = Books { ..generated, renames }.allowed()
-  command = "budget sales --renames renames --rates rates --currency {books.home.code}"
+  command = command_for(books)
+  rows = books.rows([])
   with_tool(() => {
     write_books(books)
-    expect csv_rows("{command} --csv")[1..] == books.rows()
+    expect csv_rows("{command} --csv")[1..] == rows.map(row => row.csv_text())
 
     in_order = run_command(command)
-    expect in_order.exit_code == 0
+    expect in_order == CommandResult { stdout: text_model.report(rows, books.home.code, 5, none) }
     write_books(books.reversed())
     expect run_command(command) == in_order
+  })
+}
+
+type Depth = Int where 0 <= it <= 4
+
+test "matches a plain model with any options" (
+  generated: Books,
+  top: u8,
+  depth: Depth?,
+  days: List<Day>,
+) with scenarios {
+  books = generated.allowed()
+  quarters = days.first_items(2).map(day => Text(day.quarter))
+  var command = "{command_for(books)} --top {top}"
+  if depth is some(levels) { command.add(" --depth {levels}") }
+  for quarter in quarters { command.add(" --quarter {quarter}") }
+
+  rows = books.rows(quarters)
+  with_tool(() => {
+    write_books(books)
+    if quarters.first_where(quarter => not rows.any(row => row.quarter == quarter)) is some(empty) {
+      expect run_command(command) == refused(1, "{empty} has no budget and no sales")
+      return
+    }
+
+    expect run_command(command)
+      == CommandResult { stdout: text_model.report(rows, books.home.code, top, depth) }
+    expect csv_rows("{command} --csv")[1..]
+      == rows.filter(row => row.is_shown(depth)).map(row => row.csv_text())
   })
 }
 

@@ -158,7 +158,7 @@ pub fn Books.reversed(self) -> Books {
   }
 }
 
-fn dollars(cents: Int) -> Text {
+pub fn dollars(cents: Int) -> Text {
   "{if cents < 0 { "-" } else { "" }}{cents.abs() / 100}.{(cents.abs() % 100).zero_pad(2)}"
 }
 
@@ -184,7 +184,7 @@ pub fn Books.files(self) -> List<(Text, Text)> {
 }
 
 // Divides, and rounds a half away from zero.
-fn nearest(top: i128, bottom: i128) -> Int {
+pub fn nearest(top: i128, bottom: i128) -> Int {
   Int(top.sign() * ((2 * top.abs() + bottom) / (2 * bottom)))
 }
 
@@ -235,24 +235,37 @@ fn home_of(sale: Converted, budget: [Converted]) -> Text {
   if units_of(rows_of(longest.path, budget)) > 0 { longest.path } else { sale.path }
 }
 
-// `figures` are the plan, price, volume, mix, exchange, unplanned and actual.
-data Leaf { kind: Text, path: Text, figures: List<Int> }
+// A budget line, or a product with no budget. `figures` are the plan, price, volume, mix, exchange,
+// unplanned and actual.
+pub data Leaf {
+  kind: Text,
+  path: Text,
+  figures: List<Int>,
+  planned_units: Int = 0,
+  sold_units: Int,
+  at_plan_price: Int = 0,
+  at_plan_rate: Int = 0,
+}
 
 fn leaf(path: Str, budget: [Converted], all_sales: [Converted]) -> Leaf? {
   line = rows_of(path, budget)
   sales = all_sales.filter(sale => home_of(sale, budget) == path)
   actual = sales.sum(sale => sale.actual)
-  if units_of(line) == 0 {
+  sold_units = units_of(sales)
+  planned_units = units_of(line)
+  if planned_units == 0 {
     if sales.is_empty() { return none }
-    return Leaf { kind: "unplanned", path, figures: [0, 0, 0, 0, 0, actual, actual] }
+    return Leaf { kind: "unplanned", path, figures: [0, 0, 0, 0, 0, actual, actual], sold_units }
   }
 
   plan = nearest(at_plan_rates(line), rate_of_one)
-  steady = nearest(at_plan_rates(sales), rate_of_one)
-  price = steady - worth(units_of(sales), line)
-  volume = worth(units_of(sales), budget) - worth(units_of(line), budget)
-  mix = steady - price - volume - plan
-  Leaf { kind: "line", path, figures: [plan, price, volume, mix, actual - steady, 0, actual] }
+  at_plan_rate = nearest(at_plan_rates(sales), rate_of_one)
+  at_plan_price = worth(sold_units, line)
+  price = at_plan_rate - at_plan_price
+  volume = worth(sold_units, budget) - worth(planned_units, budget)
+  mix = at_plan_price - volume - plan
+  figures: List<Int> = [plan, price, volume, mix, actual - at_plan_rate, 0, actual]
+  Leaf { kind: "line", path, figures, planned_units, sold_units, at_plan_price, at_plan_rate }
 }
 
 // The paths of these rows and of all their families, in the report's order.
@@ -266,34 +279,50 @@ fn paths_of(facts: [Converted]) -> List<Text> {
   paths.keys().sorted().map(parts => parts.join("/"))
 }
 
-fn row_text(subject: Str, leaves: [Leaf]) -> Text {
-  sums = List.filled_by(7, at => leaves.sum(one => one.figures[at]))
-  "{subject},{sums.map(cents => dollars(cents)).join(",")},{dollars(sums[6] - sums[0])}"
+// A row of the table. The total is at level 0, and the quarters are at level 1.
+pub data Row { kind: Text, quarter: Text = "", path: Text = "", level: Int, leaves: List<Leaf> }
+
+// The sums of the leaves' figures, and then the gap.
+pub fn Row.figures(self) -> List<Int> {
+  sums = List.filled_by(7, at => @leaves.sum(one => one.figures[at]))
+  sums + [sums[6] - sums[0]]
 }
 
-// The rows that --csv should print after its header.
-pub fn Books.rows(self) -> List<Text> {
-  var lines = List<Text>(), everything = List<Leaf>()
+pub fn Row.csv_text(self) -> Text {
+  "{@kind},{@quarter},{@path},{@figures().map(cents => dollars(cents)).join(",")}"
+}
+
+pub fn Row.is_shown(self, depth: Int?) -> Bool { @level <= (depth else @level) + 1 }
+
+// The whole table for these quarters, or for all of them if none is given.
+pub fn Books.rows(self, chosen: [Text]) -> List<Row> {
+  var rows = List<Row>(), everything = List<Leaf>()
   for quarter in ["2026-Q1", "2026-Q2", "2027-Q1"] {
+    if not chosen.is_empty() and not chosen.has(quarter) { continue }
     planned = @in_quarter(@budget, quarter)
     sold = @in_quarter(@sales, quarter)
     paths = paths_of(planned + sold)
     leaves = paths.filter_map(path => leaf(path, planned, sold))
-    if not leaves.is_empty() { lines.push(row_text("quarter,{quarter},", leaves)) }
+    if not leaves.is_empty() {
+      rows.push(Row { kind: "quarter", quarter, level: 1, leaves })
+    }
+
     for path in paths {
+      var level = path.count("/") + 2
       inside = leaves.filter(one => is_within(one.path, path))
       if inside.any(one => one.path != path) {
-        lines.push(row_text("family,{quarter},{path}", inside))
+        rows.push(Row { kind: "family", quarter, path, level, leaves: inside })
+        level += 1
       }
 
-      for one in inside {
-        if one.path == path { lines.push(row_text("{one.kind},{quarter},{path}", [one])) }
+      if inside.first_where(one => one.path == path) is some(own) {
+        rows.push(Row { kind: own.kind, quarter, path, level, leaves: [own] })
       }
     }
 
     everything.extend(leaves)
   }
 
-  lines.insert(0, row_text("total,,", everything))
-  lines
+  rows.insert(0, Row { kind: "total", level: 0, leaves: everything })
+  rows
 }

@@ -1,0 +1,148 @@
+// Writes the model's table as the report that a person reads. It shares no code with the program.
+import ./model { Leaf, Row }
+
+// Writes a count of tenths, hundredths or thousandths, without its sign.
+fn number(count: Int, scale: Int) -> Text {
+  "{(count.abs() / scale).with_commas()}.{"{scale + count.abs() % scale}"[1..]}"
+}
+
+fn amount(cents: Int) -> Text { "{if cents < 0 { "-" } else { "" }}{number(cents, 100)}" }
+
+fn change(cents: Int) -> Text { "{if cents > 0 { "+" } else { "" }}{amount(cents)}" }
+
+fn units(thousandths: Int) -> Text {
+  var text = number(thousandths, 1000)
+  while text.ends_with("0") { _ = text.pop() }
+  "{if thousandths < 0 { "-" } else { "" }}{text.trim_suffix(".")}"
+}
+
+fn percent(part: Int, whole: Int) -> Text {
+  "{number(model.nearest(i128(part) * 1000, whole), 10)}%"
+}
+
+// `sides` has < for each column that's aligned left, and > for each that's aligned right.
+fn aligned(rows: [List<Text>], sides: Str) -> Text {
+  var text = ""
+  for row in rows {
+    var cells = List<Text>()
+    for at, cell in row {
+      width = rows.filter_map(other => other.get(at)?.size).max() else never
+      cells.push(if sides[at] == '<' { cell.pad_end(width) } else { cell.pad_start(width) })
+    }
+
+    text.add("{cells.join("  ").trim_end()}\n")
+  }
+
+  text
+}
+
+fn headline(total: Row, currency: Str) -> Text {
+  [plan, _, _, _, _, _, actual, gap] = total.figures() else panic("a row has eight figures")
+  if gap == 0 {
+    return "Revenue met plan exactly, at {amount(actual)} {currency}.\n"
+  }
+
+  verb = if actual > plan { "beat" } else { "missed" }
+  share = if plan > 0 { " ({percent(gap, plan)})" } else { "" }
+  "Revenue {verb} plan by {amount(gap.abs())} {currency}{share}.\n"
+}
+
+fn idle_note(rows: [Row]) -> Text {
+  idle = rows.filter(
+    row => row.kind == "quarter"
+      and row.leaves.any(leaf => leaf.kind == "line")
+      and row.leaves.all(leaf => leaf.sold_units == 0 and leaf.figures[6] == 0)
+  )
+  if idle.is_empty() { return "" }
+  names = idle.map(row => row.quarter).join(", ")
+  "Nothing was sold in {names}. --quarter chooses the quarters to report on.\n"
+}
+
+fn walk(total: Row) -> Text {
+  figures = total.figures()
+  rows: List<List<Text>> = [
+    ["Planned revenue", amount(figures[0])],
+    ["  Price", change(figures[1])],
+    ["  Volume", change(figures[2])],
+    ["  Product mix", change(figures[3])],
+    ["  Exchange rate", change(figures[4])],
+    ["  Unplanned products", change(figures[5])],
+    ["Actual revenue", amount(figures[6])],
+  ]
+
+  aligned(rows, "<>")
+}
+
+fn compared(value: Int, base: Int, what: Str) -> Text {
+  if base <= 0 { return "" }
+  "{percent(value - base, base)} {if value > base { "above" } else { "below" }} {what}"
+}
+
+data Cause { title: Text, cents: Int, place: Text, reason: Text }
+
+fn causes_of(leaf: Leaf, place: Str) -> List<Cause> {
+  [_, price, volume, mix, exchange, unplanned, actual] =
+    leaf.figures else panic("a leaf has seven figures")
+  sold = "sold {units(leaf.sold_units)}"
+  charged = compared(leaf.at_plan_rate, leaf.at_plan_price, "the planned price")
+  counted =
+    "{sold}, planned {units(leaf.planned_units)} (volume {change(volume)}, mix {change(mix)})"
+  converted = compared(actual, leaf.at_plan_rate, "the plan's rates")
+  [
+    Cause { title: "Price", cents: price, place, reason: charged },
+    Cause { title: "Volume and mix", cents: volume + mix, place, reason: counted },
+    Cause { title: "Exchange rate", cents: exchange, place, reason: converted },
+    Cause { title: "Unplanned product", cents: unplanned, place, reason: "{sold}, with no budget" },
+  ]
+}
+
+// Causes of the same size stay in the table's order.
+fn largest_causes(rows: [Row], top: Int) -> Text {
+  var left = rows
+    .filter(row => row.kind == "line" or row.kind == "unplanned")
+    .flat_map(row => causes_of(row.leaves[0], "{row.quarter} {row.path}"))
+    .filter(cause => cause.cents != 0)
+  if top == 0 or left.is_empty() { return "" }
+
+  var lines = List<List<Text>>()
+  while lines.size < top and left.find_min_by(cause => -cause.cents.abs()) is some(at) {
+    cause = left.remove(at)
+    lines.push(["  {change(cause.cents)}", cause.title, cause.place, cause.reason])
+  }
+
+  if not left.is_empty() {
+    noun = if left.size == 1 { "cause" } else { "causes" }
+    lines.push(["  {change(left.sum(cause => cause.cents))}", "{left.size} other {noun}"])
+  }
+
+  "Largest causes\n{aligned(lines, "><<<")}\n"
+}
+
+fn label(row: Row, rows: [Row]) -> Text {
+  if row.kind == "total" { return "Total" }
+  if row.kind == "quarter" { return row.quarter }
+  name = row.path.split('/').last() else never
+  if row.kind == "family" { return name }
+  has_family =
+    rows.any(other => (other.kind, other.quarter, other.path) == ("family", row.quarter, row.path))
+  suffix = if row.kind == "unplanned" { " (unplanned)" } else { "" }
+  "{if has_family { "Other " } else { "" }}{name}{suffix}"
+}
+
+fn nested_table(rows: [Row], depth: Int?) -> Text {
+  var lines: List<List<Text>> = [
+    ["", "Plan", "Price", "Volume", "Mix", "Exchange", "Unplanned", "Actual", "Gap"],
+  ]
+  for row in rows.filter(row => row.is_shown(depth)) {
+    lines.push(
+      ["  ".repeat(row.level) + label(row, rows)] + row.figures().map(cents => amount(cents))
+    )
+  }
+
+  aligned(lines, "<>>>>>>>>")
+}
+
+pub fn report(rows: [Row], currency: Str, top: Int, depth: Int?) -> Text {
+  "{headline(rows[0], currency)}{idle_note(rows)}\n{walk(rows[0])}\n"
+    + "{largest_causes(rows, top)}{nested_table(rows, depth)}"
+}
