@@ -45,6 +45,19 @@ test "a cell that can't be read is refused with its line" {
     == "line 2: revenue must be a number with at most 2 decimal places"
 }
 
+test "a file that could hide rows or figures is refused" {
+  header = "quarter,product,units,revenue,currency"
+  row = "2026-Q1,A,1,1,USD"
+  expect budget_mistake("{header},Revenue\n{row},2\n") == "line 1: two columns have the same name"
+  expect budget_mistake("{header},note\r{row},x\r") == "line 1: a CR isn't followed by an LF"
+  expect budget_mistake("{header},note\n{row},\"x\n{row},y\n") == "line 2: a quote isn't closed"
+}
+
+test "the rows after an empty one are still read" {
+  expect budget_mistake("quarter,product,units,revenue,currency\n,,,,\n\n2026-Q5,A,1,1,USD\n")
+    == "line 4: quarter must be a quarter, such as 2026-Q1"
+}
+
 test "a budget line needs a price, and is only given once" {
   expect row_mistake(each("2026-Q1,A,-1,1", "2026-Q1,A,1,-1"))
     == "line 2: a budget's units and revenue can't be negative"

@@ -264,3 +264,57 @@ test "a damaged file gives a report or a message, and never both" (
     ) | (1, true, false)
   })
 }
+
+// Two good rows for each file.
+table good_lines(input: Input) -> [Str; 3] {
+  :budget  => ["quarter,product,units,revenue,currency", "2026-Q1,A,1,5,USD", "2026-Q2,A,1,5,USD"]
+  :sales   => ["date,product,units,revenue,currency", "2026-01-05,A,1,5,USD", "2026-04-05,A,1,5,USD"]
+  :renames => ["old,new", "B,A", "C,A"]
+  :rates   => ["period,currency,plan,actual", "2026-Q1,EUR,1,2", "2026-Q2,EUR,1,2"]
+}
+
+// Each way to make one cell of a row unreadable.
+fn spoiled_rows(row: Str, input: Input) -> List<Text> {
+  cells: List<Text> = row.split(',').map(cell => Text(cell))
+  var rows = List<Text>()
+  for at, cell in cells {
+    var replacements: List<List<Text>> = [["/"], ["{cell}\""], [], [cell, cell]]
+    may_be_empty = input == :rates and at >= 2
+    if not may_be_empty { replacements.push([""]) }
+    for replacement in replacements {
+      rows.push((cells[..at] + replacement + cells[at + 1..]).join(","))
+    }
+  }
+
+  rows
+}
+
+test "an unreadable cell in any row stops the report, even outside --quarter" with scenarios {
+  input = each(Input.all)
+  at = each(1, 2)
+  command = "budget sales --renames renames --rates rates --quarter 2026-Q1"
+  with_tool(() => {
+    for file in Input.all { write_file(file.name, good_lines(file).join("\n")) }
+    expect run_command(command).exit_code == 0
+    var lines = good_lines(input).map(line => Text(line))
+    for row in spoiled_rows(good_lines(input)[at], input) {
+      lines[at] = row
+      write_file(input.name, lines.join("\n"))
+      outcome = run_command(command)
+      expect (outcome.exit_code, outcome.stdout) == (1, "")
+      expect outcome.stderr.starts_with("revenue-gap: {input.name}: line {at + 1}: ")
+    }
+  })
+}
+
+test "a sale is refused, and not guessed at, if it lacks either rate" with scenarios {
+  with_tool(() => {
+    write_file("sales", "{sales_csv}\n2026-01-05,Bikes,1,5,EUR")
+    write_file("rates", "period,currency,plan,actual\n2026-Q1,EUR,,2\n2026-Q2,EUR,1,2\n")
+    expect run_command("budget sales --rates rates")
+      == refused(1, "sales: line 5: --rates has no plan rate from EUR to USD for 2026-Q1")
+    write_file("rates", "period,currency,plan,actual\n2026-Q1,EUR,2,\n2026-02,EUR,,2\n")
+    expect run_command("budget sales --rates rates")
+      == refused(1, "sales: line 5: --rates has no actual rate from EUR to USD for 2026-01-05")
+  })
+}
