@@ -83,18 +83,7 @@ fn rank(entries: [Entry]) -> List<Cause> {
 fn sort_largest_first(edit causes: List<Cause>) {
   claim is_permutation(causes, old causes) and is_largest_first(causes)
 
-  prove is_strict_weak_order(causes, (a, b) => a.comes_before(b)) by {
-    prove every a in causes {
-      every b in causes {
-        every c in causes {
-          not (a.comes_before(b) and b.comes_before(a))
-            and (not a.comes_before(c) or a.comes_before(b) or b.comes_before(c))
-        }
-      }
-    } by {
-      ranking_is_an_order(a, b, c)
-    }
-  }
+  prove is_strict_weak_order(causes, (a, b) => a.comes_before(b))
 
   causes.sort_with((a, b) => a.comes_before(b))
 }
@@ -127,9 +116,4 @@ fn Cause.comes_before(self, other: Cause) -> Bool {
   size = @cents.abs()
   other_size = other.cents.abs()
   if size != other_size { size > other_size } else { @entry.scope < other.entry.scope }
-}
-
-proof fn ranking_is_an_order(a: Cause, b: Cause, c: Cause) {
-  claim not (a.comes_before(b) and b.comes_before(a))
-  claim not a.comes_before(c) or a.comes_before(b) or b.comes_before(c)
 }

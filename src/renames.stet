@@ -36,10 +36,6 @@ fn Renames.renamed_part(self, name: Product) -> Product? {
   claim if result is none { @is_current(name) }
 
   for depth in reverse 1..name.path.size + 1 {
-    invariant every old_name, _ in @new_names {
-      if product.covers(old_name, name) { old_name.path.size < depth }
-    }
-
     family = name.family(depth)
     if @new_names.has(family) { return family }
   }
@@ -142,7 +138,6 @@ pub proof fn both_family_names_agree(
   }
 
   most = renames.new_names.size
-  step_uses(renames, old_name.path, family)
   first_step(renames, old_name.path, most)
   if renames.current_name(old_name) returns by_old {
     stays_current(renames, old_name.path, most, most + 1, by_old)

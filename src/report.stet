@@ -125,12 +125,12 @@ fn nest(entries: [Entry], depth: Size) -> List<Row> {
       invariant start < end <= entries.size
       invariant end == start + 1 or are_together(first.scope, entries[end - 1].scope, depth)
 
-      proof same_heading(entries, start, end, depth)
+      proof later_entry_is_deeper(entries, start, end, depth)
       end += 1
     }
 
     prove is_boundary(entries, end, depth) by {
-      if end < entries.size { same_heading(entries, start, end, depth) }
+      if end < entries.size { later_entry_is_deeper(entries, start, end, depth) }
     }
 
     is_alone = end == start + 1 and first.scope.product.path.size == depth

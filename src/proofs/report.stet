@@ -34,18 +34,17 @@ spec fn is_boundary(entries: [Entry], at: Int, depth: Int) -> Bool {
   at <= 0 or at >= entries.size or not are_together(entries[at - 1].scope, entries[at].scope, depth)
 }
 
+// Whatever sorts between two of a family's members is a member too.
 proof fn between_is_together(a: Scope, b: Scope, c: Scope, depth: Size) {
   claim if a <= b and b <= c and are_together(a, c, depth) {
     are_together(a, b, depth) and are_together(b, c, depth)
   }
 }
 
-proof fn same_heading(entries: [Entry], start: Int, end: Int, depth: Size) {
+// Only the first entry under a row can be that row's own.
+proof fn later_entry_is_deeper(entries: [Entry], start: Int, end: Int, depth: Size) {
   require can_be_nested(entries, depth), 0 <= start < end < entries.size
   claim entries[end].scope.product.path.size >= depth
-
-  prove entries[start].scope < entries[end].scope
-  prove depth == 0 or are_together(entries[start].scope, entries[end].scope, depth - 1)
 }
 
 proof fn filter_is_run(entries: [Entry], start: Int, end: Int, subject: Subject) {
@@ -62,21 +61,17 @@ proof fn run_is_a_group(entries: [Entry], start: Int, end: Int, depth: Size, gro
   claim entries_in(group, entries) == entries[start..end]
   claim can_be_nested(entries[start..end], depth + 1)
 
-  first = entries[start].scope
+  // A member outside the run would pull the entry just past that boundary into the family too.
   prove every at, entry in entries {
-    are_together(first, entry.scope, depth) == (start <= at < end)
+    are_together(entries[start].scope, entry.scope, depth) == (start <= at < end)
   } by {
     if at < start {
-      between_is_together(entry.scope, entries[start - 1].scope, first, depth)
+      between_is_together(entry.scope, entries[start - 1].scope, entries[start].scope, depth)
     } else if at < end {
-      between_is_together(first, entry.scope, entries[end - 1].scope, depth)
+      between_is_together(entries[start].scope, entry.scope, entries[end - 1].scope, depth)
     } else {
-      between_is_together(first, entries[end].scope, entry.scope, depth)
+      between_is_together(entries[start].scope, entries[end].scope, entry.scope, depth)
     }
-  }
-
-  prove every entry in entries {
-    group.includes(entry.scope) == are_together(first, entry.scope, depth)
   }
 
   filter_is_run(entries, start, end, group)
@@ -88,5 +83,4 @@ proof fn entry_is_alone(entries: [Entry], at: Int) {
   claim entries_in(:unplanned(entries[at].scope), entries) == [entries[at]]
 
   filter_is_run(entries, at, at + 1, :line(entries[at].scope))
-  filter_is_run(entries, at, at + 1, :unplanned(entries[at].scope))
 }
