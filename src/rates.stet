@@ -27,6 +27,9 @@ pub type Rates {
   // No conversion wipes out an amount, or changes its sign.
   claim every _, rate in @plan { rate > 0 }
   claim every _, rate in @actual { rate > 0 }
+  // A table that converts to some other currency isn't accepted.
+  claim every key, rate in @plan { key.0 != @home or rate == 1 }
+  claim every key, rate in @actual { key.0 != @home or rate == 1 }
 
 // `home` is the report's currency.
 pub fn Rates.new(home: Currency) -> Rates { Rates { home } }

@@ -31,6 +31,16 @@ test "a rate that can't be right is refused" {
   }
 }
 
+test "the report's own currency may be listed, but only at 1" {
+  var rates = Rates.new(euros)
+  expect rates.add_actual(euros, when("2026-Q1"), each(0.9, 1.1)) fails Refusal {
+    reason: "the report is in EUR, so its rate must be 1. See --currency",
+  }
+
+  expect rates.add_plan(euros, when("2026-Q1"), 1) succeeds
+  expect rates.add_actual(euros, when("2026-Q1"), 1) succeeds
+}
+
 test "a period has one rate of each kind" {
   var rates = Rates.new(Currency.dollars())
   rates.add_plan(euros, when("2026-Q1"), 1.1)
