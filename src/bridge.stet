@@ -17,6 +17,10 @@ pub fn Plan.plus(self, other: Plan) -> Plan {
 }
 
 pub fn Sold.plus(self, other: Sold) -> Sold {
+  // `Ledger.post` makes its claim in terms of this function, and so wouldn't notice a slip here.
+  claim result.units == @units + other.units and result.actual == @actual + other.actual
+  claim result.at_plan_rate == @at_plan_rate + other.at_plan_rate
+
   Sold {
     units: @units + other.units,
     at_plan_rate: @at_plan_rate + other.at_plan_rate,
@@ -64,6 +68,14 @@ pub fn Bridge.get(self, column: Column) -> Cents {
     :unplanned => @unplanned
     :actual => @actual
   }
+}
+
+// The table's claims read its figures through `get`, and so wouldn't notice two swapped columns.
+pub proof fn columns_are_not_swapped(bridge: Bridge) {
+  claim bridge.get(:plan) == bridge.plan and bridge.get(:actual) == bridge.actual
+  claim bridge.get(:price) == bridge.price and bridge.get(:exchange) == bridge.exchange
+  claim bridge.get(:volume) == bridge.volume and bridge.get(:mix) == bridge.mix
+  claim bridge.get(:unplanned) == bridge.unplanned
 }
 
 pub fn Bridge.gap(self) -> Cents {
