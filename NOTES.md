@@ -34,6 +34,8 @@
 - A sale with revenue and no units, such as a rebate, is a price effect on its budget line.
 - A product's own rename comes before its family's. Two new names for one product are refused. So is
   a loop, which is any chain that uses one rename twice, as renaming `A` to `A/Classic` does.
+- A rename only matches the name that it's written with. Given `A` to `B` and `A/x` to `C`, a sale of
+  `B/x` stays `B/x`, unless the table renames that too.
 - A product that's renamed into another family counts against that family's budget.
 - A rate must be above zero and given once, and the report's own currency can only have the rate 1.
 - Each sale's actual revenue is rounded to the cent, with halves going away from zero. The other
