@@ -129,6 +129,17 @@ test "many small foreign sales at the planned price have no price effect" {
   expect (bridge.price, bridge.exchange, bridge.actual) == (0, 1_199_000 - 1_083_915, 1_199_000)
 }
 
+test "many small foreign sales at the planned rate have no exchange effect" {
+  rates = read_rates("period,currency,plan,actual\n2026-Q1,JPY,0.0067,0.0067\n", Currency.dollars())
+  steady = Lookups { ..lookups(), rates }
+  text = "quarter,product,units,revenue,currency\n2026-Q1,A,1000,120000,JPY\n"
+  var ledger = Ledger.new(read_budget(text, steady))
+  sales = "date,product,units,revenue,currency\n" + "2026-01-05,A,1,120,JPY\n".repeat(1000)
+  post_sales(edit ledger, sales, steady)
+  bridge = ledger.entries()[0].bridge
+  expect (bridge.exchange, bridge.gap()) == (0, 0)
+}
+
 test "revenue that's too large to convert is refused" {
   text = "quarter,product,units,revenue,currency\n2026-Q1,A,1,90000000000000000,EUR\n"
   expect budget_mistake(text) == "line 2: revenue is too large to convert"
