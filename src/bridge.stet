@@ -7,6 +7,9 @@ pub data Plan { units: MilliUnits = 0, revenue: Exact = 0 }
 // What was sold. `actual` is at the actual exchange rates.
 pub data Sold { units: MilliUnits = 0, at_plan_rate: Exact = 0, actual: Cents = 0 }
 
+// What the actual rates added to the sales, before any rounding.
+pub spec fn Sold.currency_gain(self) -> Int { @actual * exact_per_cent - @at_plan_rate }
+
 // A plan either has a price that isn't negative, or is zero.
 pub spec fn Plan.is_allowed(self) -> Bool {
   (@units > 0 and @revenue >= 0) or (@units == 0 and @revenue == 0)
@@ -139,7 +142,7 @@ pub spec fn Bridge.follows_formulas(self, line: Plan, quarter: Plan, sold: Sold)
 pub spec fn Bridge.blames_only_changes(self, line: Plan, sold: Sold) -> Bool {
   (sold.units != line.units or (@volume == 0 and @mix == 0))
     and (sold.at_plan_rate * line.units != line.revenue * sold.units or @price == 0)
-    and (sold.at_plan_rate != sold.actual * exact_per_cent or @exchange == 0)
+    and (sold.currency_gain() != 0 or @exchange == 0)
 }
 
 // The bridge for one budget line. `quarter` is the total of all the lines in its quarter.
@@ -163,6 +166,13 @@ pub fn Bridge.of_line(line: Plan, quarter: Plan, sold: Sold) -> Bridge {
   claim if succeeds and overcharge < 0 { result.price <= 0 }
   claim if succeeds and quarter.revenue >= 0 and sold.units > line.units { result.volume >= 0 }
   claim if succeeds and quarter.revenue >= 0 and sold.units < line.units { result.volume <= 0 }
+  claim if succeeds and sold.currency_gain() > 0 { result.exchange >= 0 }
+  claim if succeeds and sold.currency_gain() < 0 { result.exchange <= 0 }
+
+  // However many sales there were, rounding moves the exchange effect by a cent at most.
+  claim if succeeds {
+    -exact_per_cent <= result.exchange * exact_per_cent - sold.currency_gain() <= exact_per_cent
+  }
 
   // A line at the quarter's average price has no mix.
   claim if succeeds and line.revenue * quarter.units == quarter.revenue * line.units {

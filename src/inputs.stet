@@ -106,6 +106,13 @@ fn SaleRow.sold(self, rates: Rates) -> Sold {
       and result.actual == money.nearest(@revenue.units * actual_rate.units, 1, 1)
   }
 
+  // Only the move in its rate is put down to the currency.
+  claim if succeeds {
+    rates.plan_rate(@currency, Quarter.containing(@date)) returns plan_rate
+      and rates.actual_rate(@currency, @date) returns actual_rate
+      and result.currency_gain() == @revenue.units * (actual_rate.units - plan_rate.units)
+  }
+
   at_plan_rate = convert(@revenue, rates.plan_rate(@currency, Quarter.containing(@date)))
   actual = money.round(
     convert(@revenue, rates.actual_rate(@currency, @date))

@@ -1,7 +1,7 @@
 // These tests run the real main on a simulated machine.
 import csv
 import server/scenarios { CommandResult, run_command, write_file }
-import ./model { Books, Day }
+import ./model { Books, Day, Quote }
 import ./text_model
 
 const budget_csv = """
@@ -200,6 +200,23 @@ test "matches a plain model, in whatever order the rows come" (generated: Books)
     expect in_order == CommandResult { stdout: text_model.report(rows, books.home.code, 5, none) }
     write_books(books.reversed())
     expect run_command(command) == in_order
+  })
+}
+
+test "rates that stay at the plan's give no row an exchange effect" (generated: Books)
+    with scenarios {
+  books = generated.allowed()
+  planned = books.quotes.filter(quote => quote.span == :plan)
+  steady = Books {
+    ..books,
+    quotes: planned + planned.map(quote => Quote { ..quote, span: :quarter }),
+  }
+
+  with_tool(() => {
+    write_books(steady)
+    rows = csv_rows("{command_for(steady)} --csv")
+    column = rows[0].split(',').list().find("exchange") else panic("there's an exchange column")
+    for row in rows[1..] { expect row.split(',').get(column) == "0.00" }
   })
 }
 
