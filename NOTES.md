@@ -19,8 +19,8 @@
 3. No sale is lost or counted twice. It counts against the most specific budget line that covers it,
    or else against none.
 4. A product with no budget is shown as unplanned, and never has a price effect.
-5. Nothing is blamed that didn't change: the planned units give no volume or mix effect, and the
-   planned price gives no price effect.
+5. Nothing is blamed that didn't change: the planned units give no volume or mix effect, the planned
+   price gives no price effect, and the planned rate gives no exchange effect.
 6. A renamed product is one product, whichever of its names a file uses.
 7. A row that can't be understood stops the report. It's never skipped or guessed at.
 
@@ -38,10 +38,9 @@
   `B/x` stays `B/x`, unless the table renames that too.
 - A product that's renamed into another family counts against that family's budget.
 - A rate must be above zero and given once, and the report's own currency can only have the rate 1.
-- Each sale's actual revenue is rounded to the cent, with halves going away from zero. The other
-  values are rounded once for each budget line, and the effects are differences between those. So
-  the rounding of sales falls in the exchange effect, and mix can be a few cents when every line grew
-  alike.
+- Sales are converted exactly. Each value is rounded once for each budget line or unplanned product,
+  with halves going away from zero, and the effects are differences between those. So mix can be a
+  few cents when every line grew alike.
 - A converted amount, or a line's value at a planned or average price, is refused above about 92
   quadrillion.
 - Causes are ranked by size, whether they helped or hurt, for each line in each quarter. A line's

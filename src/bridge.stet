@@ -4,11 +4,12 @@ import ./money { Cents, Exact, MilliUnits, exact_per_cent }
 // What was planned for one budget line, or for all of a quarter's, at the plan's exchange rates.
 pub data Plan { units: MilliUnits = 0, revenue: Exact = 0 }
 
-// What was sold. `actual` is at the actual exchange rates.
-pub data Sold { units: MilliUnits = 0, at_plan_rate: Exact = 0, actual: Cents = 0 }
+// What was sold. `actual` is at the actual exchange rates. Neither value is rounded, or the
+// roundings of many small sales would add up to a price or an exchange effect.
+pub data Sold { units: MilliUnits = 0, at_plan_rate: Exact = 0, actual: Exact = 0 }
 
 // What the actual rates added to the sales, before any rounding.
-pub spec fn Sold.currency_gain(self) -> Int { @actual * exact_per_cent - @at_plan_rate }
+pub spec fn Sold.currency_gain(self) -> Int { @actual - @at_plan_rate }
 
 // A plan either has a price that isn't negative, or is zero.
 pub spec fn Plan.is_allowed(self) -> Bool {
@@ -106,8 +107,8 @@ pub fn Bridge.plus(self, other: Bridge) -> Bridge {
 }
 
 pub spec fn Bridge.is_all_unplanned(self, sold: Sold) -> Bool {
-  @unplanned == sold.actual
-    and @actual == sold.actual
+  @actual == money.nearest(sold.actual, 1, 1)
+    and @unplanned == @actual
     and @plan == 0
     and @price == 0
     and @volume == 0
@@ -119,13 +120,15 @@ pub spec fn Bridge.is_all_unplanned(self, sold: Sold) -> Bool {
 pub fn Bridge.of_unplanned(sold: Sold) -> Bridge {
   claim result.is_all_unplanned(sold)
 
-  Bridge { unplanned: sold.actual, actual: sold.actual }
+  actual = money.round(sold.actual)
+  Bridge { unplanned: actual, actual }
 }
 
 // README.md's formulas for a budget line, with each value rounded to the cent before it's used.
 pub spec fn Bridge.follows_formulas(self, line: Plan, quarter: Plan, sold: Sold) -> Bool {
   plan = money.nearest(line.revenue, 1, 1)
   at_plan_rate = money.nearest(sold.at_plan_rate, 1, 1)
+  actual = money.nearest(sold.actual, 1, 1)
   at_plan_price = money.nearest(line.revenue, sold.units, line.units)
   sold_at_average = money.nearest(quarter.revenue, sold.units, quarter.units)
   planned_at_average = money.nearest(quarter.revenue, line.units, quarter.units)
@@ -133,9 +136,9 @@ pub spec fn Bridge.follows_formulas(self, line: Plan, quarter: Plan, sold: Sold)
     and @price == at_plan_rate - at_plan_price
     and @volume == sold_at_average - planned_at_average
     and @mix == (at_plan_price - plan) - (sold_at_average - planned_at_average)
-    and @exchange == sold.actual - at_plan_rate
+    and @exchange == actual - at_plan_rate
     and @unplanned == 0
-    and @actual == sold.actual
+    and @actual == actual
 }
 
 // Nothing is blamed that didn't change.
@@ -153,7 +156,7 @@ pub fn Bridge.of_line(line: Plan, quarter: Plan, sold: Sold) -> Bridge {
   require line.units >= 1, quarter.units >= 1
   claim if succeeds {
     money.is_nearest(result.plan, line.revenue, 1, 1)
-      and result.actual == sold.actual
+      and money.is_nearest(result.actual, sold.actual, 1, 1)
       and result.unplanned == 0
   }
 
@@ -196,13 +199,14 @@ pub fn Bridge.of_line(line: Plan, quarter: Plan, sold: Sold) -> Bridge {
   plan = line.value_of(line.units)
   at_plan_price = line.value_of(sold.units)
   at_plan_rate = money.round(sold.at_plan_rate)
+  actual = money.round(sold.actual)
   volume = quarter.value_of(sold.units) - quarter.value_of(line.units)
   Bridge {
     plan,
     price: at_plan_rate - at_plan_price,
     volume,
     mix: at_plan_price - plan - volume,
-    exchange: sold.actual - at_plan_rate,
-    actual: sold.actual,
+    exchange: actual - at_plan_rate,
+    actual,
   }
 }

@@ -95,15 +95,13 @@ pub fn read_budget(contents: [u8], lookups: Lookups) -> Budget {
   budget
 }
 
-// Actual revenue is rounded sale by sale, so that it's the same whatever the budget's lines are.
-// Revenue at the plan's rate is left exact, or those roundings would add up to a price effect.
 fn SaleRow.sold(self, rates: Rates) -> Sold {
   claim if succeeds {
     result.units == @units.units
       and rates.plan_rate(@currency, Quarter.containing(@date)) returns plan_rate
       and result.at_plan_rate == @revenue.units * plan_rate.units
       and rates.actual_rate(@currency, @date) returns actual_rate
-      and result.actual == money.nearest(@revenue.units * actual_rate.units, 1, 1)
+      and result.actual == @revenue.units * actual_rate.units
   }
 
   // Only the move in its rate is put down to the currency.
@@ -114,12 +112,7 @@ fn SaleRow.sold(self, rates: Rates) -> Sold {
   }
 
   at_plan_rate = convert(@revenue, rates.plan_rate(@currency, Quarter.containing(@date)))
-  actual = money.round(
-    convert(@revenue, rates.actual_rate(@currency, @date))
-  ) catch money.TooLarge(_) {
-    panic("what was converted fits in an Amount")
-  }
-
+  actual = convert(@revenue, rates.actual_rate(@currency, @date))
   Sold { units: @units.units, at_plan_rate, actual }
 }
 

@@ -126,7 +126,7 @@ test "many small foreign sales at the planned price have no price effect" {
   sales = "date,product,units,revenue,currency\n" + "2026-01-05,A,1,9.99,EUR\n".repeat(1000)
   post_sales(edit ledger, sales, lookups())
   bridge = ledger.entries()[0].bridge
-  expect (bridge.price, bridge.exchange, bridge.actual) == (0, 1_199_000 - 1_083_915, 1_199_000)
+  expect (bridge.price, bridge.exchange, bridge.actual) == (0, 1_198_800 - 1_083_915, 1_198_800)
 }
 
 test "many small foreign sales at the planned rate have no exchange effect" {

@@ -1,7 +1,7 @@
 // Rolls sales up to budget lines, and gives each line and each unplanned product its bridge.
 import ./bridge { Bridge, Sold }
 import ./budget { Budget, Scope }
-import ./money { MilliUnits }
+import ./money { MilliUnits, exact_per_cent }
 
 // `accounts` has one entry for each budget line that isn't zero, and one for each product that was
 // sold with no budget.
@@ -56,7 +56,7 @@ pub fn Ledger.new(take budget: Budget) -> Ledger {
   Ledger { budget, accounts }
 }
 
-// The actual revenue of all the sales that were posted.
+// The actual revenue of all the sales that were posted, before any rounding.
 pub spec fn Ledger.takings(self) -> Int { @accounts.values().sum(sold => sold.actual) }
 
 // The account that a sale goes to: its budget line, or else an unplanned one for its own product.
@@ -119,11 +119,17 @@ fn entry_for(budget: Budget, scope: Scope, sold: Sold) -> Entry {
 }
 
 pub fn Ledger.entries(self) -> List<Entry> {
-  claim if succeeds { result.sum(entry => entry.bridge.actual) == @takings() }
+  // Actual revenue is that of all the sales, to within half a cent for each entry.
+  claim if succeeds {
+    -result.size * exact_per_cent
+      <= 2 * (result.sum(entry => entry.bridge.actual) * exact_per_cent - @takings())
+      <= result.size * exact_per_cent
+  }
+
   claim if succeeds {
     every entry in result {
       @accounts.get(entry.scope) is some(sold)
-        and entry.bridge.actual == sold.actual
+        and entry.bridge.actual == money.nearest(sold.actual, 1, 1)
         and (entry.planned_units > 0) == is_planned(@budget, entry.scope)
     }
   }

@@ -205,14 +205,14 @@ fn Books.converted(self, fact: Fact, spans: [Span]) -> i128 {
 }
 
 // A row under its current name, in the report's currency.
-data Converted { path: Text, units: Int, at_plan_rate: i128, actual: Int }
+data Converted { path: Text, units: Int, at_plan_rate: i128, actual: i128 }
 
 fn Books.in_quarter(self, facts: [Fact], quarter: Str) -> List<Converted> {
   facts.filter(fact => fact.day.quarter == quarter).map(fact => Converted {
     path: @path_of(fact),
     units: fact.units,
     at_plan_rate: @converted(fact, [:plan]),
-    actual: nearest(@converted(fact, [:date, :month, :quarter]), rate_of_one),
+    actual: @converted(fact, [:date, :month, :quarter]),
   })
 }
 
@@ -250,7 +250,7 @@ pub data Leaf {
 fn leaf(path: Str, budget: [Converted], all_sales: [Converted]) -> Leaf? {
   line = rows_of(path, budget)
   sales = all_sales.filter(sale => home_of(sale, budget) == path)
-  actual = sales.sum(sale => sale.actual)
+  actual = nearest(sales.sum(sale => sale.actual), rate_of_one)
   sold_units = units_of(sales)
   planned_units = units_of(line)
   if planned_units == 0 {

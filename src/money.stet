@@ -66,7 +66,12 @@ pub fn share(exact: Exact, numerator: i128, denominator: i128) -> Cents {
   Int.of(cents) else fail TooLarge {}
 }
 
-pub fn round(exact: Exact) -> Cents { share(exact, 1, 1) }
+// This rounds a total, so unlike a share it may be more than an Amount holds.
+pub fn round(exact: Exact) -> Cents {
+  claim result == nearest(exact, 1, 1)
+
+  exact.div_round(exact_per_cent, :half_up) else never
+}
 
 // Writes a count of tenths, hundredths or thousandths as a decimal number.
 fn decimal_text(count: i128, places: Size) -> Text {

@@ -15,6 +15,10 @@ pub fn plan(units: Int, cents: Int) -> Plan {
   Plan { units: units * 1000, revenue: i128(cents) * exact_per_cent }
 }
 
-pub fn sold(units: Int, cents_at_plan_rate: Int, actual: Int) -> Sold {
-  Sold { units: units * 1000, at_plan_rate: i128(cents_at_plan_rate) * exact_per_cent, actual }
+pub fn sold(units: Int, cents_at_plan_rate: Int, actual_cents: Int) -> Sold {
+  Sold {
+    units: units * 1000,
+    at_plan_rate: i128(cents_at_plan_rate) * exact_per_cent,
+    actual: i128(actual_cents) * exact_per_cent,
+  }
 }
