@@ -136,6 +136,15 @@ test "a quarter with no sales counts as missed, and is pointed out" with scenari
   })
 }
 
+test "a quarter whose sales were all returned isn't said to have had none" with scenarios {
+  with_tool(() => {
+    sales = "2026-01-05,Bikes,1,100,USD\n2026-01-06,Bikes,-1,-100,USD\n"
+    write_file("sales", "date,product,units,revenue,currency\n{sales}")
+    expect run_command("budget sales").stdout.lines()[..2]
+      == ["Revenue missed plan by 4,000.00 USD (100.0%).", ""]
+  })
+}
+
 fn row_names(command: Str) -> List<Text> {
   (_, rows) = run_command(command).stdout.cut_text("Gap\n")
   (rows else panic("there's a table")).lines().map(line => Text(line.trim().cut_text("  ").0))
