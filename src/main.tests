@@ -1,7 +1,7 @@
 // These tests run the real main on a simulated machine.
 import csv
 import server/scenarios { CommandResult, run_command, write_file }
-import ./model { Books, Day, Quote }
+import ./model { Books, Day, Fact, Quote }
 import ./text_model
 
 const budget_csv = """
@@ -226,6 +226,22 @@ test "rates that stay at the plan's give no row an exchange effect" (generated: 
     rows = csv_rows("{command_for(steady)} --csv")
     column = rows[0].split(',').list().find("exchange") else panic("there's an exchange column")
     for row in rows[1..] { expect row.split(',').get(column) == "0.00" }
+  })
+}
+
+test "only the budgeted quarters with no row of sales are said to have sold nothing" (
+  generated: Books,
+) with scenarios {
+  kept = generated.allowed()
+  returns = kept.sales.map(sale => Fact { ..sale, units: 0 -% sale.units, cents: 0 -% sale.cents })
+  books = Books { ..kept, sales: kept.sales + (if each(true, false) { returns } else { [] }) }
+  budgeted = Set.of(books.budget.filter(row => row.units > 0).map(row => Text(row.day.quarter)))
+  idle = budgeted.keys().filter(quarter => not books.sales.any(sale => sale.day.quarter == quarter))
+  with_tool(() => {
+    write_books(books)
+    note = run_command(command_for(books)).stdout.lines()[1].cut('.').0
+    expect note
+      == if idle.is_empty() { "" } else { "Nothing was sold in {idle.sorted().join(", ")}" }
   })
 }
 
