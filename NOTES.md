@@ -46,7 +46,6 @@
 - Causes are ranked by size, whether they helped or hurt, for each line in each quarter. A line's
   volume and mix are one cause.
 - "Other Bikes" in the table is the entry for `Bikes` itself, when narrower rows stand beside it.
-- A budgeted quarter with no sales counts as missed, and the report says so. It says the same if all
-  that was sold in the quarter was returned in it.
+- A budgeted quarter with no row in the sales file counts as missed, and the text report says so.
 - A `--quarter` with no budget and no sales is refused. Rows outside `--quarter` must still be
   readable, but need no rates.

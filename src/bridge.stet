@@ -6,7 +6,12 @@ pub data Plan { units: MilliUnits = 0, revenue: Exact = 0 }
 
 // What was sold. `actual` is at the actual exchange rates. Neither value is rounded, or the
 // roundings of many small sales would add up to a price or an exchange effect.
-pub data Sold { units: MilliUnits = 0, at_plan_rate: Exact = 0, actual: Exact = 0 }
+pub data Sold {
+  has_sales: Bool = false,  // Returns may bring all the figures back to zero.
+  units: MilliUnits = 0,
+  at_plan_rate: Exact = 0,
+  actual: Exact = 0,
+}
 
 // What the actual rates added to the sales, before any rounding.
 pub spec fn Sold.currency_gain(self) -> Int { @actual - @at_plan_rate }
@@ -24,8 +29,10 @@ pub fn Sold.plus(self, other: Sold) -> Sold {
   // `Ledger.post` makes its claim in terms of this function, and so wouldn't notice a slip here.
   claim result.units == @units + other.units and result.actual == @actual + other.actual
   claim result.at_plan_rate == @at_plan_rate + other.at_plan_rate
+  claim result.has_sales == (@has_sales or other.has_sales)
 
   Sold {
+    has_sales: @has_sales or other.has_sales,
     units: @units + other.units,
     at_plan_rate: @at_plan_rate + other.at_plan_rate,
     actual: @actual + other.actual,

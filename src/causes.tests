@@ -3,12 +3,19 @@ import ./samples { plan, scope, sold }
 
 fn unplanned(path: Str, cents: Int) -> Entry {
   bridge = Bridge.of_unplanned(sold(1, cents, cents))
-  Entry { scope: scope(1, path), planned_units: 0, sold_units: 1000, bridge }
+  Entry { scope: scope(1, path), planned_units: 0, sold_units: 1000, has_sales: true, bridge }
 }
 
 test "causes are ranked by size whatever their sign, and ties by name" {
   bridge = Bridge.of_line(plan(10, 3000), plan(20, 4000), sold(8, 2320, 2300))
-  line = Entry { scope: scope(1, "B"), planned_units: 10_000, sold_units: 8000, bridge }
+  line = Entry {
+    scope: scope(1, "B"),
+    planned_units: 10_000,
+    sold_units: 8000,
+    has_sales: true,
+    bridge,
+  }
+
   entries = [unplanned("C", 80), line, unplanned("A", 80), unplanned("D", 0), unplanned("E", 700)]
   expect rank(entries).map(cause => "{cause.entry.scope.product} {cause.kind.name} {cause.cents}")
     == [

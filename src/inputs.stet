@@ -97,7 +97,8 @@ pub fn read_budget(contents: [u8], lookups: Lookups) -> Budget {
 
 fn SaleRow.sold(self, rates: Rates) -> Sold {
   claim if succeeds {
-    result.units == @units.units
+    result.has_sales
+      and result.units == @units.units
       and rates.plan_rate(@currency, Quarter.containing(@date)) returns plan_rate
       and result.at_plan_rate == @revenue.units * plan_rate.units
       and rates.actual_rate(@currency, @date) returns actual_rate
@@ -113,7 +114,7 @@ fn SaleRow.sold(self, rates: Rates) -> Sold {
 
   at_plan_rate = convert(@revenue, rates.plan_rate(@currency, Quarter.containing(@date)))
   actual = convert(@revenue, rates.actual_rate(@currency, @date))
-  Sold { units: @units.units, at_plan_rate, actual }
+  Sold { has_sales: true, units: @units.units, at_plan_rate, actual }
 }
 
 pub fn post_sales(edit ledger: Ledger, contents: [u8], lookups: Lookups) {

@@ -26,7 +26,13 @@ pub spec fn planned_in_all(budget: Budget) -> Int {
 }
 
 // `planned_units` is zero for a product with no budget.
-pub data Entry { scope: Scope, planned_units: MilliUnits, sold_units: MilliUnits, bridge: Bridge }
+pub data Entry {
+  scope: Scope,
+  planned_units: MilliUnits,
+  sold_units: MilliUnits,
+  has_sales: Bool,
+  bridge: Bridge,
+}
 
 // A line of zero has no price to compare with, so it's the same as no budget.
 fn is_planned(budget: Budget, scope: Scope) -> Bool {
@@ -87,15 +93,16 @@ pub fn Ledger.post(edit self, sale: Scope, sold: Sold) {
 
 // Whether the entry's figures come from `sold`, its own budget line and its own quarter's total.
 spec fn Entry.is_worked_from(self, budget: Budget, sold: Sold) -> Bool {
-  if budget.lines.get(@scope) is some(line) and line.units > 0 {
-    @planned_units == line.units
-      and @sold_units == sold.units
-      and budget.total(@scope.quarter) is some(quarter)
-      and @bridge.follows_formulas(line, quarter, sold)
-      and @bridge.blames_only_changes(line, sold)
-  } else {
-    @planned_units == 0 and @sold_units == sold.units and @bridge.is_all_unplanned(sold)
-  }
+  @has_sales == sold.has_sales
+    and if budget.lines.get(@scope) is some(line) and line.units > 0 {
+      @planned_units == line.units
+        and @sold_units == sold.units
+        and budget.total(@scope.quarter) is some(quarter)
+        and @bridge.follows_formulas(line, quarter, sold)
+        and @bridge.blames_only_changes(line, sold)
+    } else {
+      @planned_units == 0 and @sold_units == sold.units and @bridge.is_all_unplanned(sold)
+    }
 }
 
 fn entry_for(budget: Budget, scope: Scope, sold: Sold) -> Entry {
@@ -108,6 +115,7 @@ fn entry_for(budget: Budget, scope: Scope, sold: Sold) -> Entry {
       scope,
       planned_units: 0,
       sold_units: sold.units,
+      has_sales: sold.has_sales,
       bridge: Bridge.of_unplanned(sold),
     }
   }
@@ -115,7 +123,13 @@ fn entry_for(budget: Budget, scope: Scope, sold: Sold) -> Entry {
   line = budget.lines[scope]
   quarter = budget.total(scope.quarter) else panic("a quarter with a line has a total")
   bridge = Bridge.of_line(line, quarter, sold)
-  Entry { scope, planned_units: line.units, sold_units: sold.units, bridge }
+  Entry {
+    scope,
+    planned_units: line.units,
+    sold_units: sold.units,
+    has_sales: sold.has_sales,
+    bridge,
+  }
 }
 
 pub fn Ledger.entries(self) -> List<Entry> {

@@ -243,6 +243,7 @@ pub data Leaf {
   figures: List<Int>,
   planned_units: Int = 0,
   sold_units: Int,
+  sale_count: Int,
   at_plan_price: Int = 0,
   at_plan_rate: Int = 0,
 }
@@ -252,10 +253,17 @@ fn leaf(path: Str, budget: [Converted], all_sales: [Converted]) -> Leaf? {
   sales = all_sales.filter(sale => home_of(sale, budget) == path)
   actual = nearest(sales.sum(sale => sale.actual), rate_of_one)
   sold_units = units_of(sales)
+  sale_count = sales.size
   planned_units = units_of(line)
   if planned_units == 0 {
     if sales.is_empty() { return none }
-    return Leaf { kind: "unplanned", path, figures: [0, 0, 0, 0, 0, actual, actual], sold_units }
+    return Leaf {
+      kind: "unplanned",
+      path,
+      figures: [0, 0, 0, 0, 0, actual, actual],
+      sold_units,
+      sale_count,
+    }
   }
 
   plan = nearest(at_plan_rates(line), rate_of_one)
@@ -265,7 +273,16 @@ fn leaf(path: Str, budget: [Converted], all_sales: [Converted]) -> Leaf? {
   volume = worth(sold_units, budget) - worth(planned_units, budget)
   mix = at_plan_price - volume - plan
   figures: List<Int> = [plan, price, volume, mix, actual - at_plan_rate, 0, actual]
-  Leaf { kind: "line", path, figures, planned_units, sold_units, at_plan_price, at_plan_rate }
+  Leaf {
+    kind: "line",
+    path,
+    figures,
+    planned_units,
+    sold_units,
+    sale_count,
+    at_plan_price,
+    at_plan_rate,
+  }
 }
 
 // The paths of these rows and of all their families, in the report's order.

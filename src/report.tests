@@ -2,7 +2,7 @@ import ./samples { scope, sold }
 
 fn entry(quarter: Int, path: Str, cents: Int) -> Entry {
   bridge = Bridge.of_unplanned(sold(1, cents, cents))
-  Entry { scope: scope(quarter, path), planned_units: 0, sold_units: 1000, bridge }
+  Entry { scope: scope(quarter, path), planned_units: 0, sold_units: 1000, has_sales: true, bridge }
 }
 
 fn outline(row: Row) -> Text {

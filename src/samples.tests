@@ -17,6 +17,7 @@ pub fn plan(units: Int, cents: Int) -> Plan {
 
 pub fn sold(units: Int, cents_at_plan_rate: Int, actual_cents: Int) -> Sold {
   Sold {
+    has_sales: true,
     units: units * 1000,
     at_plan_rate: i128(cents_at_plan_rate) * exact_per_cent,
     actual: i128(actual_cents) * exact_per_cent,

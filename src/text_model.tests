@@ -51,7 +51,7 @@ fn idle_note(rows: [Row]) -> Text {
   idle = rows.filter(
     row => row.kind == "quarter"
       and row.leaves.any(leaf => leaf.kind == "line")
-      and row.leaves.all(leaf => leaf.sold_units == 0 and leaf.figures[6] == 0)
+      and row.leaves.all(leaf => leaf.sale_count == 0)
   )
   if idle.is_empty() { return "" }
   names = idle.map(row => row.quarter).join(", ")

@@ -26,7 +26,7 @@ fn idle_quarters_note(entries: [Entry]) -> Text {
   var budgeted = Set<Quarter>(), busy = Set<Quarter>()
   for entry in entries {
     if entry.planned_units > 0 { budgeted.add(entry.scope.quarter) }
-    if entry.sold_units != 0 or entry.bridge.actual != 0 { busy.add(entry.scope.quarter) }
+    if entry.has_sales { busy.add(entry.scope.quarter) }
   }
 
   idle = budgeted.difference(busy).keys().sorted()
