@@ -85,6 +85,15 @@ test "old names in either file give the same report" with scenarios {
   })
 }
 
+test "an accent matches whether it's saved as one character or two" with scenarios {
+  spellings = ["Caf\u{e9}", "Cafe\u{301}"]
+  with_tool(() => {
+    write_file("budget", budget_csv.replace("Bikes", each(spellings)))
+    write_file("sales", sales_csv.replace("Bikes", each(spellings)))
+    expect row_names("budget sales --depth 1")[2..] == ["Caf\u{e9}", "Socks (unplanned)"]
+  })
+}
+
 test "a report in another currency needs rates for the dollar" with scenarios {
   with_tool(() => {
     expect run_command("budget sales --currency EUR")
