@@ -25,8 +25,8 @@
 7. A row that can't be understood stops the report. It's never skipped or guessed at.
 
 ## Other rules
-- Names are compared exactly, including their case, apart from spaces around each part. Headers and
-  currency codes may be in any case.
+- Names are compared exactly, including their case, apart from spaces around each part and whether
+  an accent is saved as one character or two. Headers and currency codes may be in any case.
 - A budget line covers sales in every currency. It may have one row for each currency, and those are
   added together. A second row in the same currency is refused, even if it only has the same name
   after renaming, so two budgeted products that were merged need one row.

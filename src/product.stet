@@ -12,7 +12,7 @@ pub Product is Shown, FromText {
   fn text(self) -> Text { @path.join("/") }
 
   fn read(text: Str) -> Product? {
-    path: List<Text> = text.split('/').map(name => Text(unicode.trim(name)))
+    path: List<Text> = text.split('/').map(name => unicode.nfc(unicode.trim(name)))
     if path.is_empty() or path.any(name => name.is_empty()) { return none }
     Product { path }
   }
