@@ -94,6 +94,15 @@ test "an accent matches whether it's saved as one character or two" with scenari
   })
 }
 
+test "a second table is refused, and doesn't silently replace the first" with scenarios {
+  option = each("--renames", "--rates")
+  with_tool(() => {
+    for file in ["first", "second"] { write_file(file, "old,new,period,currency,plan,actual\n") }
+    expect run_command("budget sales {option} first {option} second")
+      == refused(2, "{option} was given twice (see --help)")
+  })
+}
+
 test "a report in another currency needs rates for the dollar" with scenarios {
   with_tool(() => {
     expect run_command("budget sales --currency EUR")
