@@ -110,7 +110,7 @@ fn run(options: Options) {
 }
 
 fn main() -> u8 {
-  options = cli.read<Options>("revenue-gap") catch e { return cli.report(e) }
+  options = cli.read<Options>("revenue-gap", reject_repeats: true) catch e { return cli.report(e) }
   run(options) catch failure {
     return io.report(failure.exit_code, "revenue-gap: {system.unquoted_line(failure.message)}")
   }
