@@ -198,6 +198,7 @@ test "a product's name can't run as a formula or drive the terminal" with scenar
     write_file("sales", "{sales_csv}\n2026-01-05,=1+1,1,900,USD\n2026-01-05,\u{1b}[2J,1,900,USD")
     expect csv_rows("budget sales --csv").any(row => row.contains(",'=1+1,"))
     expect not run_command("budget sales").stdout.contains("\u{1b}")
+    expect not run_command("budget sales --csv").stdout.contains("\u{1b}")
   })
 }
 
