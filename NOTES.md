@@ -49,3 +49,4 @@
 - A budgeted quarter with no row in the sales file counts as missed, and the text report says so.
 - A `--quarter` with no budget and no sales is refused. Rows outside `--quarter` must still be
   readable, but need no rates.
+- A control character in a name is printed as `�`, in the text and in the CSV.

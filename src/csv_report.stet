@@ -1,5 +1,6 @@
 // Writes the nested table for a spreadsheet.
 import csv
+import printf
 import ./bridge { Column }
 import ./money
 import ./report { Row, Subject }
@@ -23,7 +24,7 @@ pub fn render(top: Row, product_levels: Size?) -> Text {
   writer.end_row()
 
   top.each(product_levels, (row, _) => {
-    for cell in subject_cells(row.subject) { writer.write_cell(cell) }
+    for cell in subject_cells(row.subject) { writer.write_cell(printf.replace_control_chars(cell)) }
     for column in Column.all { writer.write_cell(money.plain_text(row.bridge.get(column))) }
     writer.write_cell(money.plain_text(row.bridge.gap()))
     writer.end_row()
