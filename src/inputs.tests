@@ -25,6 +25,11 @@ test "a budget is read as a spreadsheet saves it" {
     == Map.of_pairs([(scope(1, "Bikes, used/Road"), plan(2, 1050))])
 }
 
+test "columns that aren't read may share a name" {
+  expect budget_mistake("Name,quarter,product,units,revenue,currency,Name\nx,2026-Q1,A,1,1,USD,y\n")
+    == "accepted"
+}
+
 test "a file that isn't a budget is refused" {
   expect budget_mistake(each("", "date,product,units,revenue\n"))
     == "there's no column quarter. The header needs quarter,product,units,revenue,currency"
