@@ -30,6 +30,35 @@ test "columns that aren't read may share a name" {
     == "accepted"
 }
 
+table Extra | cell: Str {
+  blank     | ""
+  note      | "note"
+  shouted   | " NOTE"
+  numbered  | "note 1"
+  two_lines | "\"note,\nif any\""
+}
+
+test "other columns change nothing, whatever they're called and wherever they are" (
+  extras: List<(u8, Extra)>,
+) {
+  var header: List<Text> = ["quarter", "product", "units", "revenue", "currency"]
+  var cells: List<Text> = ["2026-Q1", "A", "2", "10.5", "USD"]
+  for (position, extra) in extras {
+    at = Int(position) % (header.size + 1)
+    header.insert(at, extra.cell)
+    cells.insert(at, "7")
+  }
+
+  row = "{cells.join(",")}\n"
+  text = "{each("", "\u{feff}", "\n")}{header.join(",")}\n{row}"
+  expect read_budget(text, lookups()).lines == Map.of_pairs([(scope(1, "A"), plan(2, 1050))])
+
+  // A mistake is still put on the right line.
+  line = text.count("\n")
+  expect budget_mistake("{text}{row}")
+    == "line {line + 1}: line {line} already budgets A in 2026-Q1"
+}
+
 test "a file that isn't a budget is refused" {
   expect budget_mistake(each("", "date,product,units,revenue\n"))
     == "there's no column quarter. The header needs quarter,product,units,revenue,currency"
