@@ -9,9 +9,30 @@ pub data Mistake { message: Text }
 
 fn at_line(line: Int, reason: Str) -> Mistake { Mistake { message: "line {line}: {reason}" } }
 
+fn column_name(heading: Str) -> Text { heading.trim().lower_ascii() }
+
+// The reader refuses any repeated heading, though only the columns of T have to be told apart. If
+// one is repeated, this returns the text with each of the other columns numbered.
+fn with_other_columns_numbered<T: csv.Csv>(text: Str) -> Text? {
+  var header = csv.reader(text, ',')
+  if not header.next() { return none }
+  names = header.row.map(heading => column_name(heading))
+  if Set.of(names).size == names.size { return none }
+
+  columns = csv.column_names<T>()
+  var changes = List<csv.Change>()
+  for at, heading in header.row {
+    if not columns.has(names[at]) { changes.push(:set(header.row_number, at, "{heading} {at}")) }
+  }
+
+  csv.with_changes(text, csv.Writer.for_programs(','), changes) catch csv.MissingRow(_) {
+    panic("the header was just read")
+  }
+}
+
 fn open<T: csv.Csv>(text: Str) -> csv.Reader {
   var reader = csv.named_reader(text, ',')
-  reader.rename_columns(name => name.trim().lower_ascii())
+  reader.rename_columns(heading => column_name(heading))
 
   // This is checked here so that a wrong file is refused even if it has no rows.
   columns = csv.column_names<T>()
@@ -26,7 +47,8 @@ fn open<T: csv.Csv>(text: Str) -> csv.Reader {
 pub fn each_row<T: csv.Csv + Owned>(contents: [u8], handle: fn(T, Int) fails Refusal) {
   text = contents.utf8() else fail Mistake { message: "it isn't UTF-8. Save it as CSV UTF-8" }
   {
-    var reader = open<T>(text)
+    numbered = with_other_columns_numbered<T>(text)
+    var reader = open<T>(numbered else text)
     while reader.next() {
       // A spreadsheet writes an empty row as a line of commas.
       if reader.row.all(cell => cell.is_blank()) { continue }
