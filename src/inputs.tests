@@ -141,6 +141,18 @@ test "a loop that only one product's name runs into stops the report at its sale
   }
 }
 
+test "a product can have 32 levels, and no more" {
+  deepest = "A" + "/x".repeat(31)
+  expect row_mistake("2026-Q1,{deepest},1,1") == "accepted"
+  expect row_mistake("2026-Q1,{deepest}/x,1,1").starts_with("line 2: product must be a product")
+
+  renames = read_renames("old,new\nB,{deepest}\n")
+  expect renames.current_name(named("B")) == named(deepest)
+  expect renames.current_name(named("B/x")) fails Refusal {
+    reason: "the renames of B/x give it more than 32 levels",
+  }
+}
+
 test "a product can't be budgeted under both of its names" {
   text = "quarter,product,units,revenue,currency\n2026-Q1,B,1,1,USD\n2026-Q1,A,1,1,USD\n"
   expect read_budget(text, Lookups {
