@@ -2,7 +2,11 @@
 // named in the same way, and covers every product whose path begins with its own.
 import unicode
 
-pub data Product { path: List<Text> } where path.size >= 1
+// Each level gets a row of the report with its whole path, so the work grows with the square of
+// this.
+pub const max_levels = 32
+
+pub data Product { path: List<Text> } where 1 <= path.size <= max_levels
 
 pub Product is Ordered
 
