@@ -70,7 +70,7 @@ test "a file that isn't a budget is refused" {
 test "a cell that can't be read is refused with its line" {
   expect row_mistake("2026-Q5,A,1,1") == "line 2: quarter must be a quarter, such as 2026-Q1"
   expect row_mistake("2026-Q1,A/,1,1")
-    == "line 2: product must be a product, such as Bikes or Bikes/Road, with no empty part"
+    == "line 2: product must be a product, such as Bikes or Bikes/Road, with no empty part and at most 32 levels"
   expect row_mistake("2026-Q1,A,,1")
     == "line 2: units is empty, but must be a number with at most 3 decimal places"
   expect row_mistake("2026-Q1,A,1,1,000")

@@ -11,13 +11,14 @@ pub data Product { path: List<Text> } where 1 <= path.size <= max_levels
 pub Product is Ordered
 
 pub Product is Shown, FromText {
-  misfit = "must be a product, such as Bikes or Bikes/Road, with no empty part"
+  misfit =
+    "must be a product, such as Bikes or Bikes/Road, with no empty part and at most 32 levels"
 
   fn text(self) -> Text { @path.join("/") }
 
   fn read(text: Str) -> Product? {
     path: List<Text> = text.split('/').map(name => unicode.nfc(unicode.trim(name)))
-    if path.is_empty() or path.any(name => name.is_empty()) { return none }
+    if not (1 <= path.size <= max_levels) or path.any(name => name.is_empty()) { return none }
     Product { path }
   }
 }

@@ -1,7 +1,7 @@
 // Follows renamed products to the names that they have now.
 part proofs/renames
 
-import ./product { Product }
+import ./product { Product, max_levels }
 import ./sheet { Refusal }
 
 pub type Renames { new_names: Map<Product, Product> = Map() }
@@ -88,7 +88,9 @@ pub fn Renames.current_name(self, name: Product) -> Product {
   claim if @is_current(name) { succeeds and result == name }
   claim if succeeds { result.path == @end_of_chain(name) }
   claim if fails {
-    any count: Size { @repeats_at(name, count) }
+    any count: Size {
+      @repeats_at(name, count) or @after_steps(name.path, count).size > max_levels
+    }
   }
 
   var current = name, followed = Set<Product>()
@@ -104,7 +106,13 @@ pub fn Renames.current_name(self, name: Product) -> Product {
       fail Refusal { reason: "the renames of {name} loop back to {part}" }
     }
 
-    current = Product { path: @new_names[part].path + current.path[part.path.size..] }
+    path = @new_names[part].path + current.path[part.path.size..]
+    if path.size > max_levels {
+      prove @after_steps(name.path, followed.size).size > max_levels
+      fail Refusal { reason: "the renames of {name} give it more than {max_levels} levels" }
+    }
+
+    current = Product { path }
   }
 
   proof pigeonhole(followed.keys(), used => used, @new_names.keys())
