@@ -32,7 +32,11 @@ pub type Rates {
   claim every key, rate in @actual { key.0 != @home or rate == 1 }
 
 // `home` is the report's currency.
-pub fn Rates.new(home: Currency) -> Rates { Rates { home } }
+pub fn Rates.new(home: Currency) -> Rates {
+  claim result.home == home and result.plan.is_empty() and result.actual.is_empty()
+
+  Rates { home }
+}
 
 fn Rates.check(self, currency: Currency, rate: Rate) {
   if rate <= 0 { fail Refusal { reason: "a rate must be above zero" } }
@@ -49,6 +53,10 @@ pub fn Rates.add_plan(edit self, currency: Currency, period: Period, rate: Rate)
   // A rate that was given earlier is never replaced.
   claim every key, earlier in old @plan { @plan.get(key) == earlier }
 
+  // No rate is made up.
+  claim every key, _ in @plan { key == (currency, period) or (old @plan).has(key) }
+  claim @actual == old @actual and @home == old @home
+
   @check(currency, rate)
   if period is not :quarter(_) { fail Refusal { reason: "a plan rate must be for a quarter" } }
   if @plan.has((currency, period)) {
@@ -63,6 +71,10 @@ pub fn Rates.add_actual(edit self, currency: Currency, period: Period, rate: Rat
 
   // A rate that was given earlier is never replaced.
   claim every key, earlier in old @actual { @actual.get(key) == earlier }
+
+  // No rate is made up.
+  claim every key, _ in @actual { key == (currency, period) or (old @actual).has(key) }
+  claim @plan == old @plan and @home == old @home
 
   @check(currency, rate)
   if @actual.has((currency, period)) {

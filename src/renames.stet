@@ -6,7 +6,11 @@ import ./sheet { Refusal }
 
 pub type Renames { new_names: Map<Product, Product> = Map() }
 
-pub fn Renames.new() -> Renames { Renames {} }
+pub fn Renames.new() -> Renames {
+  claim result.new_names.is_empty()
+
+  Renames {}
+}
 
 pub fn Renames.add(edit self, old_name: Product, new_name: Product) {
   claim if succeeds and old_name != new_name { @new_names.get(old_name) == new_name }
