@@ -11,7 +11,30 @@
 - **Does a budget line of zero count as a budget?** It has no price, so it's taken as "no budget":
   the sales that it covers are unplanned, and don't go to a wider line.
 - **Is a product's name ever used again?** It's assumed not to be. A rename has no date, and applies
-  to every row of the budget and of the sales.
+  to every row of the budget and of the sales. So renaming `A` to `A/Classic` is refused as a loop.
+- **Are the budget's quarters calendar quarters?** They're taken to be, so 2026-Q1 is January to
+  March. With a fiscal year that starts elsewhere, sales would meet the wrong quarter's budget, and
+  nothing would say so. That would need an option for the year's first month.
+- **Must actual revenue tie to books that round each invoice?** It's taken not to: foreign sales are
+  added exactly, and rounded once for each line. So it can differ from such books by up to half a
+  cent for each sale, and moves by up to half a cent for each line if the budget is divided
+  differently. Tying to them without blaming the exchange rate would need a sixth effect, rounding.
+- **May rounding show as mix?** Each line is rounded by itself, which can move up to two cents a
+  line between volume and mix. It can add up: 4,000 lines of one unit that all sold nothing showed a
+  mix of 20.00. Sharing out the quarter's cents would end that, but a line's figures would then
+  depend on how its neighbors round.
+- **Does a product's budget move with it to another family?** Only if it has its own line. If `A/x`
+  is renamed to `B/x` and only `A` is budgeted, its sales count against `B` or are unplanned, and
+  `A` misses. The alternative is to fall back on the line that covered the old name.
+- **Does a product's own rename apply under its family's new name?** It doesn't. Given `A` to `B` and
+  `A/x` to `C`, a sale of `B/x` stays `B/x` and doesn't count against `C`, unless the table renames
+  that too. Without dates, it can't be told from a new product.
+- **Should two budget rows be added when a rename merges their products?** They're refused if they
+  have the same currency, since they may be one budget that was entered under both names.
+- **Are `Bikes` and `bikes` one product?** They're taken to be two, as are names that differ by a
+  no-break space or an invisible character. The sales of the one with no budget show as unplanned.
+- **Should an unplanned sale need a plan rate?** It does, as every foreign sale does, though that
+  rate changes none of its figures. So a market that the plan didn't foresee needs a made-up one.
 
 ## Rules that must always hold
 1. On every row of the report, the plan and the five effects add up to actual revenue, to the cent.
@@ -29,18 +52,14 @@
   an accent is saved as one character or two. Headers and currency codes may be in any case.
 - A budget line covers sales in every currency. It may have one row for each currency, and those are
   added together. A second row in the same currency is refused, even if it only has the same name
-  after renaming, so two budgeted products that were merged need one row.
+  after renaming.
 - A budget can't be negative, or have revenue with no units.
 - A sale with revenue and no units, such as a rebate, is a price effect on its budget line.
 - A product's own rename comes before its family's. Two new names for one product are refused. So is
-  a loop, which is any chain that uses one rename twice, as renaming `A` to `A/Classic` does.
-- A rename only matches the name that it's written with. Given `A` to `B` and `A/x` to `C`, a sale of
-  `B/x` stays `B/x`, unless the table renames that too.
-- A product that's renamed into another family counts against that family's budget.
+  a loop, which is any chain that uses one rename twice.
 - A rate must be above zero and given once, and the report's own currency can only have the rate 1.
 - Sales are converted exactly. Each value is rounded once for each budget line or unplanned product,
-  with halves going away from zero, and the effects are differences between those. So mix can be a
-  few cents when every line grew alike.
+  with halves going away from zero, and the effects are differences between those.
 - A converted amount, or a line's value at a planned or average price, is refused above about 92
   quadrillion.
 - Causes are ranked by size, whether they helped or hurt, for each line in each quarter. A line's
