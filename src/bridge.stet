@@ -189,6 +189,7 @@ pub fn Bridge.of_line(line: Plan, quarter: Plan, sold: Sold) -> Bridge {
     result.mix == 0
   }
 
+  // Each pair of values is compared both ways, which shows that equal ones round alike.
   proof money.rounding_keeps_order(sold.at_plan_rate, 1, 1, line.revenue, sold.units, line.units)
   proof money.rounding_keeps_order(line.revenue, sold.units, line.units, sold.at_plan_rate, 1, 1)
   proof money.rounding_keeps_order(
