@@ -4,8 +4,9 @@ import time
 import ./bridge { Plan, Sold }
 import ./budget { Budget, Scope }
 import ./ledger { Ledger }
-import ./money { Amount, Rate, Units }
+import ./money { Amount, Price, Rate, Units }
 import ./period { Period, Quarter }
+import ./prices { Prices }
 import ./product { Product }
 import ./rates { Currency, Rates }
 import ./renames { Renames }
@@ -27,15 +28,18 @@ data SaleRow {
   currency: Currency,
 }
 
+data PriceRow { quarter: Quarter, product: Product, price: Price, currency: Currency }
 data RenameRow { old_name: Product, new_name: Product }
 data RateRow { period: Period, currency: Currency, plan: Rate?, actual: Rate? }
 
 BudgetRow is csv.Csv
 SaleRow is csv.Csv
+PriceRow is csv.Csv
 RenameRow is csv.Csv { old_name as "old", new_name as "new" }
 RateRow is csv.Csv
 
-// What the budget and the sales are read with. If `quarters` is empty, every quarter is wanted.
+// What the budget, the prices and the sales are read with. If `quarters` is empty, every quarter is
+// wanted.
 pub data Lookups { renames: Renames, rates: Rates, quarters: List<Quarter> = [] }
 
 // Other quarters' rows are left out before they're converted, so they need no rates.
@@ -93,6 +97,18 @@ pub fn read_budget(contents: [u8], lookups: Lookups) -> Budget {
   })
 
   budget
+}
+
+// A price stays in its own currency, so one that no sale uses needs no rate.
+pub fn read_prices(contents: [u8], lookups: Lookups) -> Prices {
+  var prices = Prices.new()
+  sheet.each_row<PriceRow>(contents, (row, _) => {
+    if not lookups.wants(row.quarter) { return }
+    scope = Scope { quarter: row.quarter, product: lookups.renames.current_name(row.product) }
+    prices.add(scope, row.currency, row.price)
+  })
+
+  prices
 }
 
 fn SaleRow.sold(self, rates: Rates) -> Sold {

@@ -212,3 +212,33 @@ test "the largest and smallest numbers are reported or refused, and never overfl
     }
   }
 }
+
+// Only the first quarter is wanted, and Old has been renamed to A.
+fn price_mistake(rows: Str) -> Text {
+  renames = read_renames("old,new\nOld,A\n") catch mistake { panic("{mistake.message}") }
+  chosen = Lookups { ..lookups(), renames, quarters: [scope(1, "A").quarter] }
+  _ = read_prices("quarter,product,price,currency\n{rows}", chosen) catch mistake {
+    return mistake.message
+  }
+
+  "accepted"
+}
+
+test "a price is zero or more, with up to 4 decimal places, and needs no rate" {
+  expect price_mistake("2026-Q1,A/x,{each("0", "0.0001", "922337203685477.5807")},JPY")
+    == "accepted"
+  expect price_mistake("2026-Q1,A/x,-0.0001,USD") == "line 2: a price can't be negative"
+  expect price_mistake("2026-Q1,A/x,0.00001,USD")
+    == "line 2: price must be a number with at most 4 decimal places"
+}
+
+test "a price may be repeated but not changed, under either of a product's names" {
+  first = "2026-Q1,A/x,100,USD\n2026-Q1,{each("A/x", "Old/x")}"
+  expect price_mistake("{first},{each("100.00,USD", "99,EUR")}") == "accepted"
+  expect price_mistake("{first},99,usd") == "line 3: A/x is already priced at 100 USD in 2026-Q1"
+}
+
+test "prices outside --quarter only have to be readable" {
+  expect price_mistake("2026-Q2,A/x,1,USD\n2026-Q2,A/x,-2,USD") == "accepted"
+  expect price_mistake("2026-Q2,A/x,one,USD").starts_with("line 2: price must be a number")
+}

@@ -4,6 +4,7 @@ part proofs/money
 // Numbers as the input files write them.
 pub type Amount = Decimal(2)
 pub type Units = Decimal(3)
+pub type Price = Decimal(4)
 pub type Rate = Decimal(10)
 
 // Totals are held in 128 bits. Each of their terms fits in an Amount, so no file that fits in
