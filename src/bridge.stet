@@ -1,16 +1,20 @@
 // A bridge walks from planned revenue to actual revenue, by way of five effects.
-import ./money { Cents, Exact, MilliUnits, exact_per_cent }
+import big
+import ./money { Cents, Exact, Fine, MilliUnits, exact_per_cent, fine_per_exact }
 
 // What was planned for one budget line, or for all of a quarter's, at the plan's exchange rates.
 pub data Plan { units: MilliUnits = 0, revenue: Exact = 0 }
 
-// What was sold. `actual` is at the actual exchange rates. Neither value is rounded, or the
+// What was sold. `actual` is at the actual exchange rates. No value is rounded, or the
 // roundings of many small sales would add up to a price or an exchange effect.
 pub data Sold {
   has_sales: Bool = false,  // Returns may bring all the figures back to zero.
   units: MilliUnits = 0,
   at_plan_rate: Exact = 0,
   actual: Exact = 0,
+  // The units that have an item price, and what they're worth at it, at the plan's rates.
+  listed_units: MilliUnits = 0,
+  at_item_prices: Fine = big.Integer.from_int(0),
 }
 
 // What the actual rates added to the sales, before any rounding.
@@ -30,12 +34,16 @@ pub fn Sold.plus(self, other: Sold) -> Sold {
   claim result.units == @units + other.units and result.actual == @actual + other.actual
   claim result.at_plan_rate == @at_plan_rate + other.at_plan_rate
   claim result.has_sales == (@has_sales or other.has_sales)
+  claim result.listed_units == @listed_units + other.listed_units
+  claim result.at_item_prices.value() == @at_item_prices.value() + other.at_item_prices.value()
 
   Sold {
     has_sales: @has_sales or other.has_sales,
     units: @units + other.units,
     at_plan_rate: @at_plan_rate + other.at_plan_rate,
     actual: @actual + other.actual,
+    listed_units: @listed_units + other.listed_units,
+    at_item_prices: @at_item_prices.add(other.at_item_prices),
   }
 }
 
@@ -46,11 +54,28 @@ fn Plan.value_of(self, units: MilliUnits) -> Cents {
   money.share(@revenue, units, @units)
 }
 
+// README.md's item value: the units that have no item price are worth the line's planned price.
+pub spec fn Sold.item_value(self, line: Plan) -> Int {
+  unlisted = line.revenue * fine_per_exact * (@units - @listed_units)
+  money.nearest(@at_item_prices.value() * line.units + unlisted, 1, line.units * fine_per_exact)
+}
+
+// The planned price is a fraction, so both parts are put over its denominator and rounded together.
+fn Plan.value_of_items(self, sold: Sold) -> Cents {
+  require @units >= 1
+  claim if succeeds { result == sold.item_value(self) }
+
+  listed = sold.at_item_prices.mul(big.Integer.from_i128(@units))
+  unlisted = money.to_fine(@revenue).mul(big.Integer.from_i128(sold.units - sold.listed_units))
+  money.round_fine(listed.add(unlisted), @units)
+}
+
 pub type Bridge {
   pub readonly plan: Cents = 0,
   pub readonly price: Cents = 0,
   pub readonly volume: Cents = 0,
   pub readonly mix: Cents = 0,
+  pub readonly item_mix: Cents = 0,  // This is part of `mix`, and not a sixth effect.
   pub readonly exchange: Cents = 0,
   pub readonly unplanned: Cents = 0,
   pub readonly actual: Cents = 0,
@@ -107,6 +132,7 @@ pub fn Bridge.plus(self, other: Bridge) -> Bridge {
     price: @price + other.price,
     volume: @volume + other.volume,
     mix: @mix + other.mix,
+    item_mix: @item_mix + other.item_mix,
     exchange: @exchange + other.exchange,
     unplanned: @unplanned + other.unplanned,
     actual: @actual + other.actual,
@@ -120,6 +146,7 @@ pub spec fn Bridge.is_all_unplanned(self, sold: Sold) -> Bool {
     and @price == 0
     and @volume == 0
     and @mix == 0
+    and @item_mix == 0
     and @exchange == 0
 }
 
@@ -140,18 +167,30 @@ pub spec fn Bridge.follows_formulas(self, line: Plan, quarter: Plan, sold: Sold)
   sold_at_average = money.nearest(quarter.revenue, sold.units, quarter.units)
   planned_at_average = money.nearest(quarter.revenue, line.units, quarter.units)
   @plan == plan
-    and @price == at_plan_rate - at_plan_price
+    and @price == at_plan_rate - sold.item_value(line)
     and @volume == sold_at_average - planned_at_average
-    and @mix == (at_plan_price - plan) - (sold_at_average - planned_at_average)
+    and @item_mix == sold.item_value(line) - at_plan_price
+    and @mix == (at_plan_price - plan) - (sold_at_average - planned_at_average) + @item_mix
     and @exchange == actual - at_plan_rate
     and @unplanned == 0
     and @actual == actual
 }
 
+// How much dearer the items were than the line's planned price, as a Fine times the line's units.
+pub spec fn Sold.item_shift(self, line: Plan) -> Int {
+  @at_item_prices.value() * line.units - line.revenue * fine_per_exact * @listed_units
+}
+
+// What was charged above the planned prices, whether an item's or the line's, on the same scale.
+pub spec fn Sold.overcharge(self, line: Plan) -> Int {
+  (@at_plan_rate * line.units - line.revenue * @units) * fine_per_exact - @item_shift(line)
+}
+
 // Nothing is blamed that didn't change.
 pub spec fn Bridge.blames_only_changes(self, line: Plan, sold: Sold) -> Bool {
-  (sold.units != line.units or (@volume == 0 and @mix == 0))
-    and (sold.at_plan_rate * line.units != line.revenue * sold.units or @price == 0)
+  (sold.units != line.units or (@volume == 0 and @mix == @item_mix))
+    and (sold.overcharge(line) != 0 or @price == 0)
+    and (sold.item_shift(line) != 0 or @item_mix == 0)
     and (sold.currency_gain() != 0 or @exchange == 0)
 }
 
@@ -171,9 +210,10 @@ pub fn Bridge.of_line(line: Plan, quarter: Plan, sold: Sold) -> Bridge {
   claim if succeeds { result.blames_only_changes(line, sold) }
 
   // Rounding never shows a gain as a loss, or a loss as a gain.
-  spec overcharge = sold.at_plan_rate * line.units - line.revenue * sold.units
-  claim if succeeds and overcharge > 0 { result.price >= 0 }
-  claim if succeeds and overcharge < 0 { result.price <= 0 }
+  claim if succeeds and sold.overcharge(line) > 0 { result.price >= 0 }
+  claim if succeeds and sold.overcharge(line) < 0 { result.price <= 0 }
+  claim if succeeds and sold.item_shift(line) > 0 { result.item_mix >= 0 }
+  claim if succeeds and sold.item_shift(line) < 0 { result.item_mix <= 0 }
   claim if succeeds and quarter.revenue >= 0 and sold.units > line.units { result.volume >= 0 }
   claim if succeeds and quarter.revenue >= 0 and sold.units < line.units { result.volume <= 0 }
   claim if succeeds and sold.currency_gain() > 0 { result.exchange >= 0 }
@@ -184,9 +224,9 @@ pub fn Bridge.of_line(line: Plan, quarter: Plan, sold: Sold) -> Bridge {
     -exact_per_cent <= result.exchange * exact_per_cent - sold.currency_gain() <= exact_per_cent
   }
 
-  // A line at the quarter's average price has no mix.
+  // A line at the quarter's average price has no mix but item mix.
   claim if succeeds and line.revenue * quarter.units == quarter.revenue * line.units {
-    result.mix == 0
+    result.mix == result.item_mix
   }
 
   // Each pair of values is compared both ways, which shows that equal ones round alike.
@@ -206,14 +246,16 @@ pub fn Bridge.of_line(line: Plan, quarter: Plan, sold: Sold) -> Bridge {
   )
   plan = line.value_of(line.units)
   at_plan_price = line.value_of(sold.units)
+  item_value = line.value_of_items(sold)
   at_plan_rate = money.round(sold.at_plan_rate)
   actual = money.round(sold.actual)
   volume = quarter.value_of(sold.units) - quarter.value_of(line.units)
   Bridge {
     plan,
-    price: at_plan_rate - at_plan_price,
+    price: at_plan_rate - item_value,
     volume,
-    mix: at_plan_price - plan - volume,
+    mix: item_value - plan - volume,
+    item_mix: item_value - at_plan_price,
     exchange: actual - at_plan_rate,
     actual,
   }

@@ -4,10 +4,12 @@ import ./ledger { Entry }
 import ./money { Cents }
 
 // A line's volume and mix are ranked together, since one change in its units causes both. Apart,
-// they can be large and opposite, and would crowd out causes that moved more money.
+// they can be large and opposite, and would crowd out causes that moved more money. Item mix has
+// nothing to do with that change, so it's ranked by itself.
 pub table Kind | title: Str {
   price        | "Price"
   units        | "Volume and mix"
+  item_mix     | "Item mix"
   exchange     | "Exchange rate"
   unplanned    | "Unplanned product"
 }
@@ -32,7 +34,8 @@ spec fn gap_of(entries: [Entry]) -> Int {
 spec fn effect_of(entry: Entry, kind: Kind) -> Int {
   match kind {
     :price => entry.bridge.price
-    :units => entry.bridge.volume + entry.bridge.mix
+    :units => entry.bridge.volume + entry.bridge.mix - entry.bridge.item_mix
+    :item_mix => entry.bridge.item_mix
     :exchange => entry.bridge.exchange
     :unplanned => entry.bridge.unplanned
   }
@@ -70,7 +73,8 @@ fn rank(entries: [Entry]) -> List<Cause> {
   for entry in entries {
     bridge = entry.bridge
     causes.push(Cause { kind: :price, cents: bridge.price, entry })
-    causes.push(Cause { kind: :units, cents: bridge.volume + bridge.mix, entry })
+    causes.push(Cause { kind: :units, cents: bridge.volume + bridge.mix - bridge.item_mix, entry })
+    causes.push(Cause { kind: :item_mix, cents: bridge.item_mix, entry })
     causes.push(Cause { kind: :exchange, cents: bridge.exchange, entry })
     causes.push(Cause { kind: :unplanned, cents: bridge.unplanned, entry })
   }

@@ -1,4 +1,4 @@
-import ./bridge { Bridge }
+import ./bridge { Bridge, Sold }
 import ./samples { plan, scope, sold }
 
 fn unplanned(path: Str, cents: Int) -> Entry {
@@ -22,6 +22,13 @@ test "causes are ranked by size whatever their sign, and ties by name" {
       "E unplanned 700", "B units -600", "A unplanned 80", "B price -80", "C unplanned 80",
       "B exchange -20",
     ]
+}
+
+test "item mix is a cause of its own, which comes between units and the exchange rate in a tie" {
+  sales = Sold { ..samples.listed(2, 400, 300), actual: sold(2, 400, 500).actual }
+  line = Entry { ..unplanned("A", 0), bridge: Bridge.of_line(plan(1, 100), plan(1, 100), sales) }
+  expect rank([line]).map(cause => "{cause.kind.name} {cause.cents}")
+    == ["price 100", "units 100", "item_mix 100", "exchange 100"]
 }
 
 fn listed(count: Size) -> List<Text> {

@@ -1,6 +1,8 @@
 // The numbers that the program works with, and the one place where they're rounded.
 part proofs/money
 
+import big
+
 // Numbers as the input files write them.
 pub type Amount = Decimal(2)
 pub type Units = Decimal(3)
@@ -16,6 +18,10 @@ pub type MilliUnits = i128
 pub type Exact = i128
 pub const exact_per_cent = 10_000_000_000
 
+// Units × price × rate, which has more places than an Exact, and can outgrow 128 bits.
+pub type Fine = big.Integer
+pub const fine_per_exact = 100_000
+
 // The failure for a result that doesn't fit in an Amount.
 pub data TooLarge {}
 
@@ -26,6 +32,19 @@ pub fn convert(amount: Amount, rate: Rate) -> Exact {
   exact = i128(amount.units) * rate.units
   if exact.abs() > i128(Int.max_value()) * exact_per_cent { fail TooLarge {} }
   exact
+}
+
+// What the units are worth at this price, in the report's currency.
+pub fn value_at(units: Units, price: Price, rate: Rate) -> Fine {
+  claim result.value() == units.units * price.units * rate.units
+
+  big.Integer.from_i128(i128(units.units) * price.units).mul_int(rate.units)
+}
+
+pub fn to_fine(exact: Exact) -> Fine {
+  claim result.value() == exact * fine_per_exact
+
+  big.Integer.from_i128(exact).mul_int(fine_per_exact)
 }
 
 // Whether `cents` is within half a cent of `exact * numerator / denominator`.
@@ -74,6 +93,18 @@ pub fn round(exact: Exact) -> Cents {
   exact.div_round(exact_per_cent, :half_up) else never
 }
 
+// Returns `fine / denominator` to the nearest cent, as `share` does for an Exact.
+pub fn round_fine(fine: Fine, denominator: i128 = 1) -> Cents {
+  require denominator >= 1
+  claim if succeeds {
+    result == nearest(fine.value(), 1, denominator * fine_per_exact)
+  }
+
+  divisor = big.Integer.from_i128(denominator).mul_int(fine_per_exact * exact_per_cent)
+  cents = fine.div_rounded(divisor, :half_up) else panic("the divisor is positive")
+  cents.to_int() else fail TooLarge {}
+}
+
 // Writes a count of tenths, hundredths or thousandths as a decimal number.
 fn decimal_text(count: i128, places: Size) -> Text {
   digits = "{count.abs()}".pad_start(places + 1, '0')
@@ -109,6 +140,11 @@ expect percent_text(1, 0) is none
 
 expect convert(9.99, 1.085) == 10_839_150_000_000
 expect convert(90_000_000_000_000_000, 2) fails TooLarge {}
+
+expect value_at(2.5, 4, 1.085) == to_fine(convert(10, 1.085))
+expect round_fine(value_at(-1, 0.0049, 1)) == 0
+expect round_fine(value_at(-1, 0.005, 1)) == -1
+expect round_fine(value_at(1000, 900_000_000_000_000, 1)) fails TooLarge {}
 
 expect text(0) == "0.00"
 expect text(-5) == "-0.05"

@@ -23,3 +23,12 @@ pub fn sold(units: Int, cents_at_plan_rate: Int, actual_cents: Int) -> Sold {
     actual: i128(actual_cents) * exact_per_cent,
   }
 }
+
+// Sales in the report's currency, all of which have an item price.
+pub fn listed(units: Int, cents: Int, cents_at_item_prices: Int) -> Sold {
+  Sold {
+    ..sold(units, cents, cents),
+    listed_units: units * 1000,
+    at_item_prices: money.to_fine(i128(cents_at_item_prices) * exact_per_cent),
+  }
+}

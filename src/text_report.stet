@@ -50,15 +50,22 @@ fn comparison(change: Cents, base: Cents, what: Str) -> Text {
   "{percent} {if change < 0 { "below" } else { "above" }} {what}"
 }
 
+fn item_mix_explanation(item_mix: Cents, at_plan_price: Cents) -> Text {
+  percent = money.percent_text(item_mix, at_plan_price) else return ""
+  "items {percent} {if item_mix < 0 { "cheaper" } else { "dearer" }} than planned"
+}
+
 fn explanation(cause: Cause) -> Text {
   bridge = cause.entry.bridge
   sold = "sold {money.units_text(cause.entry.sold_units)}"
-  at_plan_price = bridge.plan + bridge.volume + bridge.mix
+  item_value = bridge.plan + bridge.volume + bridge.mix
+  line_mix = bridge.mix - bridge.item_mix
   match cause.kind {
-    :price => comparison(bridge.price, at_plan_price, "the planned price")
+    :price => comparison(bridge.price, item_value, "the planned price")
     :units => "{sold}, planned {money.units_text(cause.entry.planned_units)} "
-      + "(volume {money.signed_text(bridge.volume)}, mix {money.signed_text(bridge.mix)})"
-    :exchange => comparison(bridge.exchange, at_plan_price + bridge.price, "the plan's rates")
+      + "(volume {money.signed_text(bridge.volume)}, mix {money.signed_text(line_mix)})"
+    :item_mix => item_mix_explanation(bridge.item_mix, item_value - bridge.item_mix)
+    :exchange => comparison(bridge.exchange, item_value + bridge.price, "the plan's rates")
     :unplanned => "{sold}, with no budget"
   }
 }
