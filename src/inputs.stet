@@ -133,11 +133,30 @@ fn SaleRow.sold(self, rates: Rates) -> Sold {
   Sold { has_sales: true, units: @units.units, at_plan_rate, actual }
 }
 
-pub fn post_sales(edit ledger: Ledger, contents: [u8], lookups: Lookups) {
+fn SaleRow.sold_with_price(self, price: Price, rates: Rates) -> Sold {
+  claim if succeeds {
+    result.listed_units == @units.units
+      and rates.plan_rate(@currency, Quarter.containing(@date)) returns plan_rate
+      and result.at_item_prices.value() == @units.units * price.units * plan_rate.units
+  }
+
+  plan_rate = rates.plan_rate(@currency, Quarter.containing(@date))
+  Sold {
+    ..@sold(rates),
+    listed_units: @units.units,
+    at_item_prices: money.value_at(@units, price, plan_rate),
+  }
+}
+
+pub fn post_sales(edit ledger: Ledger, contents: [u8], lookups: Lookups, prices: Prices? = none) {
   sheet.each_row<SaleRow>(contents, (row, _) => {
     quarter = Quarter.containing(row.date)
     if not lookups.wants(quarter) { return }
     scope = Scope { quarter, product: lookups.renames.current_name(row.product) }
-    ledger.post(scope, row.sold(lookups.rates))
+    found = prices.map(list => list.find(scope, row.currency, ledger.line_for(scope)))
+    match found else :not_needed {
+      :listed(item) => ledger.post(scope, row.sold_with_price(item.price, lookups.rates))
+      :missing | :not_needed => ledger.post(scope, row.sold(lookups.rates))
+    }
   })
 }

@@ -76,6 +76,15 @@ fn account_for(budget: Budget, sale: Scope) -> Scope {
   if budget.covering_line(sale) is some(line) and is_planned(budget, line) { line } else { sale }
 }
 
+// The budget line that a sale counts against, or none if it's unplanned.
+pub fn Ledger.line_for(self, sale: Scope) -> Scope? {
+  spec account = account_for(@budget, sale)
+  claim if is_planned(@budget, account) { result == account } else { result is none }
+
+  line = try @budget.covering_line(sale)
+  if is_planned(@budget, line) { line } else { none }
+}
+
 pub fn Ledger.post(edit self, sale: Scope, sold: Sold) {
   // The whole sale goes to one account, and no other account changes.
   spec chosen = account_for(old @budget, sale)

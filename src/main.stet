@@ -17,6 +17,7 @@ import ./text_report
 data Options {
   budget: cli.File,                         // CSV with quarter, product, units, revenue, currency
   sales: cli.File,                          // CSV with date, product, units, revenue, currency
+  prices: cli.File?,                        // CSV with quarter, product, price, currency
   renames: cli.File?,                       // CSV with old, new
   rates: cli.File?,                         // CSV with period, currency, plan, actual
   currency: Currency = Currency.dollars(),  // the currency of the report
@@ -66,8 +67,10 @@ fn read_lookups(options: Options) -> inputs.Lookups {
 fn read_ledger(options: Options) -> Ledger {
   lookups = read_lookups(options)
   budget = read_file(options.budget, contents => inputs.read_budget(contents, lookups))
+  prices =
+    options.prices.map(file => read_file(file, contents => inputs.read_prices(contents, lookups)))
   var ledger = Ledger.new(budget)
-  read_file(options.sales, contents => inputs.post_sales(edit ledger, contents, lookups))
+  read_file(options.sales, contents => inputs.post_sales(edit ledger, contents, lookups, prices))
   ledger
 }
 

@@ -1,7 +1,7 @@
 // These tests run the real main on a simulated machine.
 import csv
 import server/scenarios { CommandResult, run_command, write_file }
-import ./model { Books, Day, Fact, Quote }
+import ./model { Books, Day, Fact, Listing, Name, Quote }
 import ./text_model
 
 const budget_csv = """
@@ -95,7 +95,7 @@ test "an accent matches whether it's saved as one character or two" with scenari
 }
 
 test "a second table is refused, and doesn't silently replace the first" with scenarios {
-  option = each("--renames", "--rates")
+  option = each("--renames", "--rates", "--prices")
   with_tool(() => {
     for file in ["first", "second"] { write_file(file, "old,new,period,currency,plan,actual\n") }
     expect run_command("budget sales {option} first {option} second")
@@ -203,7 +203,8 @@ test "a product's name can't run as a formula or drive the terminal" with scenar
 }
 
 fn command_for(books: Books) -> Text {
-  "budget sales --renames renames --rates rates --currency {books.home.code}"
+  prices = if books.prices is none { "" } else { " --prices prices" }
+  "budget sales --renames renames --rates rates --currency {books.home.code}{prices}"
 }
 
 fn write_books(books: Books) {
@@ -228,6 +229,63 @@ test "matches a plain model, in whatever order the rows come" (generated: Books)
     expect in_order == CommandResult { stdout: text_model.report(rows, books.home.code, 5, none) }
     write_books(books.reversed())
     expect run_command(command) == in_order
+  })
+}
+
+test "matches a plain model when many sales have item prices" (generated: Books) with scenarios {
+  books = generated.crowded().allowed()
+  with_tool(() => {
+    write_books(books)
+    expect run_command("{command_for(books)} --top 99")
+      == CommandResult { stdout: text_model.report(books.rows([]), books.home.code, 99, none) }
+  })
+}
+
+// Each row of a command's CSV, with its price and its mix added together.
+fn rows_with_price_in_mix(command: Str) -> List<Text> {
+  csv_rows(command)[1..].map(row => {
+    cells = row.split(',').list()
+    both = [4, 6].sum(at => cells[at].replace(".", "").to_int() else panic("it's an amount"))
+    "{cells[..4].join(",")} {cells[5]} {both} {cells[7..].join(",")}"
+  })
+}
+
+test "item prices only move money between price and mix" (generated: Books) with scenarios {
+  books = generated.crowded().allowed()
+  with_tool(() => {
+    write_books(books)
+    expect rows_with_price_in_mix("{command_for(books)} --csv")
+      == rows_with_price_in_mix("{command_for(Books { ..books, prices: none })} --csv")
+  })
+}
+
+test "sales at their item prices have no price effect, however the items shifted" (
+  generated: Books,
+  price_of_x: u16,
+  price_of_xy: u16,
+) with scenarios {
+  sales = generated.sales.map(sale => {
+    (name, price) = if sale.cents % 2 == 0 {
+      (Name.a_x_1, price_of_x)
+    } else {
+      (Name.a_xy, price_of_xy)
+    }
+
+    units = sale.units % 30
+    Fact { ..sale, name, units: units * 1000, cents: i32(units) * i32(price) }
+  })
+
+  prices = model.Currency.all.flat_map(currency => [
+    Listing { day: :new_year, name: :old_x, price: u32(price_of_x) * 100, currency },
+    Listing { day: :new_year, name: :a_xy, price: u32(price_of_xy) * 100, currency },
+  ])
+
+  books = Books { ..Books { ..generated, budget: [], sales }.crowded(), prices }.allowed()
+  with_tool(() => {
+    write_books(books)
+    for row in csv_rows("{command_for(books)} --csv")[1..] {
+      expect row.split(',').get(4) == "0.00"
+    }
   })
 }
 
@@ -301,7 +359,7 @@ const rates_csv = """
   2026-04-01,EUR,,1.093
   """
 
-type Input = budget | sales | renames | rates
+type Input = budget | sales | prices | renames | rates
 
 test "a damaged file gives a report or a message, and never both" (
   input: Input,
@@ -311,13 +369,14 @@ test "a damaged file gives a report or a message, and never both" (
   with_tool(() => {
     write_file("renames", model.renames_csv(model.usual_renames))
     write_file("rates", rates_csv)
+    write_file("prices", "quarter,product,price,currency\n2026-Q1,Bikes/Kids,99.5,USD\n")
     write_file("sales", "{sales_csv}\n2026-03-31,\"Older/x\",-1.5,-20.25,EUR\n")
     var contents = scenarios.read_file_bytes(input.name) else panic("it was just written")
     at = Int(position) % contents.size
     if new_byte is some(byte) { contents[at] = byte } else { contents.truncate(at) }
     write_file(input.name, contents)
 
-    outcome = run_command("budget sales --renames renames --rates rates")
+    outcome = run_command("budget sales --prices prices --renames renames --rates rates")
     expect (outcome.exit_code, outcome.stdout.is_empty(), outcome.stderr.is_empty()) is (
       0,
       false,
@@ -330,6 +389,7 @@ test "a damaged file gives a report or a message, and never both" (
 table good_lines(input: Input) -> [Str; 3] {
   :budget  => ["quarter,product,units,revenue,currency", "2026-Q1,A,1,5,USD", "2026-Q2,A,1,5,USD"]
   :sales   => ["date,product,units,revenue,currency", "2026-01-05,A,1,5,USD", "2026-04-05,A,1,5,USD"]
+  :prices  => ["quarter,product,price,currency", "2026-Q1,A/x,5,USD", "2026-Q2,A/x,5,USD"]
   :renames => ["old,new", "B,A", "C,A"]
   :rates   => ["period,currency,plan,actual", "2026-Q1,EUR,1,2", "2026-Q2,EUR,1,2"]
 }
@@ -353,7 +413,7 @@ fn spoiled_rows(row: Str, input: Input) -> List<Text> {
 test "an unreadable cell in any row stops the report, even outside --quarter" with scenarios {
   input = each(Input.all)
   at = each(1, 2)
-  command = "budget sales --renames renames --rates rates --quarter 2026-Q1"
+  command = "budget sales --prices prices --renames renames --rates rates --quarter 2026-Q1"
   with_tool(() => {
     for file in Input.all { write_file(file.name, good_lines(file).join("\n")) }
     expect run_command(command).exit_code == 0
@@ -377,5 +437,238 @@ test "a sale is refused, and not guessed at, if it lacks either rate" with scena
     write_file("rates", "period,currency,plan,actual\n2026-Q1,EUR,2,\n2026-02,EUR,,2\n")
     expect run_command("budget sales --rates rates")
       == refused(1, "sales: line 5: --rates has no actual rate from EUR to USD for 2026-01-05")
+  })
+}
+
+test "a shift to cheaper items is item mix, and not price" with scenarios {
+  with_tool(() => {
+    write_file(
+      "budget",
+      """
+        quarter,product,units,revenue,currency
+        2026-Q1,Bikes/Road,100,150000.00,USD
+        """,
+    )
+    write_file(
+      "sales",
+      """
+        date,product,units,revenue,currency
+        2026-01-10,Bikes/Road/Aero,20,40000.00,USD
+        2026-02-10,Bikes/Road/Climb,80,80000.00,USD
+        """,
+    )
+    write_file(
+      "prices",
+      """
+        quarter,product,price,currency
+        2026-Q1,Bikes/Road/Aero,2000,USD
+        2026-Q1,Bikes/Road/Climb,1000,USD
+        """,
+    )
+    expect run_command("budget sales --prices prices") == CommandResult {
+      stdout: """
+        Revenue missed plan by 30,000.00 USD (20.0%).
+
+        Planned revenue       150,000.00
+          Price                     0.00
+          Volume                    0.00
+          Product mix         -30,000.00
+          Exchange rate             0.00
+          Unplanned products        0.00
+        Actual revenue        120,000.00
+
+        Largest causes
+          -30,000.00  Item mix  2026-Q1 Bikes/Road  items 20.0% cheaper than planned
+
+                          Plan  Price  Volume         Mix  Exchange  Unplanned      Actual         Gap
+        Total       150,000.00   0.00    0.00  -30,000.00      0.00       0.00  120,000.00  -30,000.00
+          2026-Q1   150,000.00   0.00    0.00  -30,000.00      0.00       0.00  120,000.00  -30,000.00
+            Bikes   150,000.00   0.00    0.00  -30,000.00      0.00       0.00  120,000.00  -30,000.00
+              Road  150,000.00   0.00    0.00  -30,000.00      0.00       0.00  120,000.00  -30,000.00
+
+        """,
+    }
+  })
+}
+
+test "a sale takes the narrowest price below its line, in its own quarter and currency"
+    with scenarios {
+  with_tool(() => {
+    write_file(
+      "budget",
+      """
+        quarter,product,units,revenue,currency
+        2026-Q1,A,10,1000.00,USD
+        2026-Q1,B/Own,10,1000.00,USD
+        2026-Q1,C,10,1000.00,USD
+        2026-Q1,D,0,0.00,USD
+        """,
+    )
+    write_file(
+      "sales",
+      """
+        date,product,units,revenue,currency
+        2026-01-10,A/Big/Red,4,600.00,USD
+        2026-01-10,A/Big/Blue,6,780.00,USD
+        2026-01-10,B/Own,5,550.00,USD
+        2026-01-10,B/Own/x,5,550.00,USD
+        2026-01-10,C/x,5,300.00,EUR
+        2026-01-10,C/y,5,600.00,USD
+        2026-01-10,D/x,1,70.00,USD
+        """,
+    )
+    write_file(
+      "prices",
+      """
+        quarter,product,price,currency
+        2026-Q1,A/Big,120,USD
+        2026-Q1,A/Big/Red,150,USD
+        2026-Q1,B,120,USD
+        2026-Q1,B/Own,110,USD
+        2026-Q1,C/x,120,USD
+        2026-Q2,C/y,120,USD
+        2026-Q1,D/x,50,USD
+        """,
+    )
+    write_file(
+      "rates",
+      """
+        period,currency,plan,actual
+        2026-Q1,EUR,2,2
+        """,
+    )
+    expect run_command("budget sales --prices prices --rates rates --csv") == CommandResult {
+      stdout: """
+        kind,quarter,product,plan,price,volume,mix,exchange,unplanned,actual,gap
+        total,,,3000.00,360.00,0.00,320.00,0.00,70.00,3750.00,750.00
+        quarter,2026-Q1,,3000.00,360.00,0.00,320.00,0.00,70.00,3750.00,750.00
+        line,2026-Q1,A,1000.00,60.00,0.00,320.00,0.00,0.00,1380.00,380.00
+        family,2026-Q1,B,1000.00,100.00,0.00,0.00,0.00,0.00,1100.00,100.00
+        line,2026-Q1,B/Own,1000.00,100.00,0.00,0.00,0.00,0.00,1100.00,100.00
+        line,2026-Q1,C,1000.00,200.00,0.00,0.00,0.00,0.00,1200.00,200.00
+        family,2026-Q1,D,0.00,0.00,0.00,0.00,0.00,70.00,70.00,70.00
+        unplanned,2026-Q1,D/x,0.00,0.00,0.00,0.00,0.00,70.00,70.00,70.00
+
+        """,
+    }
+  })
+}
+
+test "a line's item value is rounded once" with scenarios {
+  with_tool(() => {
+    write_file(
+      "budget",
+      """
+        quarter,product,units,revenue,currency
+        2026-Q1,Bolts,3,1.00,USD
+        """,
+    )
+    write_file(
+      "sales",
+      """
+        date,product,units,revenue,currency
+        2026-01-10,Bolts/M3,1,0.12,USD
+        2026-01-10,Bolts/M4,1,0.12,USD
+        2026-01-10,Bolts,1,0.34,USD
+        """,
+    )
+    write_file(
+      "prices",
+      """
+        quarter,product,price,currency
+        2026-Q1,Bolts/M3,0.1221,USD
+        2026-Q1,Bolts/M4,0.1219,USD
+        """,
+    )
+    expect run_command("budget sales --prices prices") == CommandResult {
+      stdout: """
+        Revenue missed plan by 0.42 USD (42.0%).
+
+        Planned revenue        1.00
+          Price                0.00
+          Volume               0.00
+          Product mix         -0.42
+          Exchange rate        0.00
+          Unplanned products   0.00
+        Actual revenue         0.58
+
+        Largest causes
+          -0.42  Item mix  2026-Q1 Bolts  items 42.0% cheaper than planned
+
+                   Plan  Price  Volume    Mix  Exchange  Unplanned  Actual    Gap
+        Total      1.00   0.00    0.00  -0.42      0.00       0.00    0.58  -0.42
+          2026-Q1  1.00   0.00    0.00  -0.42      0.00       0.00    0.58  -0.42
+            Bolts  1.00   0.00    0.00  -0.42      0.00       0.00    0.58  -0.42
+
+        """,
+    }
+  })
+}
+
+test "two prices that only meet after renaming are refused" with scenarios {
+  with_tool(() => {
+    write_file(
+      "budget",
+      """
+        quarter,product,units,revenue,currency
+        2026-Q1,Bikes/Road,100,150000.00,USD
+        """,
+    )
+    write_file(
+      "sales",
+      """
+        date,product,units,revenue,currency
+        2026-01-10,Bikes/Road/Aero,20,40000.00,USD
+        2026-02-10,Bikes/Road/Climb,80,80000.00,USD
+        """,
+    )
+    write_file(
+      "renames",
+      """
+        old,new
+        Bikes/Racing,Bikes/Road
+        """,
+    )
+    write_file(
+      "prices",
+      """
+        quarter,product,price,currency
+        2026-Q1,Bikes/Road/Aero,2000,USD
+        2026-Q1,Bikes/Road/Climb,1000,USD
+        2026-Q1,Bikes/Racing/Aero,1900,USD
+        """,
+    )
+    expect run_command("budget sales --prices prices --renames renames")
+      == refused(1, "prices: line 4: Bikes/Road/Aero is already priced at 2000 USD in 2026-Q1")
+  })
+}
+
+test "a negative price is refused" with scenarios {
+  with_tool(() => {
+    write_file(
+      "budget",
+      """
+        quarter,product,units,revenue,currency
+        2026-Q1,Bikes/Road,100,150000.00,USD
+        """,
+    )
+    write_file(
+      "sales",
+      """
+        date,product,units,revenue,currency
+        2026-01-10,Bikes/Road/Aero,20,40000.00,USD
+        2026-02-10,Bikes/Road/Climb,80,80000.00,USD
+        """,
+    )
+    write_file(
+      "prices",
+      """
+        quarter,product,price,currency
+        2026-Q1,Bikes/Road/Aero,2000,USD
+        2026-Q1,Bikes/Road/Climb,-0.01,USD
+        """,
+    )
+    expect run_command("budget sales --prices prices")
+      == refused(1, "prices: line 3: a price can't be negative")
   })
 }

@@ -119,17 +119,21 @@ fn allowed_quotes(wanted: [Quote], home: Currency) -> List<Quote> {
 // A row of the budget or the sales. Its units are in thousandths.
 pub data Fact { day: Day, name: Name, units: i16, cents: i32, currency: Currency }
 
-// The four files, and the report's currency.
+// A row of the prices. Its price is in hundredths of a cent.
+pub data Listing { day: Day, name: Name, price: u32, currency: Currency }
+
+// The five files, and the report's currency.
 pub data Books {
   home: Currency,
   renames: List<Rename>,
   quotes: List<Quote>,
   budget: List<Fact>,
   sales: List<Fact>,
+  prices: List<Listing>?,
 }
 
 // Turns generated books into ones that are allowed. In the budget, nothing is negative or given
-// twice, and revenue has units.
+// twice, and revenue has units. A price that's given twice is the same both times.
 pub fn Books.allowed(self) -> Books {
   var books = Books {
     ..self,
@@ -140,12 +144,45 @@ pub fn Books.allowed(self) -> Books {
 
   var seen = Set<Text>()
   for fact in @budget {
-    if not seen.add("{fact.day.quarter} {books.path_of(fact)} {fact.currency.code}") { continue }
+    if not seen.add("{fact.day.quarter} {books.path_of(fact.name)} {fact.currency.code}") {
+      continue
+    }
+
     is_priced = fact.units > 0 and fact.cents >= 0
     books.budget.push(if is_priced { fact } else { Fact { ..fact, units: 0, cents: 0 } })
   }
 
+  books.prices = @prices.map(all => all.map(listing => {
+    first = all.first_where(other => books.key_of(other) == books.key_of(listing)) else never
+    Listing { ..listing, price: first.price }
+  }))
+
   books
+}
+
+fn Books.key_of(self, listing: Listing) -> Text {
+  "{listing.day.quarter} {@path_of(listing.name)} {listing.currency.code}"
+}
+
+// Moves every row into one quarter and budgets both families, so that most sales have a line. Each
+// price is listed in two currencies, so that many of them find one.
+pub fn Books.crowded(self) -> Books {
+  family = Fact { day: :new_year, name: :a, units: 3000, cents: 100_000, currency: :dollar }
+  families: List<Fact> = [family, Fact { ..family, name: :b, currency: :euro }]
+  var prices = List<Listing>()
+  for listing in @prices else [] {
+    for currency in Currency.all.filter(other => other != listing.currency) {
+      prices.push(Listing { ..listing, day: :new_year, currency })
+    }
+  }
+
+  Books {
+    ..self,
+    renames: usual_renames,
+    budget: families + @budget.first_items(2).map(row => Fact { ..row, day: :new_year }),
+    sales: @sales.map(row => Fact { ..row, day: :mid_march }),
+    prices,
+  }
 }
 
 pub fn Books.reversed(self) -> Books {
@@ -155,6 +192,7 @@ pub fn Books.reversed(self) -> Books {
     quotes: @quotes.reversed(),
     budget: @budget.reversed(),
     sales: @sales.reversed(),
+    prices: @prices.map(all => all.reversed()),
   }
 }
 
@@ -166,6 +204,11 @@ fn Fact.cells(self) -> Text {
   "{@name.path},{(F64(@units) / 1000.0).to_fixed(3)},{dollars(@cents)},{@currency.code}\n"
 }
 
+fn Listing.cells(self) -> Text {
+  price = "{@price / 10_000}.{Int(@price % 10_000).zero_pad(4)}"
+  "{@day.quarter},{@name.path},{price},{@currency.code}\n"
+}
+
 fn Quote.cells(self) -> Text {
   rate = "{@rate() / rate_of_one}.{(@rate() % rate_of_one).zero_pad(10)}"
   "{@day.period(@span)},{@currency.code},{if @span == :plan { "{rate}," } else { ",{rate}" }}\n"
@@ -175,9 +218,11 @@ fn Quote.cells(self) -> Text {
 pub fn Books.files(self) -> List<(Text, Text)> {
   planned = @budget.map(row => "{row.day.quarter},{row.cells()}").join("")
   sold = @sales.map(row => "{row.day.date},{row.cells()}").join("")
+  listed = (@prices else []).map(row => row.cells()).join("")
   [
     ("budget", "quarter,product,units,revenue,currency\n{planned}"),
     ("sales", "date,product,units,revenue,currency\n{sold}"),
+    ("prices", "quarter,product,price,currency\n{listed}"),
     ("renames", renames_csv(@renames)),
     ("rates", "period,currency,plan,actual\n{@quotes.map(quote => quote.cells()).join("")}"),
   ]
@@ -188,8 +233,8 @@ pub fn nearest(top: i128, bottom: i128) -> Int {
   Int(top.sign() * ((2 * top.abs() + bottom) / (2 * bottom)))
 }
 
-fn Books.path_of(self, fact: Fact) -> Text {
-  current(fact.name, @renames) else panic("allowed books have no loop")
+fn Books.path_of(self, name: Name) -> Text {
+  current(name, @renames) else panic("allowed books have no loop")
 }
 
 // The revenue at the first of these kinds of rate that's given, with `rate_of_one` to the cent.
@@ -204,15 +249,35 @@ fn Books.converted(self, fact: Fact, spans: [Span]) -> i128 {
   panic("allowed books have every rate")
 }
 
+// What a row's units are worth at one listed price, with `fine` times `rate_of_one` to the cent.
+data Valued { path: Text, value: i128 }
+
+const fine = 100_000
+
+// Every price that covers the row, in its own quarter and currency.
+fn Books.prices_for(self, fact: Fact) -> List<Valued> {
+  plan_rate = @converted(Fact { ..fact, cents: 1 }, [:plan])
+  (@prices else [])
+    .filter(one => one.day.quarter == fact.day.quarter and one.currency == fact.currency)
+    .map(one => Valued { path: @path_of(one.name), value: plan_rate * fact.units * one.price })
+    .filter(one => is_within(@path_of(fact.name), one.path))
+}
+
 // A row under its current name, in the report's currency.
-data Converted { path: Text, units: Int, at_plan_rate: i128, actual: i128 }
+data Converted { path: Text, units: Int, at_plan_rate: i128, actual: i128, prices: List<Valued> }
+
+fn item_price(sale: Converted, line: Str) -> Valued? {
+  narrower = sale.prices.filter(one => one.path != line and is_within(one.path, line))
+  narrower.max_by(one => one.path.size)
+}
 
 fn Books.in_quarter(self, facts: [Fact], quarter: Str) -> List<Converted> {
   facts.filter(fact => fact.day.quarter == quarter).map(fact => Converted {
-    path: @path_of(fact),
+    path: @path_of(fact.name),
     units: fact.units,
     at_plan_rate: @converted(fact, [:plan]),
     actual: @converted(fact, [:date, :month, :quarter]),
+    prices: @prices_for(fact),
   })
 }
 
@@ -222,6 +287,15 @@ fn at_plan_rates(facts: [Converted]) -> i128 { facts.sum(fact => fact.at_plan_ra
 
 fn worth(units: Int, plan: [Converted]) -> Int {
   nearest(at_plan_rates(plan) * units, i128(units_of(plan)) * rate_of_one)
+}
+
+fn item_value_of(sales: [Converted], path: Str, line: [Converted]) -> Int {
+  times_planned_units = sales.sum(sale => match item_price(sale, path) {
+    some(listed) => listed.value * units_of(line)
+    none => at_plan_rates(line) * fine * sale.units
+  })
+
+  nearest(times_planned_units, i128(units_of(line)) * fine * rate_of_one)
 }
 
 fn rows_of(path: Str, budget: [Converted]) -> List<Converted> {
@@ -245,6 +319,7 @@ pub data Leaf {
   sold_units: Int,
   sale_count: Int,
   at_plan_price: Int = 0,
+  item_value: Int = 0,
   at_plan_rate: Int = 0,
 }
 
@@ -269,9 +344,10 @@ fn leaf(path: Str, budget: [Converted], all_sales: [Converted]) -> Leaf? {
   plan = nearest(at_plan_rates(line), rate_of_one)
   at_plan_rate = nearest(at_plan_rates(sales), rate_of_one)
   at_plan_price = worth(sold_units, line)
-  price = at_plan_rate - at_plan_price
+  item_value = item_value_of(sales, path, line)
+  price = at_plan_rate - item_value
   volume = worth(sold_units, budget) - worth(planned_units, budget)
-  mix = at_plan_price - volume - plan
+  mix = (at_plan_price - volume - plan) + (item_value - at_plan_price)
   figures: List<Int> = [plan, price, volume, mix, actual - at_plan_rate, 0, actual]
   Leaf {
     kind: "line",
@@ -281,6 +357,7 @@ fn leaf(path: Str, budget: [Converted], all_sales: [Converted]) -> Leaf? {
     sold_units,
     sale_count,
     at_plan_price,
+    item_value,
     at_plan_rate,
   }
 }

@@ -78,19 +78,29 @@ fn compared(value: Int, base: Int, what: Str) -> Text {
   "{percent(value - base, base)} {if value > base { "above" } else { "below" }} {what}"
 }
 
+fn shift_between_items(leaf: Leaf) -> Text {
+  if leaf.at_plan_price <= 0 { return "" }
+  direction = if leaf.item_value > leaf.at_plan_price { "dearer" } else { "cheaper" }
+  size = percent(leaf.item_value - leaf.at_plan_price, leaf.at_plan_price)
+  "items {size} {direction} than planned"
+}
+
 data Cause { title: Text, cents: Int, place: Text, reason: Text }
 
 fn causes_of(leaf: Leaf, place: Str) -> List<Cause> {
-  [_, price, volume, mix, exchange, unplanned, actual] =
+  [_, price, volume, all_mix, exchange, unplanned, actual] =
     leaf.figures else panic("a leaf has seven figures")
+  item_mix = leaf.item_value - leaf.at_plan_price
+  mix = all_mix - item_mix
   sold = "sold {units(leaf.sold_units)}"
-  charged = compared(leaf.at_plan_rate, leaf.at_plan_price, "the planned price")
+  charged = compared(leaf.at_plan_rate, leaf.item_value, "the planned price")
   counted =
     "{sold}, planned {units(leaf.planned_units)} (volume {change(volume)}, mix {change(mix)})"
   converted = compared(actual, leaf.at_plan_rate, "the plan's rates")
   [
     Cause { title: "Price", cents: price, place, reason: charged },
     Cause { title: "Volume and mix", cents: volume + mix, place, reason: counted },
+    Cause { title: "Item mix", cents: item_mix, place, reason: shift_between_items(leaf) },
     Cause { title: "Exchange rate", cents: exchange, place, reason: converted },
     Cause { title: "Unplanned product", cents: unplanned, place, reason: "{sold}, with no budget" },
   ]
