@@ -155,7 +155,8 @@ pub fn post_sales(edit ledger: Ledger, contents: [u8], lookups: Lookups, prices:
     scope = Scope { quarter, product: lookups.renames.current_name(row.product) }
     found = prices.map(list => list.find(scope, row.currency, ledger.line_for(scope)))
     match found else :not_needed {
-      :listed(item) => ledger.post(scope, row.sold_with_price(item.price, lookups.rates))
+      :listed(item) =>
+        ledger.post(scope, row.sold_with_price(item.price, lookups.rates), item.product)
       :missing | :not_needed => ledger.post(scope, row.sold(lookups.rates))
     }
   })

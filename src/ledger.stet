@@ -1,11 +1,17 @@
 // Rolls sales up to budget lines, and gives each line and each unplanned product its bridge.
 import ./bridge { Bridge, Sold }
 import ./budget { Budget, Scope }
+import ./items { ItemEffect, Items }
 import ./money { MilliUnits, exact_per_cent }
+import ./product { Product }
 
 // `accounts` has one entry for each budget line that isn't zero, and one for each product that was
-// sold with no budget.
-pub type Ledger { pub readonly budget: Budget, pub readonly accounts: Map<Scope, Sold> }
+// sold with no budget. `items` breaks down the part of an account that has item prices.
+pub type Ledger {
+  pub readonly budget: Budget,
+  pub readonly accounts: Map<Scope, Sold>,
+  items: Map<Scope, Items> = Map(),
+}
   // A line that sells nothing is still reported.
   claim every line, plan in @budget.lines { plan.units < 1 or @accounts.has(line) }
   // Between them, the accounts have the whole budget.
@@ -32,6 +38,7 @@ pub data Entry {
   sold_units: MilliUnits,
   has_sales: Bool,
   bridge: Bridge,
+  largest_item: ItemEffect? = none,  // The listed product behind most of the price effect.
 }
 
 // A line of zero has no price to compare with, so it's the same as no budget.
@@ -42,7 +49,7 @@ fn is_planned(budget: Budget, scope: Scope) -> Bool {
 }
 
 pub fn Ledger.new(take budget: Budget) -> Ledger {
-  claim result.takings() == 0
+  claim result.takings() == 0 and result.items.is_empty()
   claim identical(result.budget, budget)
   claim every scope, sold in result.accounts { is_planned(budget, scope) and sold == Sold {} }
 
@@ -85,7 +92,13 @@ pub fn Ledger.line_for(self, sale: Scope) -> Scope? {
   if is_planned(@budget, line) { line } else { none }
 }
 
-pub fn Ledger.post(edit self, sale: Scope, sold: Sold) {
+// What an account has sold at the price that's listed for `product`.
+spec fn Ledger.sold_as(self, account: Scope, product: Product) -> Sold? {
+  (try @items.get(account)).get(product)
+}
+
+// `item` is the listed product whose price the sale took, if any.
+pub fn Ledger.post(edit self, sale: Scope, sold: Sold, item: Product? = none) {
   // The whole sale goes to one account, and no other account changes.
   spec chosen = account_for(old @budget, sale)
   claim @accounts.get(chosen) == ((old @accounts).get(chosen) else Sold {}).plus(sold)
@@ -96,7 +109,25 @@ pub fn Ledger.post(edit self, sale: Scope, sold: Sold) {
   claim @takings() == (old self).takings() + sold.actual
   claim identical(@budget, old @budget)
 
-  edit account = @accounts.get_or_insert(account_for(@budget, sale), Sold {})
+  // It's also added to its listed product in that account, and to no other.
+  claim if item is some(product) {
+    @sold_as(chosen, product) == ((old self).sold_as(chosen, product) else Sold {}).plus(sold)
+  }
+
+  claim every other: Scope {
+    every product: Product {
+      (other == chosen and item == product)
+        or @sold_as(other, product) == (old self).sold_as(other, product)
+    }
+  }
+
+  scope = account_for(@budget, sale)
+  if item is some(product) {
+    edit total = @items.get_or_insert(scope, Map()).get_or_insert(product, Sold {})
+    total = total.plus(sold)
+  }
+
+  edit account = @accounts.get_or_insert(scope, Sold {})
   account = account.plus(sold)
 }
 
@@ -114,9 +145,13 @@ spec fn Entry.is_worked_from(self, budget: Budget, sold: Sold) -> Bool {
     }
 }
 
-fn entry_for(budget: Budget, scope: Scope, sold: Sold) -> Entry {
+fn entry_for(budget: Budget, scope: Scope, sold: Sold, listed: Items) -> Entry {
   claim if succeeds {
     result.scope == scope and result.is_worked_from(budget, sold)
+  }
+
+  claim if succeeds {
+    items.is_largest(result.largest_item, listed, result.bridge.price)
   }
 
   if not is_planned(budget, scope) {
@@ -138,6 +173,7 @@ fn entry_for(budget: Budget, scope: Scope, sold: Sold) -> Entry {
     sold_units: sold.units,
     has_sales: sold.has_sales,
     bridge,
+    largest_item: items.largest_effect(listed, bridge.price),
   }
 }
 
@@ -174,6 +210,12 @@ pub fn Ledger.entries(self) -> List<Entry> {
     }
   }
 
+  claim if succeeds {
+    every entry in result {
+      items.is_largest(entry.largest_item, @items.get(entry.scope) else Map(), entry.bridge.price)
+    }
+  }
+
   // Each account is reported just once, and so is each budget line that isn't zero.
   claim if succeeds { result.map(entry => entry.scope) == @accounts.keys() }
   claim if succeeds {
@@ -188,6 +230,9 @@ pub fn Ledger.entries(self) -> List<Entry> {
   }
 
   var entries = List<Entry>()
-  for scope, sold in @accounts { entries.push(entry_for(@budget, scope, sold)) }
+  for scope, sold in @accounts {
+    entries.push(entry_for(@budget, scope, sold, @items.get(scope) else Map()))
+  }
+
   entries
 }

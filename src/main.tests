@@ -672,3 +672,114 @@ test "a negative price is refused" with scenarios {
       == refused(1, "prices: line 3: a price can't be negative")
   })
 }
+
+test "returns, rebates and free items take their item prices like any sale" with scenarios {
+  with_tool(() => {
+    write_file(
+      "budget",
+      """
+        quarter,product,units,revenue,currency
+        2026-Q1,Bikes,10,10000.00,USD
+        """,
+    )
+    write_file(
+      "sales",
+      """
+        date,product,units,revenue,currency
+        2026-01-10,Bikes/Aero,7,14000.00,USD
+        2026-01-20,Bikes/Aero,-1,-2000.00,USD
+        2026-01-21,Bikes/Aero,0,-300.00,USD
+        2026-02-01,Bikes/Demo,2,0.00,USD
+        2026-02-02,Bikes,2,2000.00,USD
+        """,
+    )
+    write_file(
+      "prices",
+      """
+        quarter,product,price,currency
+        2026-Q1,Bikes/Aero,2000,USD
+        2026-Q1,Bikes/Demo,0,USD
+        """,
+    )
+    expect run_command("budget sales --prices prices") == CommandResult {
+      stdout: """
+        Revenue beat plan by 3,700.00 USD (37.0%).
+
+        Planned revenue       10,000.00
+          Price                 -300.00
+          Volume                   0.00
+          Product mix         +4,000.00
+          Exchange rate            0.00
+          Unplanned products       0.00
+        Actual revenue        13,700.00
+
+        Largest causes
+          +4,000.00  Item mix  2026-Q1 Bikes  items 40.0% dearer than planned
+            -300.00  Price     2026-Q1 Bikes  2.1% below the planned price, including -300.00 on Bikes/Aero
+
+                        Plan    Price  Volume       Mix  Exchange  Unplanned     Actual       Gap
+        Total      10,000.00  -300.00    0.00  4,000.00      0.00       0.00  13,700.00  3,700.00
+          2026-Q1  10,000.00  -300.00    0.00  4,000.00      0.00       0.00  13,700.00  3,700.00
+            Bikes  10,000.00  -300.00    0.00  4,000.00      0.00       0.00  13,700.00  3,700.00
+
+        """,
+    }
+  })
+}
+
+test "unused and repeated prices change nothing, and ties go by kind and then by name"
+    with scenarios {
+  with_tool(() => {
+    write_file(
+      "budget",
+      """
+        quarter,product,units,revenue,currency
+        2026-Q1,Tea,20,2000.00,USD
+        """,
+    )
+    write_file(
+      "sales",
+      """
+        date,product,units,revenue,currency
+        2026-01-10,Tea/Green,10,1150.00,USD
+        2026-01-10,Tea/Black,10,1050.00,USD
+        2026-04-10,Tea/White,10,950.00,USD
+        """,
+    )
+    write_file(
+      "prices",
+      """
+        quarter,product,price,currency
+        2026-Q1,Tea/Green,110,USD
+        2026-Q1,Tea/Black,100,USD
+        2026-Q1,Tea/Black,100.00,USD
+        2026-Q1,Tea/Black,15000,JPY
+        2026-Q2,Tea/Black,100,USD
+        2026-Q2,Tea/Black,110,USD
+        """,
+    )
+    expect run_command("budget sales --prices prices --quarter 2026-Q1") == CommandResult {
+      stdout: """
+        Revenue beat plan by 200.00 USD (10.0%).
+
+        Planned revenue       2,000.00
+          Price                +100.00
+          Volume                  0.00
+          Product mix          +100.00
+          Exchange rate           0.00
+          Unplanned products      0.00
+        Actual revenue        2,200.00
+
+        Largest causes
+          +100.00  Price     2026-Q1 Tea  4.8% above the planned price, including +50.00 on Tea/Black
+          +100.00  Item mix  2026-Q1 Tea  items 5.0% dearer than planned
+
+                       Plan   Price  Volume     Mix  Exchange  Unplanned    Actual     Gap
+        Total      2,000.00  100.00    0.00  100.00      0.00       0.00  2,200.00  200.00
+          2026-Q1  2,000.00  100.00    0.00  100.00      0.00       0.00  2,200.00  200.00
+            Tea    2,000.00  100.00    0.00  100.00      0.00       0.00  2,200.00  200.00
+
+        """,
+    }
+  })
+}

@@ -298,6 +298,18 @@ fn item_value_of(sales: [Converted], path: Str, line: [Converted]) -> Int {
   nearest(times_planned_units, i128(units_of(line)) * fine * rate_of_one)
 }
 
+// For each product or family that was sold, in order, the price effect of the sales at its price.
+fn item_effects_of(sales: [Converted], line: Str) -> List<(Text, Int)> {
+  paths_of(sales).map(path => {
+    exact = sales.sum(sale => match item_price(sale, line) {
+      some(listed) if listed.path == path => sale.at_plan_rate * fine - listed.value
+      else => 0
+    })
+
+    (path, nearest(exact, fine * rate_of_one))
+  })
+}
+
 fn rows_of(path: Str, budget: [Converted]) -> List<Converted> {
   budget.filter(row => row.path == path)
 }
@@ -320,6 +332,7 @@ pub data Leaf {
   sale_count: Int,
   at_plan_price: Int = 0,
   item_value: Int = 0,
+  item_effects: List<(Text, Int)> = [],
   at_plan_rate: Int = 0,
 }
 
@@ -358,6 +371,7 @@ fn leaf(path: Str, budget: [Converted], all_sales: [Converted]) -> Leaf? {
     sale_count,
     at_plan_price,
     item_value,
+    item_effects: item_effects_of(sales, path),
     at_plan_rate,
   }
 }

@@ -93,7 +93,12 @@ fn causes_of(leaf: Leaf, place: Str) -> List<Cause> {
   item_mix = leaf.item_value - leaf.at_plan_price
   mix = all_mix - item_mix
   sold = "sold {units(leaf.sold_units)}"
-  charged = compared(leaf.at_plan_rate, leaf.item_value, "the planned price")
+  var charged = compared(leaf.at_plan_rate, leaf.item_value, "the planned price")
+  alike = leaf.item_effects.filter(item => item.1.sign() == price.sign())
+  if leaf.item_value > 0 and alike.max_by(item => item.1.abs()) is some(item) {
+    charged.add(", including {change(item.1)} on {item.0}")
+  }
+
   counted =
     "{sold}, planned {units(leaf.planned_units)} (volume {change(volume)}, mix {change(mix)})"
   converted = compared(actual, leaf.at_plan_rate, "the plan's rates")

@@ -50,6 +50,13 @@ fn comparison(change: Cents, base: Cents, what: Str) -> Text {
   "{percent} {if change < 0 { "below" } else { "above" }} {what}"
 }
 
+fn price_explanation(entry: Entry, item_value: Cents) -> Text {
+  overall = comparison(entry.bridge.price, item_value, "the planned price")
+  if overall.is_empty() { return "" }
+  item = entry.largest_item else return overall
+  "{overall}, including {money.signed_text(item.cents)} on {item.product}"
+}
+
 fn item_mix_explanation(item_mix: Cents, at_plan_price: Cents) -> Text {
   percent = money.percent_text(item_mix, at_plan_price) else return ""
   "items {percent} {if item_mix < 0 { "cheaper" } else { "dearer" }} than planned"
@@ -61,7 +68,7 @@ fn explanation(cause: Cause) -> Text {
   item_value = bridge.plan + bridge.volume + bridge.mix
   line_mix = bridge.mix - bridge.item_mix
   match cause.kind {
-    :price => comparison(bridge.price, item_value, "the planned price")
+    :price => price_explanation(cause.entry, item_value)
     :units => "{sold}, planned {money.units_text(cause.entry.planned_units)} "
       + "(volume {money.signed_text(bridge.volume)}, mix {money.signed_text(line_mix)})"
     :item_mix => item_mix_explanation(bridge.item_mix, item_value - bridge.item_mix)
