@@ -6,7 +6,7 @@ import ./budget { Budget, Scope }
 import ./ledger { Ledger }
 import ./money { Amount, Price, Rate, Units }
 import ./period { Period, Quarter }
-import ./prices { Prices }
+import ./prices { MissingPrices, Prices }
 import ./product { Product }
 import ./rates { Currency, Rates }
 import ./renames { Renames }
@@ -148,16 +148,32 @@ fn SaleRow.sold_with_price(self, price: Price, rates: Rates) -> Sold {
   }
 }
 
-pub fn post_sales(edit ledger: Ledger, contents: [u8], lookups: Lookups, prices: Prices? = none) {
-  sheet.each_row<SaleRow>(contents, (row, _) => {
+// Returns the sales that `prices` should have had a price for, if there are any.
+pub fn post_sales(
+  edit ledger: Ledger,
+  contents: [u8],
+  lookups: Lookups,
+  prices: Prices? = none,
+) -> MissingPrices? {
+  var missing: MissingPrices? = none
+  sheet.each_row<SaleRow>(contents, (row, line) => {
     quarter = Quarter.containing(row.date)
     if not lookups.wants(quarter) { return }
     scope = Scope { quarter, product: lookups.renames.current_name(row.product) }
     found = prices.map(list => list.find(scope, row.currency, ledger.line_for(scope)))
-    match found else :not_needed {
-      :listed(item) =>
-        ledger.post(scope, row.sold_with_price(item.price, lookups.rates), item.product)
-      :missing | :not_needed => ledger.post(scope, row.sold(lookups.rates))
+    if found is some(:listed(item)) {
+      ledger.post(scope, row.sold_with_price(item.price, lookups.rates), item.product)
+    } else {
+      ledger.post(scope, row.sold(lookups.rates))
+    }
+
+    if found is not some(:missing) { return }
+    if edit missing is some(earlier) {
+      earlier.count += 1
+    } else {
+      missing = MissingPrices { count: 1, line, product: scope.product, currency: row.currency }
     }
   })
+
+  missing
 }

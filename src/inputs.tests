@@ -106,7 +106,7 @@ test "sales and returns are posted to the quarter of their day" {
   var ledger = Ledger.new(Budget.new())
   text = "date,product,units,revenue,currency\n"
     + "2026-03-31,A,3,30,USD\n2026-04-01,A,1,9,USD\n2026-01-01,A,-1,-10,USD\n"
-  post_sales(edit ledger, text, lookups())
+  _ = post_sales(edit ledger, text, lookups())
   expect ledger.accounts
     == Map.of_pairs([(scope(1, "A"), sold(2, 2000, 2000)), (scope(2, "A"), sold(1, 900, 900))])
 }
@@ -170,7 +170,7 @@ test "many small foreign sales at the planned price have no price effect" {
   text = "quarter,product,units,revenue,currency\n2026-Q1,A,100,999,EUR\n"
   var ledger = Ledger.new(read_budget(text, lookups()))
   sales = "date,product,units,revenue,currency\n" + "2026-01-05,A,1,9.99,EUR\n".repeat(1000)
-  post_sales(edit ledger, sales, lookups())
+  _ = post_sales(edit ledger, sales, lookups())
   bridge = ledger.entries()[0].bridge
   expect (bridge.price, bridge.exchange, bridge.actual) == (0, 1_198_800 - 1_083_915, 1_198_800)
 }
@@ -181,7 +181,7 @@ test "many small foreign sales at the planned rate have no exchange effect" {
   text = "quarter,product,units,revenue,currency\n2026-Q1,A,1000,120000,JPY\n"
   var ledger = Ledger.new(read_budget(text, steady))
   sales = "date,product,units,revenue,currency\n" + "2026-01-05,A,1,120,JPY\n".repeat(1000)
-  post_sales(edit ledger, sales, steady)
+  _ = post_sales(edit ledger, sales, steady)
   bridge = ledger.entries()[0].bridge
   expect (bridge.exchange, bridge.gap()) == (0, 0)
 }
@@ -202,7 +202,7 @@ test "the largest and smallest numbers are reported or refused, and never overfl
     budget = "quarter,product,units,revenue,currency\n"
       + "2026-Q1,A,{planned},EUR\n2026-Q1,B,{planned},USD\n"
     var ledger = Ledger.new(read_budget(budget, extreme))
-    post_sales(edit ledger, "date,product,units,revenue,currency\n{sale}{sale}", extreme)
+    _ = post_sales(edit ledger, "date,product,units,revenue,currency\n{sale}{sale}", extreme)
     entries = ledger.entries()
     expect entries.sum(entry => entry.bridge.actual).abs() == 2 * i128(Int.max_value())
   } catch e {

@@ -7,6 +7,7 @@ import ./inputs
 import ./ledger { Entry, Ledger }
 import ./money
 import ./period { Quarter }
+import ./prices { MissingPrices }
 import ./rates { Currency, Rates }
 import ./renames { Renames }
 import ./report
@@ -64,18 +65,19 @@ fn read_lookups(options: Options) -> inputs.Lookups {
   }
 }
 
-fn read_ledger(options: Options) -> Ledger {
+fn read_ledger(options: Options) -> (Ledger, MissingPrices?) {
   lookups = read_lookups(options)
   budget = read_file(options.budget, contents => inputs.read_budget(contents, lookups))
   prices =
     options.prices.map(file => read_file(file, contents => inputs.read_prices(contents, lookups)))
   var ledger = Ledger.new(budget)
-  read_file(options.sales, contents => inputs.post_sales(edit ledger, contents, lookups, prices))
-  ledger
+  missing =
+    read_file(options.sales, contents => inputs.post_sales(edit ledger, contents, lookups, prices))
+  (ledger, missing)
 }
 
-fn read_entries(options: Options) -> List<Entry> {
-  ledger = read_ledger(options)
+fn read_entries(options: Options) -> (List<Entry>, MissingPrices?) {
+  (ledger, missing) = read_ledger(options)
   entries = ledger.entries() catch money.TooLarge(_) {
     fail Failure { exit_code: bad_data, message: "a figure is too large to report" }
   }
@@ -86,10 +88,10 @@ fn read_entries(options: Options) -> List<Entry> {
     }
   }
 
-  entries
+  (entries, missing)
 }
 
-fn render(entries: [Entry], options: Options) -> Text {
+fn render(entries: [Entry], missing: MissingPrices?, options: Options) -> Text {
   proved require entries.all_distinct(entry => entry.scope)
 
   if options.csv {
@@ -102,11 +104,12 @@ fn render(entries: [Entry], options: Options) -> Text {
     product_levels: options.depth,
   }
 
-  text_report.render(entries, layout)
+  text_report.render(entries, missing, layout)
 }
 
 fn run(options: Options) {
-  output = render(read_entries(options), options)
+  (entries, missing) = read_entries(options)
+  output = render(entries, missing, options)
   io.with_stdout(print => print(output)) catch e {
     fail Failure { exit_code: output_lost, message: "the report is incomplete: {e}" }
   }

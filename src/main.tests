@@ -211,6 +211,10 @@ fn write_books(books: Books) {
   for (name, contents) in books.files() { write_file(name, contents) }
 }
 
+fn without_first_unpriced(output: Str) -> List<Text> {
+  output.lines().map(line => Text(line.cut_text(" The first is on line ").0))
+}
+
 test "matches a plain model, in whatever order the rows come" (generated: Books) with scenarios {
   renames = if each(true, false) {
     model.usual_renames + generated.renames
@@ -226,9 +230,15 @@ test "matches a plain model, in whatever order the rows come" (generated: Books)
     expect csv_rows("{command} --csv")[1..] == rows.map(row => row.csv_text())
 
     in_order = run_command(command)
-    expect in_order == CommandResult { stdout: text_model.report(rows, books.home.code, 5, none) }
-    write_books(books.reversed())
-    expect run_command(command) == in_order
+    expect in_order == CommandResult { stdout: text_model.report(rows, books, 5, none) }
+
+    // Only which sale is the first with no item price can depend on the order.
+    backward = books.reversed()
+    write_books(backward)
+    reordered = run_command(command)
+    expect reordered
+      == CommandResult { stdout: text_model.report(backward.rows([]), backward, 5, none) }
+    expect without_first_unpriced(reordered.stdout) == without_first_unpriced(in_order.stdout)
   })
 }
 
@@ -237,7 +247,7 @@ test "matches a plain model when many sales have item prices" (generated: Books)
   with_tool(() => {
     write_books(books)
     expect run_command("{command_for(books)} --top 99")
-      == CommandResult { stdout: text_model.report(books.rows([]), books.home.code, 99, none) }
+      == CommandResult { stdout: text_model.report(books.rows([]), books, 99, none) }
   })
 }
 
@@ -316,7 +326,8 @@ test "only the budgeted quarters with no row of sales are said to have sold noth
   idle = budgeted.keys().filter(quarter => not books.sales.any(sale => sale.day.quarter == quarter))
   with_tool(() => {
     write_books(books)
-    note = run_command(command_for(books)).stdout.lines()[1].cut('.').0
+    lines = run_command(command_for(books)).stdout.lines()
+    note = lines.filter(line => not line.starts_with("Sales with no item price: "))[1].cut('.').0
     expect note
       == if idle.is_empty() { "" } else { "Nothing was sold in {idle.sorted().join(", ")}" }
   })
@@ -345,7 +356,7 @@ test "matches a plain model with any options" (
     }
 
     expect run_command(command)
-      == CommandResult { stdout: text_model.report(rows, books.home.code, top, depth) }
+      == CommandResult { stdout: text_model.report(rows, books, top, depth) }
     expect csv_rows("{command} --csv")[1..]
       == rows.filter(row => row.is_shown(depth)).map(row => row.csv_text())
   })
@@ -781,5 +792,133 @@ test "unused and repeated prices change nothing, and ties go by kind and then by
 
         """,
     }
+  })
+}
+
+test "item prices follow renames and rates, and a missing one is pointed out" with scenarios {
+  with_tool(() => {
+    write_file(
+      "budget",
+      """
+        quarter,product,units,revenue,currency
+        2026-Q1,Bikes/Road,100,150000.00,USD
+        2026-Q1,Bikes/City,200,100000.00,EUR
+        2026-Q2,Bikes/Road,10,15000.00,USD
+        """,
+    )
+    write_file(
+      "sales",
+      """
+        date,product,units,revenue,currency
+        2026-01-05,Helmets/Lid,10,500.00,USD
+        2026-01-10,Bikes/Racing/Aero,30,57000.00,USD
+        2026-02-10,Bikes/Road/Climb,50,50500.00,USD
+        2026-02-11,Bikes/Racing/Gravel,10,14000.00,USD
+        2026-03-01,Bikes/City/Commuter,50,20000.00,EUR
+        2026-03-02,Bikes/City/Folding,150,90000.00,EUR
+        2026-03-03,Locks,2,40.00,USD
+        """,
+    )
+    write_file(
+      "prices",
+      """
+        quarter,product,price,currency
+        2026-Q1,Bikes/Road/Aero,2000,USD
+        2026-Q1,Bikes/Racing/Climb,1000,USD
+        2026-Q1,Bikes/City/Commuter,400,EUR
+        2026-Q1,Bikes/City/Folding,600,EUR
+        2026-Q1,Helmets/Lid,60,USD
+        """,
+    )
+    write_file(
+      "renames",
+      """
+        old,new
+        Bikes/Racing,Bikes/Road
+        """,
+    )
+    write_file(
+      "rates",
+      """
+        period,currency,plan,actual
+        2026-Q1,EUR,1.10,1.05
+        """,
+    )
+    expect run_command("budget sales --prices prices --renames renames --rates rates --top 9")
+      == CommandResult {
+        stdout: """
+          Revenue missed plan by 37,460.00 USD (13.6%).
+          Nothing was sold in 2026-Q2. --quarter chooses the quarters to report on.
+          Sales with no item price: 1. The first is on line 5: Bikes/Road/Gravel in USD.
+
+          Planned revenue       275,000.00
+            Price                -3,500.00
+            Volume              -23,666.67
+            Product mix          -5,333.33
+            Exchange rate        -5,500.00
+            Unplanned products     +540.00
+          Actual revenue        237,540.00
+
+          Largest causes
+            -15,000.00  Volume and mix     2026-Q1 Bikes/Road   sold 90, planned 100 (volume -8,666.67, mix -6,333.33)
+            -15,000.00  Volume and mix     2026-Q2 Bikes/Road   sold 0, planned 10 (volume -15,000.00, mix 0.00)
+            +11,000.00  Item mix           2026-Q1 Bikes/City   items 10.0% dearer than planned
+            -10,000.00  Item mix           2026-Q1 Bikes/Road   items 7.4% cheaper than planned
+             -5,500.00  Exchange rate      2026-Q1 Bikes/City   4.5% below the plan's rates
+             -3,500.00  Price              2026-Q1 Bikes/Road   2.8% below the planned price, including -3,000.00 on Bikes/Road/Aero
+               +500.00  Unplanned product  2026-Q1 Helmets/Lid  sold 10, with no budget
+                +40.00  Unplanned product  2026-Q1 Locks        sold 2, with no budget
+
+                                       Plan      Price      Volume         Mix   Exchange  Unplanned      Actual         Gap
+          Total                  275,000.00  -3,500.00  -23,666.67   -5,333.33  -5,500.00     540.00  237,540.00  -37,460.00
+            2026-Q1              260,000.00  -3,500.00   -8,666.67   -5,333.33  -5,500.00     540.00  237,540.00  -22,460.00
+              Bikes              260,000.00  -3,500.00   -8,666.67   -5,333.33  -5,500.00       0.00  237,000.00  -23,000.00
+                City             110,000.00       0.00        0.00   11,000.00  -5,500.00       0.00  115,500.00    5,500.00
+                Road             150,000.00  -3,500.00   -8,666.67  -16,333.33       0.00       0.00  121,500.00  -28,500.00
+              Helmets                  0.00       0.00        0.00        0.00       0.00     500.00      500.00      500.00
+                Lid (unplanned)        0.00       0.00        0.00        0.00       0.00     500.00      500.00      500.00
+              Locks (unplanned)        0.00       0.00        0.00        0.00       0.00      40.00       40.00       40.00
+            2026-Q2               15,000.00       0.00  -15,000.00        0.00       0.00       0.00        0.00  -15,000.00
+              Bikes               15,000.00       0.00  -15,000.00        0.00       0.00       0.00        0.00  -15,000.00
+                Road              15,000.00       0.00  -15,000.00        0.00       0.00       0.00        0.00  -15,000.00
+
+          """,
+      }
+  })
+}
+
+test "every sale with no item price is counted, and its name can't drive the terminal"
+    with scenarios {
+  with_tool(() => {
+    write_file("prices", "quarter,product,price,currency\n")
+    sale = "2026-01-05,\"Bikes/\u{1b}[2J\nx\",-1,-1,USD\n"
+    write_file("sales", "date,product,units,revenue,currency\n\n{sale.repeat(1204)}")
+    expect run_command("budget sales --prices prices").stdout.lines()[1]
+      == "Sales with no item price: 1,204. The first is on line 3: Bikes/\u{fffd}[2J\u{fffd}x in USD."
+  })
+}
+
+test "a cause has no explanation unless its percentage has a base above zero" with scenarios {
+  with_tool(() => {
+    write_file("prices", "quarter,product,price,currency\n2026-Q1,Bikes/Demo,0,USD\n")
+    sales = "2026-01-05,Bikes/Demo,1,7,USD\n2026-01-05,Bikes/Demo,-2,0,USD\n"
+    write_file("sales", "date,product,units,revenue,currency\n{sales}")
+    lines = run_command("budget sales --prices prices").stdout
+      .lines()
+      .map(line => line.words().list().join(" "))
+    expect lines.has("+100.00 Item mix 2026-Q1 Bikes") and lines.has("+7.00 Price 2026-Q1 Bikes")
+  })
+}
+
+test "item values are exact at any size, and only refused if their sum is too large"
+    with scenarios {
+  with_tool(() => {
+    write_file("prices", "quarter,product,price,currency\n2026-Q1,Bikes/x,900000000000000,USD\n")
+    sale = "{sales_csv}\n2026-01-05,Bikes/x,90000000000000,1,USD\n"
+    write_file("sales", sale)
+    expect run_command("budget sales --prices prices")
+      == refused(1, "a figure is too large to report")
+    write_file("sales", "{sale}2026-01-06,Bikes/x,-90000000000000,-1,USD\n")
+    expect csv_rows("budget sales --prices prices --csv") == csv_rows("budget sales --csv")
   })
 }

@@ -264,7 +264,15 @@ fn Books.prices_for(self, fact: Fact) -> List<Valued> {
 }
 
 // A row under its current name, in the report's currency.
-data Converted { path: Text, units: Int, at_plan_rate: i128, actual: i128, prices: List<Valued> }
+data Converted {
+  line_number: Int,
+  path: Text,
+  currency: Currency,
+  units: Int,
+  at_plan_rate: i128,
+  actual: i128,
+  prices: List<Valued>,
+}
 
 fn item_price(sale: Converted, line: Str) -> Valued? {
   narrower = sale.prices.filter(one => one.path != line and is_within(one.path, line))
@@ -272,13 +280,21 @@ fn item_price(sale: Converted, line: Str) -> Valued? {
 }
 
 fn Books.in_quarter(self, facts: [Fact], quarter: Str) -> List<Converted> {
-  facts.filter(fact => fact.day.quarter == quarter).map(fact => Converted {
-    path: @path_of(fact.name),
-    units: fact.units,
-    at_plan_rate: @converted(fact, [:plan]),
-    actual: @converted(fact, [:date, :month, :quarter]),
-    prices: @prices_for(fact),
-  })
+  var rows = List<Converted>()
+  for at, fact in facts {
+    if fact.day.quarter != quarter { continue }
+    rows.push(Converted {
+      line_number: at + 2,
+      path: @path_of(fact.name),
+      currency: fact.currency,
+      units: fact.units,
+      at_plan_rate: @converted(fact, [:plan]),
+      actual: @converted(fact, [:date, :month, :quarter]),
+      prices: @prices_for(fact),
+    })
+  }
+
+  rows
 }
 
 fn units_of(facts: [Converted]) -> Int { facts.sum(fact => fact.units) }
@@ -321,6 +337,9 @@ fn home_of(sale: Converted, budget: [Converted]) -> Text {
   if units_of(rows_of(longest.path, budget)) > 0 { longest.path } else { sale.path }
 }
 
+// A sale that's narrower than its budget line, and has no item price.
+pub data Unpriced { line_number: Int, path: Text, currency: Currency }
+
 // A budget line, or a product with no budget. `figures` are the plan, price, volume, mix, exchange,
 // unplanned and actual.
 pub data Leaf {
@@ -334,6 +353,7 @@ pub data Leaf {
   item_value: Int = 0,
   item_effects: List<(Text, Int)> = [],
   at_plan_rate: Int = 0,
+  unpriced: List<Unpriced> = [],
 }
 
 fn leaf(path: Str, budget: [Converted], all_sales: [Converted]) -> Leaf? {
@@ -373,6 +393,13 @@ fn leaf(path: Str, budget: [Converted], all_sales: [Converted]) -> Leaf? {
     item_value,
     item_effects: item_effects_of(sales, path),
     at_plan_rate,
+    unpriced: sales
+      .filter(sale => sale.path != path and item_price(sale, path) is none)
+      .map(sale => Unpriced {
+        line_number: sale.line_number,
+        path: sale.path,
+        currency: sale.currency,
+      }),
   }
 }
 

@@ -1,5 +1,5 @@
 // Writes the model's table as the report that a person reads. It shares no code with the program.
-import ./model { Leaf, Row }
+import ./model { Books, Leaf, Row }
 
 // Writes a count of tenths, hundredths or thousandths, without its sign.
 fn number(count: Int, scale: Int) -> Text {
@@ -56,6 +56,13 @@ fn idle_note(rows: [Row]) -> Text {
   if idle.is_empty() { return "" }
   names = idle.map(row => row.quarter).join(", ")
   "Nothing was sold in {names}. --quarter chooses the quarters to report on.\n"
+}
+
+fn unpriced_note(total: Row) -> Text {
+  sales = total.leaves.flat_map(leaf => leaf.unpriced)
+  first = sales.min_by(sale => sale.line_number) else return ""
+  "Sales with no item price: {sales.size.with_commas()}. The first is on line {first.line_number}: "
+    + "{first.path} in {first.currency.code}.\n"
 }
 
 fn walk(total: Row) -> Text {
@@ -157,7 +164,8 @@ fn nested_table(rows: [Row], depth: Int?) -> Text {
   aligned(lines, "<>>>>>>>>")
 }
 
-pub fn report(rows: [Row], currency: Str, top: Int, depth: Int?) -> Text {
-  "{headline(rows[0], currency)}{idle_note(rows)}\n{walk(rows[0])}\n"
+pub fn report(rows: [Row], books: Books, top: Int, depth: Int?) -> Text {
+  notes = idle_note(rows) + (if books.prices is none { "" } else { unpriced_note(rows[0]) })
+  "{headline(rows[0], books.home.code)}{notes}\n{walk(rows[0])}\n"
     + "{largest_causes(rows, top)}{nested_table(rows, depth)}"
 }

@@ -1,10 +1,12 @@
 // Writes the report for a person to read.
+import printf
 import unicode
 import ./bridge { Bridge, Column }
 import ./causes { Cause, Item }
 import ./ledger { Entry }
 import ./money { Cents }
 import ./period { Quarter }
+import ./prices { MissingPrices }
 import ./rates { Currency }
 import ./report { Row, Subject }
 
@@ -33,6 +35,14 @@ fn idle_quarters_note(entries: [Entry]) -> Text {
   if idle.is_empty() { return "" }
   names = idle.map(quarter => "{quarter}").join(", ")
   "Nothing was sold in {names}. --quarter chooses the quarters to report on.\n"
+}
+
+// A sale with no item price is valued at its line's, which turns mix back into price.
+fn missing_prices_note(missing: MissingPrices?) -> Text {
+  MissingPrices { count, line, product, currency } = missing else return ""
+  name = printf.replace_control_chars("{product}")
+  "Sales with no item price: {count.with_commas()}. "
+    + "The first is on line {line}: {name} in {currency}.\n"
 }
 
 fn walk(total: Bridge) -> Text {
@@ -123,11 +133,12 @@ fn nested_table(top: Row, product_levels: Size?) -> Text {
   unicode.format_table(rows, alignments)
 }
 
-pub fn render(entries: [Entry], layout: Layout) -> Text {
+pub fn render(entries: [Entry], missing: MissingPrices?, layout: Layout) -> Text {
   proved require entries.all_distinct(entry => entry.scope)
 
   top = report.build(entries)
-  opening = headline(top.bridge, layout.currency) + idle_quarters_note(entries)
+  notes = idle_quarters_note(entries) + missing_prices_note(missing)
+  opening = headline(top.bridge, layout.currency) + notes
   var sections: List<Text> = [opening, walk(top.bridge)]
   items = causes.largest(entries, layout.cause_count)
   if layout.cause_count > 0 and not items.is_empty() { sections.push(largest_causes(items)) }
