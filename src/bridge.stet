@@ -20,6 +20,11 @@ pub data Sold {
 // What the actual rates added to the sales, before any rounding.
 pub spec fn Sold.currency_gain(self) -> Int { @actual - @at_plan_rate }
 
+// Whether all the units have an item price, and the sales came to just what those prices ask.
+pub spec fn Sold.is_at_item_prices(self) -> Bool {
+  @listed_units == @units and @at_item_prices.value() == @at_plan_rate * fine_per_exact
+}
+
 // A plan either has a price that isn't negative, or is zero.
 pub spec fn Plan.is_allowed(self) -> Bool {
   (@units > 0 and @revenue >= 0) or (@units == 0 and @revenue == 0)
@@ -36,6 +41,7 @@ pub fn Sold.plus(self, other: Sold) -> Sold {
   claim result.has_sales == (@has_sales or other.has_sales)
   claim result.listed_units == @listed_units + other.listed_units
   claim result.at_item_prices.value() == @at_item_prices.value() + other.at_item_prices.value()
+  claim if @is_at_item_prices() and other.is_at_item_prices() { result.is_at_item_prices() }
 
   Sold {
     has_sales: @has_sales or other.has_sales,
@@ -54,10 +60,14 @@ fn Plan.value_of(self, units: MilliUnits) -> Cents {
   money.share(@revenue, units, @units)
 }
 
-// README.md's item value: the units that have no item price are worth the line's planned price.
+// The exact item value, as a Fine times the line's units. The units that have no item price are
+// worth the line's planned price.
+pub spec fn Sold.scaled_item_value(self, line: Plan) -> Int {
+  @at_item_prices.value() * line.units + line.revenue * fine_per_exact * (@units - @listed_units)
+}
+
 pub spec fn Sold.item_value(self, line: Plan) -> Int {
-  unlisted = line.revenue * fine_per_exact * (@units - @listed_units)
-  money.nearest(@at_item_prices.value() * line.units + unlisted, 1, line.units * fine_per_exact)
+  money.nearest(@scaled_item_value(line), 1, line.units * fine_per_exact)
 }
 
 // The planned price is a fraction, so both parts are put over its denominator and rounded together.
@@ -176,14 +186,15 @@ pub spec fn Bridge.follows_formulas(self, line: Plan, quarter: Plan, sold: Sold)
     and @actual == actual
 }
 
-// How much dearer the items were than the line's planned price, as a Fine times the line's units.
+// How much dearer the items were than the line's planned price, on the scale of
+// `scaled_item_value`.
 pub spec fn Sold.item_shift(self, line: Plan) -> Int {
   @at_item_prices.value() * line.units - line.revenue * fine_per_exact * @listed_units
 }
 
 // What was charged above the planned prices, whether an item's or the line's, on the same scale.
 pub spec fn Sold.overcharge(self, line: Plan) -> Int {
-  (@at_plan_rate * line.units - line.revenue * @units) * fine_per_exact - @item_shift(line)
+  @at_plan_rate * fine_per_exact * line.units - @scaled_item_value(line)
 }
 
 // Nothing is blamed that didn't change.
@@ -209,6 +220,14 @@ pub fn Bridge.of_line(line: Plan, quarter: Plan, sold: Sold) -> Bridge {
   claim if succeeds { result.follows_formulas(line, quarter, sold) }
   claim if succeeds { result.blames_only_changes(line, sold) }
 
+  // A shift between items is never blamed on price.
+  claim if succeeds and sold.is_at_item_prices() { result.price == 0 }
+
+  // With no item prices, a line is measured against its own planned price alone.
+  claim if succeeds and sold.listed_units == 0 and sold.at_item_prices.value() == 0 {
+    result.item_mix == 0
+  }
+
   // Rounding never shows a gain as a loss, or a loss as a gain.
   claim if succeeds and sold.overcharge(line) > 0 { result.price >= 0 }
   claim if succeeds and sold.overcharge(line) < 0 { result.price <= 0 }
@@ -230,8 +249,12 @@ pub fn Bridge.of_line(line: Plan, quarter: Plan, sold: Sold) -> Bridge {
   }
 
   // Each pair of values is compared both ways, which shows that equal ones round alike.
-  proof money.rounding_keeps_order(sold.at_plan_rate, 1, 1, line.revenue, sold.units, line.units)
-  proof money.rounding_keeps_order(line.revenue, sold.units, line.units, sold.at_plan_rate, 1, 1)
+  spec value = sold.scaled_item_value(line)
+  spec scale = line.units * fine_per_exact
+  proof money.rounding_keeps_order(sold.at_plan_rate, 1, 1, value, 1, scale)
+  proof money.rounding_keeps_order(value, 1, scale, sold.at_plan_rate, 1, 1)
+  proof money.rounding_keeps_order(line.revenue, sold.units, line.units, value, 1, scale)
+  proof money.rounding_keeps_order(value, 1, scale, line.revenue, sold.units, line.units)
   proof money.rounding_keeps_order(
     line.revenue, sold.units, line.units, quarter.revenue, sold.units, quarter.units,
   )
@@ -258,5 +281,20 @@ pub fn Bridge.of_line(line: Plan, quarter: Plan, sold: Sold) -> Bridge {
     item_mix: item_value - at_plan_price,
     exchange: actual - at_plan_rate,
     actual,
+  }
+}
+
+// The same sales, with any two sets of item prices, only differ in how price and item mix share
+// their sum.
+pub proof fn item_prices_only_move_money(line: Plan, quarter: Plan, a: Sold, b: Sold) {
+  require line.units >= 1, quarter.units >= 1
+  require a.units == b.units, a.at_plan_rate == b.at_plan_rate, a.actual == b.actual
+  claim if Bridge.of_line(line, quarter, a) returns by_a
+      and Bridge.of_line(line, quarter, b) returns by_b {
+    by_a.price + by_a.item_mix == by_b.price + by_b.item_mix
+      and by_a.mix - by_a.item_mix == by_b.mix - by_b.item_mix
+      and every column: Column {
+        column is :price | :mix or by_a.get(column) == by_b.get(column)
+      }
   }
 }

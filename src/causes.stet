@@ -70,7 +70,19 @@ fn rank(entries: [Entry]) -> List<Cause> {
   }
 
   var causes = List<Cause>()
-  for entry in entries {
+  for at, entry in entries {
+    invariant every cause in causes {
+      entries.has(cause.entry) and cause.cents == effect_of(cause.entry, cause.kind)
+    }
+
+    invariant every scope: Scope {
+      every kind: Kind {
+        causes.count(
+          cause => cause.cents != 0 and cause.entry.scope == scope and cause.kind == kind
+        ) == entries[..at].count(done => done.scope == scope and effect_of(done, kind) != 0)
+      }
+    }
+
     bridge = entry.bridge
     causes.push(Cause { kind: :price, cents: bridge.price, entry })
     causes.push(Cause { kind: :units, cents: bridge.volume + bridge.mix - bridge.item_mix, entry })

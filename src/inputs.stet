@@ -121,6 +121,10 @@ fn SaleRow.sold(self, rates: Rates) -> Sold {
       and result.actual == @revenue.units * actual_rate.units
   }
 
+  claim if succeeds {
+    result.listed_units == 0 and result.at_item_prices.value() == 0
+  }
+
   // Only the move in its rate is put down to the currency.
   claim if succeeds {
     rates.plan_rate(@currency, Quarter.containing(@date)) returns plan_rate
@@ -138,6 +142,20 @@ fn SaleRow.sold_with_price(self, price: Price, rates: Rates) -> Sold {
     result.listed_units == @units.units
       and rates.plan_rate(@currency, Quarter.containing(@date)) returns plan_rate
       and result.at_item_prices.value() == @units.units * price.units * plan_rate.units
+  }
+
+  // The price changes none of the sale's own figures.
+  claim if succeeds {
+    @sold(rates) returns plain
+      and result.has_sales
+      and result.units == plain.units
+      and result.at_plan_rate == plain.at_plan_rate
+      and result.actual == plain.actual
+  }
+
+  // Thousandths of a unit at hundredths of a cent come to 100,000 to the cent, whatever the rate.
+  claim if succeeds and @units.units * price.units == @revenue.units * 100_000 {
+    result.is_at_item_prices()
   }
 
   plan_rate = rates.plan_rate(@currency, Quarter.containing(@date))

@@ -18,21 +18,24 @@ spec fn pull(cents: Int, line_effect: Int) -> Int {
   if line_effect > 0 { cents } else if line_effect < 0 { -cents } else { 0 }
 }
 
-// Whether `found` is the largest effect with the sign of `line_effect`, if any has that sign. Ties
-// go by name.
+// Whether this is a listed product's own effect, and has the sign of `line_effect`.
+spec fn is_candidate(effect: ItemEffect, items: Items, line_effect: Int) -> Bool {
+  pull(effect.cents, line_effect) > 0
+    and items.get(effect.product) is some(sold)
+    and effect.cents == effect_of(sold)
+}
+
+// Whether it's right to name `found` and not this product. Ties go by name.
+spec fn is_outranked(product: Product, cents: Int, found: ItemEffect?, line_effect: Int) -> Bool {
+  best = found else return pull(cents, line_effect) <= 0
+  pull(cents, line_effect) < pull(best.cents, line_effect)
+    or (cents == best.cents and best.product <= product)
+}
+
+// Whether `found` is the largest effect with the sign of `line_effect`, if any has that sign.
 pub spec fn is_largest(found: ItemEffect?, items: Items, line_effect: Int) -> Bool {
-  if found is some(best) {
-    most = pull(best.cents, line_effect)
-    most > 0
-      and items.get(best.product) is some(own)
-      and best.cents == effect_of(own)
-      and every product, sold in items {
-        other = pull(effect_of(sold), line_effect)
-        other < most or (other == most and best.product <= product)
-      }
-  } else {
-    every _, sold in items { pull(effect_of(sold), line_effect) <= 0 }
-  }
+  (if found is some(best) { is_candidate(best, items, line_effect) })
+    and every product, sold in items { is_outranked(product, effect_of(sold), found, line_effect) }
 }
 
 pub fn largest_effect(items: Items, line_effect: Cents) -> ItemEffect? {
@@ -41,6 +44,11 @@ pub fn largest_effect(items: Items, line_effect: Cents) -> ItemEffect? {
   if line_effect == 0 { return none }
   var largest: ItemEffect? = none
   for product, sold in items {
+    invariant if largest is some(best) { is_candidate(best, items, line_effect) }
+    invariant every done, own in items {
+      _rest.has(done) or is_outranked(done, effect_of(own), largest, line_effect)
+    }
+
     cents = money.round_fine(money.to_fine(sold.at_plan_rate).sub(sold.at_item_prices))
     if cents.sign() != line_effect.sign() { continue }
     effect = ItemEffect { product, cents }
