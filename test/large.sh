@@ -1,5 +1,6 @@
 #!/bin/sh
-# Runs the built program on a million sales of 50,000 items, 4,000 budget lines and 25,000 renames.
+# Runs the built program on a million sales of 50,000 items, 4,000 budget lines and 25,000 renames,
+# and then again with 200,000 prices.
 set -eu
 
 awk 'BEGIN {
@@ -22,6 +23,11 @@ awk 'BEGIN {
     }
   }
 
+  print "quarter,product,price,currency" > "prices.csv"
+  for (quarter = 1; quarter <= 4; quarter++)
+    for (item = 0; item < 50000; item++)
+      print "2026-Q" quarter "," name[item] "," (item ? "6,EUR" : "1,USD") > "prices.csv"
+
   print "date,product,units,revenue,currency" > "sales.csv"
   for (sale = 0; sale < 1000000; sale++)
     printf "2026-%02d-15,%s,1,5.01,EUR\n", int(sale / 50000) % 12 + 1, name[sale % 50000] > "sales.csv"
@@ -36,3 +42,15 @@ echo "a million sales took $(( $(date +%s) - start )) s"
 grep '^Total ' out | tr -s ' ' > total
 echo 'Total 12,000,000.00 -5,988,000.00 0.00 0.00 2,004,000.00 2,004,000.00 10,020,000.00 -1,980,000.00' |
   diff - total
+
+start=$(date +%s)
+"$PROGRAM" budget.csv sales.csv --prices prices.csv --renames renames.csv --rates rates.csv > out
+echo "with prices, they took $(( $(date +%s) - start )) s"
+
+# The planned items were worth 9.00 by the plan's rate, apart from 20 sales of the first, which has
+# no price in euros and so stays at 15.00.
+grep -e '^Sales with ' -e '^Total ' out | tr -s ' ' > total
+diff - total <<'END'
+Sales with no item price: 20. The first is on line 2: G0/F0/I0 in EUR.
+Total 12,000,000.00 -1,188,120.00 0.00 -4,799,880.00 2,004,000.00 2,004,000.00 10,020,000.00 -1,980,000.00
+END
