@@ -16,7 +16,7 @@ expect_exit() {
 }
 
 run_example() {
-  "$PROGRAM" "$example/budget.csv" "$example/sales.csv" \
+  "$PROGRAM" "$example/budget.csv" "$example/sales.csv" --prices "$example/prices.csv" \
     --renames "$example/renames.csv" --rates "$example/rates.csv"
 }
 
