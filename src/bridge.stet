@@ -269,7 +269,10 @@ pub fn Bridge.of_line(line: Plan, quarter: Plan, sold: Sold) -> Bridge {
   )
   plan = line.value_of(line.units)
   at_plan_price = line.value_of(sold.units)
-  item_value = line.value_of_items(sold)
+
+  // A line with no item prices is quicker to value without big numbers.
+  is_unlisted = sold.listed_units == 0 and sold.at_item_prices.is_zero()
+  item_value = if is_unlisted { at_plan_price } else { line.value_of_items(sold) }
   at_plan_rate = money.round(sold.at_plan_rate)
   actual = money.round(sold.actual)
   volume = quarter.value_of(sold.units) - quarter.value_of(line.units)
