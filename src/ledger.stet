@@ -38,7 +38,7 @@ pub data Entry {
   sold_units: MilliUnits,
   has_sales: Bool,
   bridge: Bridge,
-  largest_item: ItemEffect? = none,  // The listed product behind most of the price effect.
+  largest_item: ItemEffect? = none,  // The listed product that adds most to the price effect.
 }
 
 // A line of zero has no price to compare with, so it's the same as no budget.

@@ -282,7 +282,7 @@ test "sales at their item prices have no price effect, however the items shifted
     }
 
     units = sale.units % 30
-    Fact { ..sale, name, units: units * 1000, cents: i32(units) * i32(price) }
+    Fact { ..sale, day: :mid_march, name, units: units * 1000, cents: i32(units) * i32(price) }
   })
 
   prices = model.Currency.all.flat_map(currency => [
@@ -290,7 +290,7 @@ test "sales at their item prices have no price effect, however the items shifted
     Listing { day: :new_year, name: :a_xy, price: u32(price_of_xy) * 100, currency },
   ])
 
-  books = Books { ..Books { ..generated, budget: [], sales }.crowded(), prices }.allowed()
+  books = Books { ..Books { ..generated, budget: [] }.crowded(), sales, prices }.allowed()
   with_tool(() => {
     write_books(books)
     for row in csv_rows("{command_for(books)} --csv")[1..] {

@@ -164,25 +164,27 @@ fn Books.key_of(self, listing: Listing) -> Text {
   "{listing.day.quarter} {@path_of(listing.name)} {listing.currency.code}"
 }
 
-// Moves every row into one quarter and budgets both families, so that most sales have a line. Each
-// price is listed in two currencies, so that many of them find one.
+// Moves every row into one quarter and budgets both families, so that most sales have a line. It
+// adds sales and prices for A's items, so that prices nest and several products share a line.
 pub fn Books.crowded(self) -> Books {
   family = Fact { day: :new_year, name: :a, units: 3000, cents: 100_000, currency: :dollar }
   families: List<Fact> = [family, Fact { ..family, name: :b, currency: :euro }]
-  var prices = List<Listing>()
-  for listing in @prices else [] {
-    for currency in Currency.all.filter(other => other != listing.currency) {
-      prices.push(Listing { ..listing, day: :new_year, currency })
+  var prices = (@prices else []).map(listing => Listing { ..listing, day: :new_year })
+  var sales = List<Fact>()
+  for row in @sales {
+    sale = Fact { ..row, day: :mid_march }
+    sales.push(sale)
+    for at, name in [Name.a_x, :a_x_1, :a_xy] {
+      sales.push(Fact { ..sale, name, cents: sale.cents / i32(at + 2) })
+      price = u32(Int(sale.cents).abs() / (at + 1) + 4567 * at)
+      if sale.currency != :yen {
+        prices.push(Listing { day: :new_year, name, price, currency: sale.currency })
+      }
     }
   }
 
-  Books {
-    ..self,
-    renames: usual_renames,
-    budget: families + @budget.first_items(2).map(row => Fact { ..row, day: :new_year }),
-    sales: @sales.map(row => Fact { ..row, day: :mid_march }),
-    prices,
-  }
+  budget = families + @budget.first_items(2).map(row => Fact { ..row, day: :new_year })
+  Books { ..self, renames: usual_renames, budget, sales, prices }
 }
 
 pub fn Books.reversed(self) -> Books {
