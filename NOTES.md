@@ -1,9 +1,10 @@
 # Notes
 
 ## Open questions about the spec
-- **Is a sale that was invoiced to the nearest cent "made at its item price"?** It's taken not to
-  be, since the item value is an exact sum. So 1,000 sales of one bolt for 0.12, at an item price of
-  0.1221, have a price effect of -2.10.
+- **With `--thousands`, may a figure be rounded the other way, so that the report adds up?** It's
+  taken that it must be, since rules 1 and 2 still hold. So two lines of 1,400.00 show as 2 and 1
+  under their total of 3. The alternative is the nearest thousand everywhere, with a note that the
+  figures may not add up.
 
 ## Rules that must always hold
 1. On every row of the report, the plan and the five effects add up to actual revenue, to the cent.
@@ -20,6 +21,8 @@
 7. A row that can't be understood stops the report. It's never skipped or guessed at.
 8. Item prices only move money between a line's price and its mix. The other columns stay the same
    to the cent, and without `--prices` there's no item mix.
+9. With `--thousands`, planned and actual revenue in the walk are the exact totals to the nearest
+   thousand, with halves going away from zero. The rules above hold for the figures as they're shown.
 
 ## Other rules
 - Names are compared exactly, including their case, apart from spaces around each part and whether
@@ -35,6 +38,9 @@
   Where bikes and socks share a budget, volume and mix can be large and opposite.
 - A different price for the same quarter, product and currency is refused with its line, even if the
   two only meet after renaming. The same price may be repeated.
+- A sale that was invoiced to the nearest cent isn't exactly at a 4-place item price, and the
+  difference is price. So 1,000 sales of one bolt for 0.12, against 0.1221, have a price effect of
+  -2.10.
 - A price that no sale uses changes nothing, and needs no rate.
 - Returns and rebates take their item price as any sale does, and are counted if they lack one.
 - A shift between the currencies that a line sells in shows as price, unless its sales have item
@@ -71,3 +77,12 @@
 - A `--quarter` with no budget and no sales is refused. Rows outside `--quarter` must still be
   readable, but need no rates, and aren't refused for being negative or given twice.
 - A control character in a name is printed as `�`, in the text and in the CSV.
+- With `--thousands`, the table has the nearest thousands if those add up. Otherwise some figures are
+  rounded the other way. Those near a half go first, and the walk's effects go last.
+- In thousands, an amount is the same in the walk, the causes and the table, whatever `--depth` and
+  `--top` are. So a row that's hidden can decide which way a visible one is rounded.
+- In thousands, a line's effect that's exactly zero shows as `0`, and none has the wrong sign. The
+  product that a Price cause names is rounded by itself, but never past its line's figure.
+- A figure in thousands is at most a thousand from its exact amount. These can be further, since
+  they're whatever the others leave: the gap of a quarter or a family (under two thousand), the
+  "other causes", and with `--prices`, mix and the subtotals of price.
