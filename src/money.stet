@@ -105,6 +105,20 @@ pub fn round_fine(fine: Fine, denominator: i128 = 1) -> Cents {
   cents.to_int() else fail TooLarge {}
 }
 
+pub const cents_per_thousand = 100_000
+
+// Whether `rounded` is the whole thousand nearest to `cents`, with a tie going away from zero.
+pub spec fn is_nearest_thousand(rounded: Int, cents: Int) -> Bool {
+  rounded % 100_000 == 0 and is_rounded(rounded / 100_000, cents, 100_000)
+}
+
+// The result is still in cents.
+pub fn nearest_thousand(cents: Cents) -> Cents {
+  claim is_nearest_thousand(result, cents)
+
+  (cents.div_round(cents_per_thousand, :half_up) else never) * cents_per_thousand
+}
+
 // Writes a count of tenths, hundredths or thousandths as a decimal number.
 fn decimal_text(count: i128, places: Size) -> Text {
   digits = "{count.abs()}".pad_start(places + 1, '0')
@@ -112,15 +126,24 @@ fn decimal_text(count: i128, places: Size) -> Text {
   "{if count < 0 { "-" } else { "" }}{digits[..point]}.{digits[point..]}"
 }
 
+// What a report's amounts are written in.
+pub type Scale = cents | thousands
+
 // Writes money for a spreadsheet, as in -1234.50.
-pub fn plain_text(cents: Cents) -> Text { decimal_text(cents, 2) }
+pub fn plain_text(cents: Cents, scale: Scale = :cents) -> Text {
+  match scale {
+    :cents => decimal_text(cents, 2)
+    :thousands => "{nearest_thousand(cents) / cents_per_thousand}"
+  }
+}
 
 // Writes money for a person, as in -1,234.50.
-pub fn text(cents: Cents) -> Text { plain_text(cents).with_commas() }
+pub fn text(cents: Cents, scale: Scale = :cents) -> Text { plain_text(cents, scale).with_commas() }
 
-// Writes a change, with a + if it's a gain.
-pub fn signed_text(cents: Cents) -> Text {
-  if cents > 0 { "+{text(cents)}" } else { text(cents) }
+// Writes a change, with a + if it shows as a gain.
+pub fn signed_text(cents: Cents, scale: Scale = :cents) -> Text {
+  amount = text(cents, scale)
+  if cents > 0 and amount != "0" { "+{amount}" } else { amount }
 }
 
 pub fn units_text(units: MilliUnits) -> Text {
@@ -149,6 +172,12 @@ expect round_fine(value_at(1000, 900_000_000_000_000, 1)) fails TooLarge {}
 expect text(0) == "0.00"
 expect text(-5) == "-0.05"
 expect text(-123_456_789) == "-1,234,567.89"
+
+expect text(125_804_000, :thousands) == "1,258"
+expect plain_text(125_804_000, :thousands) == "1258"
+
+expect [-396_000, -50_000, -49_999, 0, 49_999, 50_000].map(cents => signed_text(cents, :thousands))
+  == ["-4", "-1", "0", "0", "0", "+1"]
 
 test "half a cent rounds away from zero" {
   expect round(4_999_999_999) == 0
