@@ -1,0 +1,60 @@
+// Settles a total and its parts, and returns all their errors with the total's first. The errors
+// here are in dollars.
+fn settled(total: (Int, Freedom), parts: [(Int, Freedom)]) -> List<Int> {
+  var figures: List<Figure> = [Figure { from: 0, to: 1, error: total.0 * 100, freedom: total.1 }]
+  for (error, freedom) in parts {
+    figures.push(Figure { from: 1, to: 0, error: error * 100, freedom })
+  }
+
+  settle(figures, 2).map(figure => figure.error / 100)
+}
+
+test "figures that add up are left alone" {
+  expect settled((-10, :wide), [(490, :wide), (-500, :wide)]) == [-10, 490, -500]
+}
+
+test "the figure that's nearest a half moves" {
+  expect settled((200, :wide), [(-340, :narrow), (-460, :narrow)]) == [200, -340, 540]
+  expect settled((480, :wide), [(-300, :narrow), (-220, :narrow)]) == [-520, -300, -220]
+}
+
+test "a figure that moves last waits for the others, and a fixed one never moves" {
+  expect settled((480, each(Freedom.last, :fixed)), [(-300, :narrow), (-220, :narrow)])
+    == [480, 700, -220]
+  expect settled((480, :last), [(-300, :fixed), (-220, :fixed)]) == [-520, -300, -220]
+}
+
+test "only a wide figure goes more than a thousand from its amount" {
+  expect settled((0, :wide), [(900, :fixed), (900, :fixed), (900, :fixed), (300, :narrow)])
+    == [2000, 900, 900, 900, -700]
+}
+
+type Sum = Size where it < 6
+data Loop { sums: List<Sum>, cents: i32 }
+
+test "any flow is rounded up or down so that it adds up" (loops: List<Loop>) {
+  var exact = Map<(Size, Size), Int>()
+  for one in loops {
+    for at, from in one.sums {
+      to = one.sums[(at + 1) % one.sums.size]
+      if from != to { exact.get_or_insert((from, to), 0) += Int(one.cents) * 1237 }
+    }
+  }
+
+  figures = exact.map(((from, to), cents) => Figure {
+    from,
+    to,
+    error: Int(money.nearest_thousand(cents)) - cents,
+    freedom: if from == 0 { :last } else { :wide },
+  })
+
+  var excess = [0; 6]
+  for figure in settle(figures, 6) {
+    rounded = exact[(figure.from, figure.to)] + figure.error
+    expect rounded % 100_000 == 0 and figure.error.abs() < 100_000
+    excess[figure.from] -= rounded
+    excess[figure.to] += rounded
+  }
+
+  expect excess == [0; 6]
+}
