@@ -132,7 +132,22 @@ pub fn Bridge.gap(self) -> Cents {
   @actual - @plan
 }
 
+// The part of the mix that comes from the line's units, and not from its items.
+pub fn Bridge.line_mix(self) -> Cents { @mix - @item_mix }
+
 pub fn Bridge.zero() -> Bridge { Bridge {} }
+
+// A bridge with other figures for the plan and the effects. Actual revenue is their sum.
+pub fn Bridge.restated(figure: fn(Column) -> Cents, item_mix: Cents) -> Bridge {
+  plan = figure(:plan)
+  price = figure(:price)
+  volume = figure(:volume)
+  mix = figure(:mix)
+  exchange = figure(:exchange)
+  unplanned = figure(:unplanned)
+  actual = plan + price + volume + mix + exchange + unplanned
+  Bridge { plan, price, volume, mix, item_mix, exchange, unplanned, actual }
+}
 
 pub fn Bridge.plus(self, other: Bridge) -> Bridge {
   claim every column: Column { result.get(column) == @get(column) + other.get(column) }

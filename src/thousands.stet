@@ -1,0 +1,126 @@
+// Rounds the report to whole thousands, so that it still adds up across, down and over its causes.
+//
+// Only the entries are returned. The rows above them are added up from those as usual, but they
+// take part in the rounding, or the errors of many entries would pile up in the totals.
+import ./balance { Figure, Freedom }
+import ./bridge { Bridge, Column }
+import ./budget { Scope }
+import ./ledger { Entry }
+import ./money { Cents, cents_per_thousand, nearest_thousand }
+import ./report { Row }
+
+// An entry has four sums of its own, which join its columns to each other:
+//   row      plan + gap = actual
+//   effects  price + units + item mix + exchange + unplanned = gap
+//   units    volume + line mix = units, which is the cause "Volume and mix"
+//   mix      mix = line mix + item mix
+// Any other row has one for each column, which joins it to the rows under it.
+type Sum = row | effects | units | mix
+
+table sum_of(column: Column) -> Sum {
+  :plan or :actual                  => :row
+  :price or :exchange or :unplanned => :effects
+  :volume                           => :units
+  :mix                              => :mix
+}
+
+// An entry's figures that aren't columns.
+table Inner | from: Sum | to: Sum {
+  gap       | :effects  | :row
+  units     | :units    | :effects
+  line_mix  | :mix      | :units
+  item_mix  | :mix      | :effects
+}
+
+fn Inner.of_bridge(self, bridge: Bridge) -> Cents {
+  match self {
+    :gap => bridge.gap()
+    :units => bridge.volume + bridge.line_mix()
+    :line_mix => bridge.line_mix()
+    :item_mix => bridge.item_mix
+  }
+}
+
+// `entries` has the position of each entry's first figure. Its columns come first, and then the
+// inner figures.
+type Sheet {
+  figures: List<Figure> = [],
+  sum_count: Size = 1,  // The first sum is the walk.
+  entries: Map<Scope, Size> = Map(),
+}
+
+// A figure of zero stays zero, so that nothing is blamed that didn't change.
+fn entry_freedom(exact: Cents) -> Freedom {
+  if exact == 0 { :fixed } else { :narrow }
+}
+
+// `above` is the first of the sums that the row's parent has, and is none for the total.
+fn Sheet.add(edit self, row: Row, above: Size?) {
+  exact = row.bridge
+  first = @sum_count
+  scope: Scope? = match row.subject {
+    :line(own) | :unplanned(own) => own
+    :total | :quarter(_) | :family(_) => none
+  }
+
+  if scope is some(own) { @entries[own] = @figures.size }
+  @sum_count += if scope is none { Column.all.size } else { Sum.all.size }
+  for column in Column.all {
+    cents = exact.get(column)
+    outer = above.map(sum => sum + Int(column)) else 0
+    inner = first + if scope is none { Int(column) } else { Int(sum_of(column)) }
+    (from, to) = if column == :actual { (inner, outer) } else { (outer, inner) }
+    freedom: Freedom = if above is none {
+      if column is :plan | :actual { :fixed } else { :last }
+    } else if scope is none {
+      :wide
+    } else {
+      entry_freedom(cents)
+    }
+
+    @figures.push(Figure { from, to, error: Int(nearest_thousand(cents) - cents), freedom })
+  }
+
+  if scope is not none { @add_inner_figures(exact, first) }
+  for child in row.children { @add(child, first) }
+}
+
+// These start as what the rounded columns make them, so a table that adds up is left as it is.
+fn Sheet.add_inner_figures(edit self, exact: Bridge, first_sum: Size) {
+  line_mix = nearest_thousand(exact.line_mix())
+  for inner in Inner.all {
+    cents = inner.of_bridge(exact)
+    start = match inner {
+      :gap => nearest_thousand(exact.actual) - nearest_thousand(exact.plan)
+      :units => nearest_thousand(exact.volume) + line_mix
+      :line_mix => line_mix
+      :item_mix => nearest_thousand(exact.mix) - line_mix
+    }
+
+    @figures.push(Figure {
+      from: first_sum + Int(inner.from),
+      to: first_sum + Int(inner.to),
+      error: Int(start - cents),
+      freedom: entry_freedom(cents),
+    })
+  }
+}
+
+// Returns the entries in the same order, with every figure a whole thousand, though still in cents.
+pub fn round(entries: [Entry]) -> List<Entry> {
+  proved require entries.all_distinct(entry => entry.scope)
+
+  var sheet = Sheet {}
+  sheet.add(report.build(entries), none)
+  figures = balance.settle(take sheet.figures, sheet.sum_count)
+  entries.map(entry => {
+    first = sheet.entries.get(entry.scope) else panic("every entry has a row")
+    item_mix = entry.bridge.item_mix + figures[first + Column.all.size + Int(Inner.item_mix)].error
+    bridge = Bridge.restated(
+      column => entry.bridge.get(column) + figures[first + Int(column)].error,
+      item_mix,
+    )
+
+    Entry { ..entry, bridge }
+  })
+}

@@ -1,0 +1,91 @@
+import ./model
+import ./samples { scope }
+
+// `dollars` has the plan, price, volume, mix, exchange and unplanned revenue.
+fn entry(quarter: Int, path: Str, dollars: [Int], item_mix: Int = 0) -> Entry {
+  bridge = Bridge.restated(column => (dollars.get(Int(column)) else 0) * 100, item_mix * 100)
+  Entry { scope: scope(quarter, path), planned_units: 1, sold_units: 1, has_sales: true, bridge }
+}
+
+// Each line's columns in thousands, when all are in one quarter.
+fn rounded(lines: [List<Int>]) -> List<Text> {
+  entries = List.filled_by(lines.size, at => entry(1, "P{at}", lines[at]))
+  round(entries).map(one => {
+    Column.all.map(column => money.text(one.bridge.get(column), :thousands)).join(" ")
+  })
+}
+
+test "the nearest thousands are kept if they add up" {
+  expect rounded([[2500, -490, 0, 0, 1490], [1010, 20]]) == ["3 0 0 0 1 0 4", "1 0 0 0 0 0 1"]
+}
+
+test "an effect gives way, so that a row adds up" {
+  expect rounded([[10_000, 340, 0, 0, 460]]) == ["10 0 0 0 1 0 11"]
+}
+
+test "a line gives way, so that the lines add up to their total" {
+  expect rounded([[1340], [1460]]) == ["1 0 0 0 0 0 1", "2 0 0 0 0 0 2"]
+}
+
+test "a gap that rounding alone makes visible goes to an effect that isn't zero" {
+  expect rounded([[1499, 0, 0, 0, 1]]) == ["1 0 0 0 1 0 2"]
+}
+
+test "volume and mix that cancel out still do, since they aren't listed as a cause" {
+  expect rounded([[10_400, 100, 450, -450]]) == ["10 1 0 0 0 0 11"]
+}
+
+test "halves that round apart move an effect by a whole thousand" {
+  expect rounded([[500, 0, -1000]]) == ["1 0 -2 0 0 0 -1"]
+}
+
+test "the errors of many small lines don't pile up" {
+  entries = List.filled_by(500, at => entry(at % 4 + 1, "F{at % 7}/P{at}", [1400, 400, -300, 0, 7]))
+  total = report.build(round(entries)).bridge
+  expect Column.all.map(column => total.get(column) / 100_000) == [700, 200, -150, 0, 4, 0, 754]
+}
+
+// Quarters of a thousand make zeros, ties and whole thousands common.
+type Quarters = Int where -6 <= it <= 6
+data Amount { quarters: Quarters, dollars: i8? }
+data Line { is_later: Bool, name: model.Name, amounts: [Amount; 6], item_mix: Amount }
+
+fn Amount.value(self) -> Int { @quarters * 250 + (@dollars else 0) }
+
+fn entries_of(lines: [Line], has_item_prices: Bool) -> List<Entry> {
+  var entries = Map<Scope, Entry>()
+  for line in lines {
+    var dollars = line.amounts.map(amount => amount.value())
+    dollars[0] = dollars[0].abs()
+    item_mix = if has_item_prices { line.item_mix.value() } else { 0 }
+    dollars[1] -= item_mix
+    dollars[3] += item_mix
+    one = entry(if line.is_later { 2 } else { 1 }, line.name.path, dollars, item_mix)
+    entries[one.scope] = one
+  }
+
+  entries.values()
+}
+
+fn bridges_of(entries: [Entry]) -> List<Bridge> {
+  var bridges = List<Bridge>()
+  report.build(entries).each(none, (row, _) => bridges.push(row.bridge))
+  bridges
+}
+
+test "every row is rounded up or down, and the walk's ends to the nearest" (lines: List<Line>) {
+  entries = entries_of(lines, each(true, false))
+  exact = bridges_of(entries)
+  shown = bridges_of(round(entries))
+  expect shown[0].plan == nearest_thousand(exact[0].plan)
+  expect shown[0].actual == nearest_thousand(exact[0].actual)
+
+  halves_round_apart = exact[0].plan % 100_000 == 50_000 and exact[0].actual % 100_000 == -50_000
+  most = if halves_round_apart { 100_000 } else { 99_999 }
+  for at, bridge in shown {
+    for column in Column.all {
+      expect bridge.get(column) % 100_000 == 0
+      expect (bridge.get(column) - exact[at].get(column)).abs() <= most
+    }
+  }
+}
