@@ -42,8 +42,10 @@ fn Inner.of_bridge(self, bridge: Bridge) -> Cents {
 }
 
 // `entries` has the position of each entry's first figure. Its columns come first, and then the
-// inner figures.
+// inner figures. `earlier` has the same figures, as they were rounded without item prices.
 type Sheet {
+  has_item_prices: Bool,
+  earlier: List<Figure> = [],
   figures: List<Figure> = [],
   sum_count: Size = 1,  // The first sum is the walk.
   entries: Map<Scope, Size> = Map(),
@@ -54,9 +56,17 @@ fn entry_freedom(exact: Cents) -> Freedom {
   if exact == 0 { :fixed } else { :narrow }
 }
 
+fn Sheet.push(edit self, figure: Figure, depends_on_prices: Bool) {
+  if @has_item_prices and not depends_on_prices {
+    @figures.push(Figure { ..@earlier[@figures.size], freedom: :fixed })
+  } else {
+    @figures.push(figure)
+  }
+}
+
 // `above` is the first of the sums that the row's parent has, and is none for the total.
 fn Sheet.add(edit self, row: Row, above: Size?) {
-  exact = row.bridge
+  exact = if @has_item_prices { row.bridge } else { row.bridge.without_item_prices() }
   first = @sum_count
   scope: Scope? = match row.subject {
     :line(own) | :unplanned(own) => own
@@ -72,13 +82,14 @@ fn Sheet.add(edit self, row: Row, above: Size?) {
     (from, to) = if column == :actual { (inner, outer) } else { (outer, inner) }
     freedom: Freedom = if above is none {
       if column is :plan | :actual { :fixed } else { :last }
-    } else if scope is none {
-      :wide
+    } else if scope is none or column == :mix {
+      :wide  // An entry's mix is held by its two parts.
     } else {
       entry_freedom(cents)
     }
 
-    @figures.push(Figure { from, to, error: Int(nearest_thousand(cents) - cents), freedom })
+    error = Int(nearest_thousand(cents) - cents)
+    @push(Figure { from, to, error, freedom }, depends_on_prices: column is :price | :mix)
   }
 
   if scope is not none { @add_inner_figures(exact, first) }
@@ -97,22 +108,38 @@ fn Sheet.add_inner_figures(edit self, exact: Bridge, first_sum: Size) {
       :item_mix => nearest_thousand(exact.mix) - line_mix
     }
 
-    @figures.push(Figure {
+    figure = Figure {
       from: first_sum + Int(inner.from),
       to: first_sum + Int(inner.to),
       error: Int(start - cents),
       freedom: entry_freedom(cents),
-    })
+    }
+
+    @push(figure, depends_on_prices: inner != :gap)
   }
+}
+
+fn Sheet.settled(take self, top: Row) -> Sheet {
+  var sheet = self
+  sheet.add(top, none)
+  sheet.figures = balance.settle(replace(edit sheet.figures, []), sheet.sum_count)
+  sheet
+}
+
+// Item prices may only move money between price and mix. So the other columns are settled as if
+// there were none, and then stay fixed.
+fn settled_sheet(top: Row, has_item_mix: Bool) -> Sheet {
+  plain = Sheet { has_item_prices: false }.settled(top)
+  if not has_item_mix { return plain }
+  Sheet { has_item_prices: true, earlier: take plain.figures }.settled(top)
 }
 
 // Returns the entries in the same order, with every figure a whole thousand, though still in cents.
 pub fn round(entries: [Entry]) -> List<Entry> {
   proved require entries.all_distinct(entry => entry.scope)
 
-  var sheet = Sheet {}
-  sheet.add(report.build(entries), none)
-  figures = balance.settle(take sheet.figures, sheet.sum_count)
+  sheet = settled_sheet(report.build(entries), entries.any(entry => entry.bridge.item_mix != 0))
+  figures = sheet.figures
   entries.map(entry => {
     first = sheet.entries.get(entry.scope) else panic("every entry has a row")
     item_mix = entry.bridge.item_mix + figures[first + Column.all.size + Int(Inner.item_mix)].error

@@ -74,7 +74,7 @@ fn bridges_of(entries: [Entry]) -> List<Bridge> {
 }
 
 test "every row is rounded up or down, and the walk's ends to the nearest" (lines: List<Line>) {
-  entries = entries_of(lines, each(true, false))
+  entries = entries_of(lines, has_item_prices: false)
   exact = bridges_of(entries)
   shown = bridges_of(round(entries))
   expect shown[0].plan == nearest_thousand(exact[0].plan)
@@ -88,4 +88,44 @@ test "every row is rounded up or down, and the walk's ends to the nearest" (line
       expect (bridge.get(column) - exact[at].get(column)).abs() <= most
     }
   }
+}
+
+test "item prices leave the other columns as they were" (lines: List<Line>) {
+  priced = bridges_of(round(entries_of(lines, has_item_prices: true)))
+  plain = bridges_of(round(entries_of(lines, has_item_prices: false)))
+  for at, bridge in priced {
+    expect plain[at].item_mix == 0
+    for column in Column.all {
+      expect bridge.get(column) % 100_000 == 0
+      expect column is :price | :mix or bridge.get(column) == plain[at].get(column)
+    }
+  }
+}
+
+fn causes_of(bridge: Bridge) -> List<Cents> {
+  line_mix = bridge.mix - bridge.item_mix
+  [bridge.price, bridge.volume + line_mix, bridge.volume, line_mix, bridge.item_mix]
+    + [bridge.exchange, bridge.unplanned]
+}
+
+test "a line's effects stay within a thousand, and keep their signs" (lines: List<Line>) {
+  entries = entries_of(lines, each(true, false))
+  for at, shown in round(entries) {
+    exact = causes_of(entries[at].bridge)
+    for kind, cents in causes_of(shown.bridge) {
+      expect (cents - exact[kind]).abs() <= 100_000
+      expect cents == 0 or cents.sign() == exact[kind].sign()
+    }
+  }
+}
+
+// Price and mix are 5,000 each. Without item prices the lines are alike, and the last ten round up.
+test "the other columns stay put even where that takes price and mix further from their amounts" {
+  entries = List.filled_by(20, at => {
+    item_mix = if at < 10 { 0 } else { 500 }
+    entry(1, "P{at.zero_pad(2)}", [1000, 500 - item_mix, 0, item_mix], item_mix)
+  })
+
+  total = report.build(round(entries)).bridge
+  expect (total.price / 100_000, total.mix / 100_000) == (0, 10)
 }
