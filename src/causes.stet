@@ -1,4 +1,5 @@
 // Ranks what caused the gap.
+import ./bridge { Bridge }
 import ./budget { Scope }
 import ./ledger { Entry }
 import ./money { Cents }
@@ -14,16 +15,30 @@ pub table Kind | title: Str {
   unplanned    | "Unplanned product"
 }
 
-pub data Cause { kind: Kind, cents: Cents, entry: read Entry }
+// `cents` and `entry` are exact. `shown` is the entry's bridge as the table shows it.
+pub data Cause { kind: Kind, cents: Cents, entry: read Entry, shown: read Bridge }
   where cents > i128.min_value()  // Causes are ranked by `abs`.
 
 // A line in the list of the largest causes.
 pub type Item = named(Cause) | others(count: Size, cents: Cents)
 
+// The amount that's shown.
 pub fn Item.cents(self) -> Cents {
   match self {
-    :named(cause) => cause.cents
+    :named(cause) => cause.kind.effect_in(cause.shown)
     :others(_, cents) => cents
+  }
+}
+
+fn Kind.effect_in(self, bridge: Bridge) -> Cents {
+  claim result == effect_of(bridge, self)
+
+  match self {
+    :price => bridge.price
+    :units => bridge.volume + bridge.line_mix()
+    :item_mix => bridge.item_mix
+    :exchange => bridge.exchange
+    :unplanned => bridge.unplanned
   }
 }
 
@@ -31,13 +46,23 @@ spec fn gap_of(entries: [Entry]) -> Int {
   entries.sum(entry => entry.bridge.actual - entry.bridge.plan)
 }
 
-spec fn effect_of(entry: Entry, kind: Kind) -> Int {
+spec fn effect_of(bridge: Bridge, kind: Kind) -> Int {
   match kind {
-    :price => entry.bridge.price
-    :units => entry.bridge.volume + entry.bridge.mix - entry.bridge.item_mix
-    :item_mix => entry.bridge.item_mix
-    :exchange => entry.bridge.exchange
-    :unplanned => entry.bridge.unplanned
+    :price => bridge.price
+    :units => bridge.volume + bridge.mix - bridge.item_mix
+    :item_mix => bridge.item_mix
+    :exchange => bridge.exchange
+    :unplanned => bridge.unplanned
+  }
+}
+
+// Whether `shown` has the same entries in the same order, and no effect that's exactly zero shows
+// as anything else. Such an effect isn't listed, so the causes wouldn't add up.
+pub spec fn can_show(shown: [Entry], entries: [Entry]) -> Bool {
+  shown.size == entries.size and every at, entry in entries {
+    shown[at].scope == entry.scope and every kind: Kind {
+      effect_of(entry.bridge, kind) != 0 or effect_of(shown[at].bridge, kind) == 0
+    }
   }
 }
 
@@ -51,44 +76,53 @@ spec fn is_largest_first(causes: [Cause]) -> Bool {
   }
 }
 
+fn Cause.of_entry(kind: Kind, entry: Entry, shown: Entry) -> Cause {
+  Cause { kind, cents: kind.effect_in(entry.bridge), entry, shown: shown.bridge }
+}
+
 // Returns every cause that isn't zero. The largest comes first, whether it helped or hurt.
-fn rank(entries: [Entry]) -> List<Cause> {
+fn rank(entries: [Entry], shown: [Entry]) -> List<Cause> {
+  proved require can_show(shown, entries)
   claim result.sum(cause => cause.cents) == gap_of(entries)
+  claim result.sum(cause => effect_of(cause.shown, cause.kind)) == gap_of(shown)
   claim is_largest_first(result)
   claim every cause in result {
     cause.cents != 0
       and entries.has(cause.entry)
-      and cause.cents == effect_of(cause.entry, cause.kind)
+      and cause.cents == effect_of(cause.entry.bridge, cause.kind)
+  }
+
+  claim every cause in result {
+    shown.any(entry => entry.scope == cause.entry.scope and entry.bridge == cause.shown)
   }
 
   // No effect is left out, or listed twice.
   claim every scope: Scope {
     every kind: Kind {
       result.count(cause => cause.entry.scope == scope and cause.kind == kind)
-        == entries.count(entry => entry.scope == scope and effect_of(entry, kind) != 0)
+        == entries.count(entry => entry.scope == scope and effect_of(entry.bridge, kind) != 0)
     }
   }
 
   var causes = List<Cause>()
   for at, entry in entries {
     invariant every cause in causes {
-      entries.has(cause.entry) and cause.cents == effect_of(cause.entry, cause.kind)
+      entries.has(cause.entry) and cause.cents == effect_of(cause.entry.bridge, cause.kind)
     }
 
     invariant every scope: Scope {
       every kind: Kind {
         causes.count(
           cause => cause.cents != 0 and cause.entry.scope == scope and cause.kind == kind
-        ) == entries[..at].count(done => done.scope == scope and effect_of(done, kind) != 0)
+        ) == entries[..at].count(done => done.scope == scope and effect_of(done.bridge, kind) != 0)
       }
     }
 
-    bridge = entry.bridge
-    causes.push(Cause { kind: :price, cents: bridge.price, entry })
-    causes.push(Cause { kind: :units, cents: bridge.volume + bridge.mix - bridge.item_mix, entry })
-    causes.push(Cause { kind: :item_mix, cents: bridge.item_mix, entry })
-    causes.push(Cause { kind: :exchange, cents: bridge.exchange, entry })
-    causes.push(Cause { kind: :unplanned, cents: bridge.unplanned, entry })
+    causes.push(Cause.of_entry(:price, entry, shown[at]))
+    causes.push(Cause.of_entry(:units, entry, shown[at]))
+    causes.push(Cause.of_entry(:item_mix, entry, shown[at]))
+    causes.push(Cause.of_entry(:exchange, entry, shown[at]))
+    causes.push(Cause.of_entry(:unplanned, entry, shown[at]))
   }
 
   causes.retain(cause => cause.cents != 0)
@@ -105,10 +139,12 @@ fn sort_largest_first(edit causes: List<Cause>) {
 }
 
 // Names the `count` largest causes. The rest share one item, so that the list adds up to the gap.
-pub fn largest(entries: [Entry], count: Size) -> List<Item> {
-  claim result.sum(item => item.cents()) == gap_of(entries)
+// They're chosen by the exact `entries`, and have their amounts from `shown`.
+pub fn largest(entries: [Entry], shown: [Entry], count: Size) -> List<Item> {
+  proved require can_show(shown, entries)
+  claim result.sum(item => item.cents()) == gap_of(shown)
 
-  spec all = rank(entries)
+  spec all = rank(entries, shown)
   claim result.size == min(all.size, count + 1)
   claim every at, item in result {
     match item {
@@ -117,11 +153,11 @@ pub fn largest(entries: [Entry], count: Size) -> List<Item> {
     }
   }
 
-  ranked = rank(entries)
+  ranked = rank(entries, shown)
   var items = ranked.first_items(count).map(cause => Item.named(cause))
   rest = ranked[items.size..]
   if not rest.is_empty() {
-    items.push(:others(rest.size, rest.sum(cause => cause.cents)))
+    items.push(:others(rest.size, rest.sum(cause => cause.kind.effect_in(cause.shown))))
   }
 
   items

@@ -17,7 +17,8 @@ test "causes are ranked by size whatever their sign, and ties by name" {
   }
 
   entries = [unplanned("C", 80), line, unplanned("A", 80), unplanned("D", 0), unplanned("E", 700)]
-  expect rank(entries).map(cause => "{cause.entry.scope.product} {cause.kind.name} {cause.cents}")
+  expect rank(entries, entries)
+      .map(cause => "{cause.entry.scope.product} {cause.kind.name} {cause.cents}")
     == [
       "E unplanned 700", "B units -600", "A unplanned 80", "B price -80", "C unplanned 80",
       "B exchange -20",
@@ -27,13 +28,13 @@ test "causes are ranked by size whatever their sign, and ties by name" {
 test "item mix is a cause of its own, which comes between units and the exchange rate in a tie" {
   sales = Sold { ..samples.listed(2, 400, 300), actual: sold(2, 400, 500).actual }
   line = Entry { ..unplanned("A", 0), bridge: Bridge.of_line(plan(1, 100), plan(1, 100), sales) }
-  expect rank([line]).map(cause => "{cause.kind.name} {cause.cents}")
+  expect rank([line], [line]).map(cause => "{cause.kind.name} {cause.cents}")
     == ["price 100", "units 100", "item_mix 100", "exchange 100"]
 }
 
 fn listed(count: Size) -> List<Text> {
   entries = [unplanned("A", 5), unplanned("B", -5), unplanned("C", 70)]
-  largest(entries, count).map(item => match item {
+  largest(entries, entries, count).map(item => match item {
     :named(cause) => "{cause.entry.scope.product} {item.cents()}"
     :others(others, _) => "{others} others {item.cents()}"
   })
@@ -43,4 +44,12 @@ test "the causes that aren't named share an item, even if they cancel out" {
   expect listed(1) == ["C 70", "2 others 0"]
   expect listed(2) == ["C 70", "A 5", "1 others -5"]
   expect listed(each(3, 4)) == ["C 70", "A 5", "B -5"]
+}
+
+test "causes are chosen by their exact amounts, and have the amounts that are shown" {
+  entries = [unplanned("A", 40), unplanned("B", 45), unplanned("C", 30), unplanned("D", 20)]
+  shown = [unplanned("A", 100), unplanned("B", 0), unplanned("C", 0), unplanned("D", 100)]
+  items = largest(entries, shown, 2)
+  expect items[0] is :named(cause) and "{cause.entry.scope.product}" == "B"
+  expect items.map(item => item.cents()) == [0, 100, 100]
 }

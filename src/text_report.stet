@@ -140,7 +140,7 @@ pub fn render(entries: [Entry], missing: MissingPrices?, layout: Layout) -> Text
   notes = idle_quarters_note(entries) + missing_prices_note(missing)
   opening = headline(top.bridge, layout.currency) + notes
   var sections: List<Text> = [opening, walk(top.bridge)]
-  items = causes.largest(entries, layout.cause_count)
+  items = causes.largest(entries, entries, layout.cause_count)
   if layout.cause_count > 0 and not items.is_empty() { sections.push(largest_causes(items)) }
 
   sections.push(nested_table(top, layout.product_levels))
