@@ -2,7 +2,7 @@
 import csv
 import printf
 import ./bridge { Column }
-import ./money
+import ./money { Scale }
 import ./report { Row, Subject }
 
 // The cells for the row's kind, quarter and product.
@@ -16,7 +16,7 @@ fn subject_cells(subject: Subject) -> List<Text> {
   }
 }
 
-pub fn render(top: Row, product_levels: Size?) -> Text {
+pub fn render(top: Row, product_levels: Size?, scale: Scale) -> Text {
   var writer = csv.Writer.for_people(',', [:general, :general, :words], line_ending: :lf)
   for name in ["kind", "quarter", "product"] { writer.write_cell(name) }
   for column in Column.all { writer.write_cell(column.name) }
@@ -25,8 +25,11 @@ pub fn render(top: Row, product_levels: Size?) -> Text {
 
   top.each(product_levels, (row, _) => {
     for cell in subject_cells(row.subject) { writer.write_cell(printf.replace_control_chars(cell)) }
-    for column in Column.all { writer.write_cell(money.plain_text(row.bridge.get(column))) }
-    writer.write_cell(money.plain_text(row.bridge.gap()))
+    for column in Column.all {
+      writer.write_cell(money.plain_text(row.bridge.get(column), scale))
+    }
+
+    writer.write_cell(money.plain_text(row.bridge.gap(), scale))
     writer.end_row()
   })
 

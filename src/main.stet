@@ -5,7 +5,7 @@ import system
 import ./csv_report
 import ./inputs
 import ./ledger { Entry, Ledger }
-import ./money
+import ./money { Scale }
 import ./period { Quarter }
 import ./prices { MissingPrices }
 import ./rates { Currency, Rates }
@@ -13,6 +13,7 @@ import ./renames { Renames }
 import ./report
 import ./sheet
 import ./text_report
+import ./thousands
 
 // Explains the gap between planned and actual revenue.
 data Options {
@@ -26,6 +27,7 @@ data Options {
   depth: Size?,                             // show only N levels of products under each quarter
   top: Size = 5,                            // how many causes to name
   csv: Bool,                                // print only the nested table, as CSV
+  thousands: Bool,                          // show amounts in whole thousands
 }
 
 Options is cli.Cli {
@@ -94,17 +96,21 @@ fn read_entries(options: Options) -> (List<Entry>, MissingPrices?) {
 fn render(entries: [Entry], missing: MissingPrices?, options: Options) -> Text {
   proved require entries.all_distinct(entry => entry.scope)
 
+  scale: Scale = if options.thousands { :thousands } else { :cents }
+  rounded = if options.thousands { thousands.round(entries) } else { [] }
+  shown = if options.thousands { rounded[..] } else { entries }
   if options.csv {
-    return csv_report.render(report.build(entries), options.depth)
+    return csv_report.render(report.build(shown), options.depth, scale)
   }
 
   layout = text_report.Layout {
     currency: options.currency,
     cause_count: options.top,
     product_levels: options.depth,
+    scale,
   }
 
-  text_report.render(entries, missing, layout)
+  text_report.render(entries, shown, missing, layout)
 }
 
 fn run(options: Options) {

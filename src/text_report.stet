@@ -4,15 +4,17 @@ import unicode
 import ./bridge { Bridge, Column }
 import ./causes { Cause, Item }
 import ./ledger { Entry }
-import ./money { Cents }
+import ./money { Cents, Scale }
 import ./period { Quarter }
 import ./prices { MissingPrices }
 import ./rates { Currency }
 import ./report { Row, Subject }
 
-pub data Layout { currency: Currency, cause_count: Size, product_levels: Size? }
+pub data Layout { currency: Currency, cause_count: Size, product_levels: Size?, scale: Scale }
 
-fn headline(total: Bridge, currency: Currency) -> Text {
+fn headline(entries: [Entry], currency: Currency) -> Text {
+  var total = Bridge.zero()
+  for entry in entries { total = total.plus(entry.bridge) }
   gap = total.gap()
   if gap == 0 {
     return "Revenue met plan exactly, at {money.text(total.actual)} {currency}.\n"
@@ -45,10 +47,17 @@ fn missing_prices_note(missing: MissingPrices?) -> Text {
     + "The first is on line {line}: {name} in {currency}.\n"
 }
 
-fn walk(total: Bridge) -> Text {
+fn scale_note(layout: Layout) -> Text {
+  match layout.scale {
+    :cents => ""
+    :thousands => "Amounts below are in thousands of {layout.currency}.\n"
+  }
+}
+
+fn walk(total: Bridge, scale: Scale) -> Text {
   rows: List<List<Text>> = Column.all.map(column => match column {
-    :plan | :actual => [column.title, money.text(total.get(column))]
-    else => ["  {column.title}", money.signed_text(total.get(column))]
+    :plan | :actual => [column.title, money.text(total.get(column), scale)]
+    else => ["  {column.title}", money.signed_text(total.get(column), scale)]
   })
 
   unicode.format_table(rows, [:left, :right])
@@ -60,11 +69,18 @@ fn comparison(change: Cents, base: Cents, what: Str) -> Text {
   "{percent} {if change < 0 { "below" } else { "above" }} {what}"
 }
 
-fn price_explanation(entry: Entry, item_value: Cents) -> Text {
-  overall = comparison(entry.bridge.price, item_value, "the planned price")
+// A line's price effect may have been rounded the other way. Its product's then stays on the same
+// side of it, so that -3 isn't said to include -4 when they're the same amount.
+fn beside_line(item: Cents, cause: Cause) -> Cents {
+  if item == cause.cents { return cause.shown.price }
+  if item < cause.cents { min(item, cause.shown.price) } else { max(item, cause.shown.price) }
+}
+
+fn price_explanation(cause: Cause, item_value: Cents, scale: Scale) -> Text {
+  overall = comparison(cause.cents, item_value, "the planned price")
   if overall.is_empty() { return "" }
-  item = entry.largest_item else return overall
-  "{overall}, including {money.signed_text(item.cents)} on {item.product}"
+  item = cause.entry.largest_item else return overall
+  "{overall}, including {money.signed_text(beside_line(item.cents, cause), scale)} on {item.product}"
 }
 
 fn item_mix_explanation(item_mix: Cents, at_plan_price: Cents) -> Text {
@@ -72,34 +88,35 @@ fn item_mix_explanation(item_mix: Cents, at_plan_price: Cents) -> Text {
   "items {percent} {if item_mix < 0 { "cheaper" } else { "dearer" }} than planned"
 }
 
-fn explanation(cause: Cause) -> Text {
+fn explanation(cause: Cause, scale: Scale) -> Text {
   bridge = cause.entry.bridge
   sold = "sold {money.units_text(cause.entry.sold_units)}"
   item_value = bridge.plan + bridge.volume + bridge.mix
-  line_mix = bridge.mix - bridge.item_mix
   match cause.kind {
-    :price => price_explanation(cause.entry, item_value)
+    :price => price_explanation(cause, item_value, scale)
     :units => "{sold}, planned {money.units_text(cause.entry.planned_units)} "
-      + "(volume {money.signed_text(bridge.volume)}, mix {money.signed_text(line_mix)})"
+      + "(volume {money.signed_text(cause.shown.volume, scale)}, "
+      + "mix {money.signed_text(cause.shown.line_mix(), scale)})"
     :item_mix => item_mix_explanation(bridge.item_mix, item_value - bridge.item_mix)
     :exchange => comparison(bridge.exchange, item_value + bridge.price, "the plan's rates")
     :unplanned => "{sold}, with no budget"
   }
 }
 
-fn description(item: Item) -> List<Text> {
+fn description(item: Item, scale: Scale) -> List<Text> {
   match item {
     :named(cause) => [
       cause.kind.title,
       "{cause.entry.scope.quarter} {cause.entry.scope.product}",
-      explanation(cause),
+      explanation(cause, scale),
     ]
     :others(count, _) => [count.with_noun("other cause", "other causes")]
   }
 }
 
-fn largest_causes(items: [Item]) -> Text {
-  rows = items.map(item => ["  {money.signed_text(item.cents())}"] + description(item))
+fn largest_causes(items: [Item], scale: Scale) -> Text {
+  rows =
+    items.map(item => ["  {money.signed_text(item.cents(), scale)}"] + description(item, scale))
   "Largest causes\n" + unicode.format_table(rows, [:right])
 }
 
@@ -119,13 +136,13 @@ fn label(subject: Subject, depth: Size) -> Text {
   }
 }
 
-fn nested_table(top: Row, product_levels: Size?) -> Text {
+fn nested_table(top: Row, product_levels: Size?, scale: Scale) -> Text {
   header: List<Text> = [""]
   var rows: List<List<Text>> = [header + Column.all.map(column => Text(column.heading)) + ["Gap"]]
   top.each(product_levels, (row, depth) => {
     var cells: List<Text> = ["  ".repeat(depth) + label(row.subject, depth)]
-    for column in Column.all { cells.push(money.text(row.bridge.get(column))) }
-    cells.push(money.text(row.bridge.gap()))
+    for column in Column.all { cells.push(money.text(row.bridge.get(column), scale)) }
+    cells.push(money.text(row.bridge.gap(), scale))
     rows.push(cells)
   })
 
@@ -133,16 +150,19 @@ fn nested_table(top: Row, product_levels: Size?) -> Text {
   unicode.format_table(rows, alignments)
 }
 
-pub fn render(entries: [Entry], missing: MissingPrices?, layout: Layout) -> Text {
-  proved require entries.all_distinct(entry => entry.scope)
+// The amounts under the headline come from `shown`, and all else from the exact `entries`.
+pub fn render(entries: [Entry], shown: [Entry], missing: MissingPrices?, layout: Layout) -> Text {
+  proved require shown.all_distinct(entry => entry.scope), causes.can_show(shown, entries)
 
-  top = report.build(entries)
-  notes = idle_quarters_note(entries) + missing_prices_note(missing)
-  opening = headline(top.bridge, layout.currency) + notes
-  var sections: List<Text> = [opening, walk(top.bridge)]
-  items = causes.largest(entries, entries, layout.cause_count)
-  if layout.cause_count > 0 and not items.is_empty() { sections.push(largest_causes(items)) }
+  top = report.build(shown)
+  notes = idle_quarters_note(entries) + missing_prices_note(missing) + scale_note(layout)
+  opening = headline(entries, layout.currency) + notes
+  var sections: List<Text> = [opening, walk(top.bridge, layout.scale)]
+  items = causes.largest(entries, shown, layout.cause_count)
+  if layout.cause_count > 0 and not items.is_empty() {
+    sections.push(largest_causes(items, layout.scale))
+  }
 
-  sections.push(nested_table(top, layout.product_levels))
+  sections.push(nested_table(top, layout.product_levels, layout.scale))
   sections.join("\n")
 }
