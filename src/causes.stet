@@ -15,17 +15,26 @@ pub table Kind | title: Str {
   unplanned    | "Unplanned product"
 }
 
-// `cents` and `entry` are exact. `shown` is the entry's bridge as the table shows it.
-pub data Cause { kind: Kind, cents: Cents, entry: read Entry, shown: read Bridge }
+// `cents` and `entry` are exact. `shown` is the same entry as the table shows it.
+pub data Cause { kind: Kind, cents: Cents, entry: read Entry, shown: read Entry }
   where cents > i128.min_value()  // Causes are ranked by `abs`.
 
 // A line in the list of the largest causes.
 pub type Item = named(Cause) | others(count: Size, cents: Cents)
 
+spec fn amount_of(item: Item) -> Int {
+  match item {
+    :named(cause) => effect_of(cause.shown.bridge, cause.kind)
+    :others(_, cents) => cents
+  }
+}
+
 // The amount that's shown.
 pub fn Item.cents(self) -> Cents {
+  claim result == amount_of(self)
+
   match self {
-    :named(cause) => cause.kind.effect_in(cause.shown)
+    :named(cause) => cause.kind.effect_in(cause.shown.bridge)
     :others(_, cents) => cents
   }
 }
@@ -66,6 +75,10 @@ pub spec fn can_show(shown: [Entry], entries: [Entry]) -> Bool {
   }
 }
 
+spec fn shown_total(causes: [Cause]) -> Int {
+  causes.sum(cause => effect_of(cause.shown.bridge, cause.kind))
+}
+
 spec fn size_of(cause: Cause) -> Int {
   if cause.cents < 0 { -cause.cents } else { cause.cents }
 }
@@ -76,15 +89,33 @@ spec fn is_largest_first(causes: [Cause]) -> Bool {
   }
 }
 
-fn Cause.of_entry(kind: Kind, entry: Entry, shown: Entry) -> Cause {
-  Cause { kind, cents: kind.effect_in(entry.bridge), entry, shown: shown.bridge }
+fn add_cause(edit causes: List<Cause>, kind: Kind, entry: Entry, shown: Entry) {
+  from entry, shown
+  proved require effect_of(entry.bridge, kind) != 0 or effect_of(shown.bridge, kind) == 0
+  claim causes.sum(cause => cause.cents)
+    == (old causes).sum(cause => cause.cents) + effect_of(entry.bridge, kind)
+  claim shown_total(causes) == shown_total(old causes) + effect_of(shown.bridge, kind)
+  claim every scope: Scope {
+    every counted: Kind {
+      causes.count(cause => cause.entry.scope == scope and cause.kind == counted)
+        == (old causes).count(cause => cause.entry.scope == scope and cause.kind == counted)
+          + if entry.scope == scope and kind == counted and effect_of(entry.bridge, kind) != 0 {
+            1
+          } else {
+            0
+          }
+    }
+  }
+
+  cents = kind.effect_in(entry.bridge)
+  if cents != 0 { causes.push(Cause { kind, cents, entry, shown }) }
 }
 
 // Returns every cause that isn't zero. The largest comes first, whether it helped or hurt.
 fn rank(entries: [Entry], shown: [Entry]) -> List<Cause> {
   proved require can_show(shown, entries)
   claim result.sum(cause => cause.cents) == gap_of(entries)
-  claim result.sum(cause => effect_of(cause.shown, cause.kind)) == gap_of(shown)
+  claim shown_total(result) == gap_of(shown)
   claim is_largest_first(result)
   claim every cause in result {
     cause.cents != 0
@@ -93,7 +124,7 @@ fn rank(entries: [Entry], shown: [Entry]) -> List<Cause> {
   }
 
   claim every cause in result {
-    shown.any(entry => entry.scope == cause.entry.scope and entry.bridge == cause.shown)
+    shown.has(cause.shown) and cause.shown.scope == cause.entry.scope
   }
 
   // No effect is left out, or listed twice.
@@ -106,26 +137,32 @@ fn rank(entries: [Entry], shown: [Entry]) -> List<Cause> {
 
   var causes = List<Cause>()
   for at, entry in entries {
+    invariant causes.sum(cause => cause.cents) == gap_of(entries[..at])
+    invariant shown_total(causes) == gap_of(shown[..at])
     invariant every cause in causes {
-      entries.has(cause.entry) and cause.cents == effect_of(cause.entry.bridge, cause.kind)
+      cause.cents != 0
+        and entries.has(cause.entry)
+        and cause.cents == effect_of(cause.entry.bridge, cause.kind)
+    }
+
+    invariant every cause in causes {
+      shown.has(cause.shown) and cause.shown.scope == cause.entry.scope
     }
 
     invariant every scope: Scope {
       every kind: Kind {
-        causes.count(
-          cause => cause.cents != 0 and cause.entry.scope == scope and cause.kind == kind
-        ) == entries[..at].count(done => done.scope == scope and effect_of(done.bridge, kind) != 0)
+        causes.count(cause => cause.entry.scope == scope and cause.kind == kind)
+          == entries[..at].count(done => done.scope == scope and effect_of(done.bridge, kind) != 0)
       }
     }
 
-    causes.push(Cause.of_entry(:price, entry, shown[at]))
-    causes.push(Cause.of_entry(:units, entry, shown[at]))
-    causes.push(Cause.of_entry(:item_mix, entry, shown[at]))
-    causes.push(Cause.of_entry(:exchange, entry, shown[at]))
-    causes.push(Cause.of_entry(:unplanned, entry, shown[at]))
+    add_cause(edit causes, :price, entry, shown[at])
+    add_cause(edit causes, :units, entry, shown[at])
+    add_cause(edit causes, :item_mix, entry, shown[at])
+    add_cause(edit causes, :exchange, entry, shown[at])
+    add_cause(edit causes, :unplanned, entry, shown[at])
   }
 
-  causes.retain(cause => cause.cents != 0)
   sort_largest_first(edit causes)
   causes
 }
@@ -142,7 +179,7 @@ fn sort_largest_first(edit causes: List<Cause>) {
 // They're chosen by the exact `entries`, and have their amounts from `shown`.
 pub fn largest(entries: [Entry], shown: [Entry], count: Size) -> List<Item> {
   proved require can_show(shown, entries)
-  claim result.sum(item => item.cents()) == gap_of(shown)
+  claim result.sum(item => amount_of(item)) == gap_of(shown)
 
   spec all = rank(entries, shown)
   claim result.size == min(all.size, count + 1)
@@ -156,8 +193,17 @@ pub fn largest(entries: [Entry], shown: [Entry], count: Size) -> List<Item> {
   ranked = rank(entries, shown)
   var items = ranked.first_items(count).map(cause => Item.named(cause))
   rest = ranked[items.size..]
+  prove items.sum(item => amount_of(item)) == shown_total(ranked[..items.size])
+  prove shown_total(ranked[..items.size]) + shown_total(rest) == shown_total(ranked)
   if not rest.is_empty() {
-    items.push(:others(rest.size, rest.sum(cause => cause.kind.effect_in(cause.shown))))
+    var cents: Cents = 0
+    for at, cause in rest {
+      invariant cents == shown_total(rest[..at])
+
+      cents += cause.kind.effect_in(cause.shown.bridge)
+    }
+
+    items.push(:others(rest.size, cents))
   }
 
   items

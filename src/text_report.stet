@@ -72,8 +72,12 @@ fn comparison(change: Cents, base: Cents, what: Str) -> Text {
 // A line's price effect may have been rounded the other way. Its product's then stays on the same
 // side of it, so that -3 isn't said to include -4 when they're the same amount.
 fn beside_line(item: Cents, cause: Cause) -> Cents {
-  if item == cause.cents { return cause.shown.price }
-  if item < cause.cents { min(item, cause.shown.price) } else { max(item, cause.shown.price) }
+  if item == cause.cents { return cause.shown.bridge.price }
+  if item < cause.cents {
+    min(item, cause.shown.bridge.price)
+  } else {
+    max(item, cause.shown.bridge.price)
+  }
 }
 
 fn price_explanation(cause: Cause, item_value: Cents, scale: Scale) -> Text {
@@ -95,8 +99,8 @@ fn explanation(cause: Cause, scale: Scale) -> Text {
   match cause.kind {
     :price => price_explanation(cause, item_value, scale)
     :units => "{sold}, planned {money.units_text(cause.entry.planned_units)} "
-      + "(volume {money.signed_text(cause.shown.volume, scale)}, "
-      + "mix {money.signed_text(cause.shown.line_mix(), scale)})"
+      + "(volume {money.signed_text(cause.shown.bridge.volume, scale)}, "
+      + "mix {money.signed_text(cause.shown.bridge.line_mix(), scale)})"
     :item_mix => item_mix_explanation(bridge.item_mix, item_value - bridge.item_mix)
     :exchange => comparison(bridge.exchange, item_value + bridge.price, "the plan's rates")
     :unplanned => "{sold}, with no budget"

@@ -134,20 +134,83 @@ fn settled_sheet(top: Row, has_item_mix: Bool) -> Sheet {
   Sheet { has_item_prices: true, earlier: take plain.figures }.settled(top)
 }
 
+// Whether `shown` is a whole thousand within a thousand of `exact`, which makes up no gain or loss.
+spec fn stands_for(shown: Int, exact: Int) -> Bool {
+  shown % 100_000 == 0
+    and -100_000 <= shown - exact <= 100_000
+    and (shown <= 0 or exact > 0)
+    and (shown >= 0 or exact < 0)
+}
+
+spec fn is_rounding(shown: Bridge, exact: Bridge) -> Bool {
+  stands_for(shown.plan, exact.plan)
+    and stands_for(shown.price, exact.price)
+    and stands_for(shown.volume, exact.volume)
+    and stands_for(shown.item_mix, exact.item_mix)
+    and stands_for(shown.mix - shown.item_mix, exact.mix - exact.item_mix)
+    and stands_for(
+      shown.volume + shown.mix - shown.item_mix,
+      exact.volume + exact.mix - exact.item_mix,
+    )
+    and stands_for(shown.exchange, exact.exchange)
+    and stands_for(shown.unplanned, exact.unplanned)
+    and stands_for(shown.actual, exact.actual)
+}
+
+fn check_figure(shown: Cents, exact: Cents) {
+  claim stands_for(shown, exact)
+
+  is_near = shown % cents_per_thousand == 0 and (shown - exact).abs() <= cents_per_thousand
+  if not is_near or (shown != 0 and shown.sign() != exact.sign()) {
+    panic("an entry's figures are narrow or fixed")
+  }
+}
+
+// Settling isn't proved, so what it gives is checked.
+fn Sheet.rounded(self, entry: Entry) -> Bridge {
+  claim is_rounding(result, entry.bridge)
+
+  exact = entry.bridge
+  first = @entries.get(entry.scope) else panic("every entry has a row")
+  item_mix = exact.item_mix + @figures[first + Column.all.size + Int(Inner.item_mix)].error
+  shown =
+    Bridge.restated(column => exact.get(column) + @figures[first + Int(column)].error, item_mix)
+
+  for column in Column.all {
+    if column != :mix { check_figure(shown.get(column), exact.get(column)) }
+  }
+
+  for inner in Inner.all { check_figure(inner.of_bridge(shown), inner.of_bridge(exact)) }
+  shown
+}
+
 // Returns the entries in the same order, with every figure a whole thousand, though still in cents.
 pub fn round(entries: [Entry]) -> List<Entry> {
   proved require entries.all_distinct(entry => entry.scope)
+  claim result.size == entries.size
+  claim every at, shown in result {
+    shown == Entry { ..entries[at], bridge: shown.bridge }
+      and is_rounding(shown.bridge, entries[at].bridge)
+  }
+
+  // People check these two against the books.
+  claim money.is_nearest_thousand(
+    result.sum(entry => entry.bridge.plan),
+    entries.sum(entry => entry.bridge.plan),
+  )
+  claim money.is_nearest_thousand(
+    result.sum(entry => entry.bridge.actual),
+    entries.sum(entry => entry.bridge.actual),
+  )
 
   sheet = settled_sheet(report.build(entries), entries.any(entry => entry.bridge.item_mix != 0))
-  figures = sheet.figures
-  entries.map(entry => {
-    first = sheet.entries.get(entry.scope) else panic("every entry has a row")
-    item_mix = entry.bridge.item_mix + figures[first + Column.all.size + Int(Inner.item_mix)].error
-    bridge = Bridge.restated(
-      column => entry.bridge.get(column) + figures[first + Int(column)].error,
-      item_mix,
-    )
+  shown = entries.map(entry => Entry { ..entry, bridge: sheet.rounded(entry) })
+  plan = nearest_thousand(entries.sum(entry => entry.bridge.plan))
+  actual = nearest_thousand(entries.sum(entry => entry.bridge.actual))
+  if shown.sum(entry => entry.bridge.plan) != plan
+      or shown.sum(entry => entry.bridge.actual) != actual {
+    panic("the ends of the walk are fixed")
+  }
 
-    Entry { ..entry, bridge }
-  })
+  shown
 }
