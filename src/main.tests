@@ -1,7 +1,7 @@
 // These tests run the real main on a simulated machine.
 import csv
 import server/scenarios { CommandResult, run_command, write_file }
-import ./model { Books, Day, Fact, Listing, Name, Quote }
+import ./model { Books, Day, Fact, Leaf, Listing, Name, Quote, Row }
 import ./text_model
 
 const budget_csv = """
@@ -1214,5 +1214,146 @@ test "--thousands works with --quarter, --depth and --top" with scenarios {
 
           """,
       }
+  })
+}
+
+test "in thousands, figures give way so that the rows, the columns and the causes add up"
+    with scenarios {
+  with_tool(() => {
+    planned = "2026-Q1,Bells,1,1400,USD\n2026-Q1,Pumps,1,1400,USD\n"
+    write_file("budget", "quarter,product,units,revenue,currency\n{planned}")
+    sold =
+      "2026-01-05,Bells/Big,1,4850,USD\n2026-01-05,Pumps,1,1400,USD\n2026-01-05,Tape,1,300,USD\n"
+    write_file("sales", "date,product,units,revenue,currency\n{sold}")
+    write_file("prices", "quarter,product,price,currency\n2026-Q1,Bells/Big,1400,USD\n")
+    expect run_command("budget sales --prices prices --thousands --top 1") == CommandResult {
+      stdout: """
+        Revenue beat plan by 3,750.00 USD (133.9%).
+        Amounts below are in thousands of USD.
+
+        Planned revenue        3
+          Price               +4
+          Volume               0
+          Product mix          0
+          Exchange rate        0
+          Unplanned products   0
+        Actual revenue         7
+
+        Largest causes
+          +4  Price          2026-Q1 Bells  246.4% above the planned price, including +4 on Bells/Big
+           0  1 other cause
+
+                              Plan  Price  Volume  Mix  Exchange  Unplanned  Actual  Gap
+        Total                    3      4       0    0         0          0       7    4
+          2026-Q1                3      4       0    0         0          0       7    4
+            Bells                1      4       0    0         0          0       5    4
+            Pumps                2      0       0    0         0          0       2    0
+            Tape (unplanned)     0      0       0    0         0          0       0    0
+
+        """,
+    }
+  })
+}
+
+fn whole_number(text: Str) -> Int { text.replace(",", "").to_int() else panic("it's a number") }
+
+// There's more than one right way to round. So the model takes each line's figures from the
+// program, and works out the rest of the report from those.
+fn rows_in_thousands(rows: [Row], command: Str) -> List<Row> {
+  printed = csv_rows("{command} --csv")
+  causes =
+    run_command("{command} --top 999").stdout.lines().map(line => line.words().list().join(" "))
+  var shown = List<Row>()
+  for row in reverse rows {
+    leaves = if row.kind == "total" {
+      shown.filter(one => one.level == 1).flat_map(one => one.leaves)
+    } else {
+      row.leaves.map(leaf => {
+        place = "{leaf.kind},{row.quarter},{leaf.path},"
+        cells =
+          printed.first_where(line => line.starts_with(place)) else panic("each leaf has a row")
+        item_mix =
+          causes.first_where(line => "{line} ".contains(" Item mix {row.quarter} {leaf.path} "))
+        Leaf {
+          ..leaf,
+          figures: cells.split(',').list()[3..10].map(cell => whole_number(cell)),
+          item_mix: item_mix.map(line => whole_number(line.cut(' ').0)) else 0,
+        }
+      })
+    }
+
+    shown.insert(0, Row { ..row, leaves })
+  }
+
+  shown
+}
+
+fn adds_up(figures: [Int]) -> Bool {
+  figures[..6].sum() == figures[6] and figures[1..6].sum() == figures[7]
+}
+
+fn to_nearest(figures: [Int]) -> List<Int> { figures.map(cents => model.nearest(cents, 100_000)) }
+
+fn adds_up_to_nearest(row: Row) -> Bool {
+  leaves = row.leaves.map(leaf => Leaf { ..leaf, figures: to_nearest(leaf.figures) })
+  nearest = to_nearest(row.figures())
+  adds_up(nearest) and Row { ..row, leaves }.figures() == nearest
+}
+
+test "in thousands, matches a plain model and keeps the report's rules" (
+  generated: Books,
+  top: u8,
+  depth: Depth?,
+  is_crowded: Bool,
+) with scenarios {
+  books = (if is_crowded { generated.enlarged().crowded() } else { generated.enlarged() }).allowed()
+  rows = books.rows([])
+  command = "{command_for(books)} --thousands"
+  options = "--top {top}{depth.map(levels => " --depth {levels}") else ""}"
+  with_tool(() => {
+    write_books(books)
+    shown = rows_in_thousands(rows, command)
+    expect run_command("{command} {options}")
+      == CommandResult { stdout: text_model.report(rows, books, top, depth, shown) }
+
+    // The order of the files' rows doesn't change how a figure is rounded.
+    write_books(books.reversed())
+    expect csv_rows("{command} {options} --csv")[1..]
+      == shown
+        .filter(row => row.is_shown(depth))
+        .map(
+          row => "{row.kind},{row.quarter},{row.path},{row.figures().map(count => "{count}").join(",")}"
+        )
+
+    for column in [0, 6] {
+      expect shown[0].figures()[column] == to_nearest(rows[0].figures())[column]
+    }
+
+    has_item_mix = rows[0].leaves.any(leaf => leaf.item_mix != 0)
+    can_be_nearest = not has_item_mix and rows.all(row => adds_up_to_nearest(row))
+    for at, row in rows {
+      exact = row.figures()
+      figures = shown[at].figures()
+      expect adds_up(figures)
+      if can_be_nearest { expect figures == to_nearest(exact) }
+      for column in 0..7 {
+        is_loose = has_item_mix and column is 1 | 3
+        expect is_loose or (figures[column] * 100_000 - exact[column]).abs() <= 100_000
+        if row.leaves.all(leaf => leaf.figures[column] == 0 and leaf.item_mix == 0) {
+          expect figures[column] == 0
+        }
+      }
+    }
+  })
+}
+
+test "--thousands refuses the same input, and nothing more" with scenarios {
+  with_tool(() => {
+    write_file("sales", "{sales_csv}\n2026-01-05,Bikes,9000000000000000,1,USD")
+    expect run_command("budget sales --thousands") == refused(1, "a figure is too large to report")
+    huge = ["A", "B", "C"].map(name => "2026-01-05,{name},1,92233720368547758.07,USD\n").join("")
+    write_file("sales", "date,product,units,revenue,currency\n{huge}")
+    expect csv_rows("budget sales --thousands --csv")[1]
+      == "total,,,4,0,-4,0,0,276701161105643,276701161105643,276701161105639"
   })
 }

@@ -187,6 +187,15 @@ pub fn Books.crowded(self) -> Books {
   Books { ..self, renames: usual_renames, budget, sales, prices }
 }
 
+// Scales revenue, so that small generated numbers come to a few thousand, and often to a half.
+pub fn Books.enlarged(self) -> Books {
+  Books {
+    ..self,
+    budget: @budget.map(row => Fact { ..row, cents: row.cents % 401 * 27_500 }),
+    sales: @sales.map(row => Fact { ..row, cents: row.cents % 401 * 35_000 }),
+  }
+}
+
 pub fn Books.reversed(self) -> Books {
   Books {
     home: @home,
@@ -356,6 +365,7 @@ pub data Leaf {
   item_effects: List<(Text, Int)> = [],
   at_plan_rate: Int = 0,
   unpriced: List<Unpriced> = [],
+  item_mix: Int = 0,
 }
 
 fn leaf(path: Str, budget: [Converted], all_sales: [Converted]) -> Leaf? {
@@ -393,6 +403,7 @@ fn leaf(path: Str, budget: [Converted], all_sales: [Converted]) -> Leaf? {
     sale_count,
     at_plan_price,
     item_value,
+    item_mix: item_value - at_plan_price,
     item_effects: item_effects_of(sales, path),
     at_plan_rate,
     unpriced: sales

@@ -6,9 +6,15 @@ fn number(count: Int, scale: Int) -> Text {
   "{(count.abs() / scale).with_commas()}.{"{scale + count.abs() % scale}"[1..]}"
 }
 
-fn amount(cents: Int) -> Text { "{if cents < 0 { "-" } else { "" }}{number(cents, 100)}" }
+// What the figures that are shown count.
+type Unit = cent | thousand
 
-fn change(cents: Int) -> Text { "{if cents > 0 { "+" } else { "" }}{amount(cents)}" }
+fn Unit.amount(self, count: Int) -> Text {
+  if self == :thousand { return count.with_commas() }
+  "{if count < 0 { "-" } else { "" }}{number(count, 100)}"
+}
+
+fn Unit.change(self, count: Int) -> Text { "{if count > 0 { "+" } else { "" }}{@amount(count)}" }
 
 fn units(thousandths: Int) -> Text {
   var text = number(thousandths, 1000)
@@ -39,12 +45,12 @@ fn aligned(rows: [List<Text>], sides: Str) -> Text {
 fn headline(total: Row, currency: Str) -> Text {
   [plan, _, _, _, _, _, actual, gap] = total.figures() else panic("a row has eight figures")
   if gap == 0 {
-    return "Revenue met plan exactly, at {amount(actual)} {currency}.\n"
+    return "Revenue met plan exactly, at {Unit.cent.amount(actual)} {currency}.\n"
   }
 
   verb = if actual > plan { "beat" } else { "missed" }
   share = if plan > 0 { " ({percent(gap, plan)})" } else { "" }
-  "Revenue {verb} plan by {amount(gap.abs())} {currency}{share}.\n"
+  "Revenue {verb} plan by {Unit.cent.amount(gap.abs())} {currency}{share}.\n"
 }
 
 fn idle_note(rows: [Row]) -> Text {
@@ -65,16 +71,16 @@ fn unpriced_note(total: Row) -> Text {
     + "{first.path} in {first.currency.code}.\n"
 }
 
-fn walk(total: Row) -> Text {
+fn walk(total: Row, unit: Unit) -> Text {
   figures = total.figures()
   rows: List<List<Text>> = [
-    ["Planned revenue", amount(figures[0])],
-    ["  Price", change(figures[1])],
-    ["  Volume", change(figures[2])],
-    ["  Product mix", change(figures[3])],
-    ["  Exchange rate", change(figures[4])],
-    ["  Unplanned products", change(figures[5])],
-    ["Actual revenue", amount(figures[6])],
+    ["Planned revenue", unit.amount(figures[0])],
+    ["  Price", unit.change(figures[1])],
+    ["  Volume", unit.change(figures[2])],
+    ["  Product mix", unit.change(figures[3])],
+    ["  Exchange rate", unit.change(figures[4])],
+    ["  Unplanned products", unit.change(figures[5])],
+    ["Actual revenue", unit.amount(figures[6])],
   ]
 
   aligned(rows, "<>")
@@ -92,9 +98,17 @@ fn shift_between_items(leaf: Leaf) -> Text {
   "items {size} {direction} than planned"
 }
 
-data Cause { title: Text, cents: Int, place: Text, reason: Text }
+data Cause { title: Text, cents: Int, shown: Int, place: Text, reason: Text }
 
-fn causes_of(leaf: Leaf, place: Str) -> List<Cause> {
+// A product's effect is rounded by itself, but never past its line's figure.
+fn item_effect(cents: Int, leaf: Leaf, shown: Leaf, unit: Unit) -> Int {
+  if unit == :cent { return cents }
+  rounded = model.nearest(cents, 100_000)
+  side = (cents - leaf.figures[1]).sign()
+  if (rounded - shown.figures[1]).sign() == side { rounded } else { shown.figures[1] }
+}
+
+fn causes_of(leaf: Leaf, shown: Leaf, place: Str, unit: Unit) -> List<Cause> {
   [_, price, volume, all_mix, exchange, unplanned, actual] =
     leaf.figures else panic("a leaf has seven figures")
   item_mix = leaf.item_value - leaf.at_plan_price
@@ -103,38 +117,66 @@ fn causes_of(leaf: Leaf, place: Str) -> List<Cause> {
   var charged = compared(leaf.at_plan_rate, leaf.item_value, "the planned price")
   alike = leaf.item_effects.filter(item => item.1.sign() == price.sign())
   if leaf.item_value > 0 and alike.max_by(item => item.1.abs()) is some(item) {
-    charged.add(", including {change(item.1)} on {item.0}")
+    charged.add(", including {unit.change(item_effect(item.1, leaf, shown, unit))} on {item.0}")
   }
 
-  counted =
-    "{sold}, planned {units(leaf.planned_units)} (volume {change(volume)}, mix {change(mix)})"
+  shown_mix = shown.figures[3] - shown.item_mix
+  counted = "{sold}, planned {units(leaf.planned_units)} "
+    + "(volume {unit.change(shown.figures[2])}, mix {unit.change(shown_mix)})"
   converted = compared(actual, leaf.at_plan_rate, "the plan's rates")
   [
-    Cause { title: "Price", cents: price, place, reason: charged },
-    Cause { title: "Volume and mix", cents: volume + mix, place, reason: counted },
-    Cause { title: "Item mix", cents: item_mix, place, reason: shift_between_items(leaf) },
-    Cause { title: "Exchange rate", cents: exchange, place, reason: converted },
-    Cause { title: "Unplanned product", cents: unplanned, place, reason: "{sold}, with no budget" },
+    Cause { title: "Price", cents: price, shown: shown.figures[1], place, reason: charged },
+    Cause {
+      title: "Volume and mix",
+      cents: volume + mix,
+      shown: shown.figures[2] + shown_mix,
+      place,
+      reason: counted,
+    },
+    Cause {
+      title: "Item mix",
+      cents: item_mix,
+      shown: shown.item_mix,
+      place,
+      reason: shift_between_items(leaf),
+    },
+    Cause {
+      title: "Exchange rate",
+      cents: exchange,
+      shown: shown.figures[4],
+      place,
+      reason: converted,
+    },
+    Cause {
+      title: "Unplanned product",
+      cents: unplanned,
+      shown: shown.figures[5],
+      place,
+      reason: "{sold}, with no budget",
+    },
   ]
 }
 
 // Causes of the same size stay in the table's order.
-fn largest_causes(rows: [Row], top: Int) -> Text {
-  var left = rows
-    .filter(row => row.kind == "line" or row.kind == "unplanned")
-    .flat_map(row => causes_of(row.leaves[0], "{row.quarter} {row.path}"))
-    .filter(cause => cause.cents != 0)
+fn largest_causes(rows: [Row], shown: [Row], top: Int, unit: Unit) -> Text {
+  var left = List<Cause>()
+  for at, row in rows {
+    if row.kind != "line" and row.kind != "unplanned" { continue }
+    causes = causes_of(row.leaves[0], shown[at].leaves[0], "{row.quarter} {row.path}", unit)
+    left.extend(causes.filter(cause => cause.cents != 0))
+  }
+
   if top == 0 or left.is_empty() { return "" }
 
   var lines = List<List<Text>>()
   while lines.size < top and left.find_min_by(cause => -cause.cents.abs()) is some(at) {
     cause = left.remove(at)
-    lines.push(["  {change(cause.cents)}", cause.title, cause.place, cause.reason])
+    lines.push(["  {unit.change(cause.shown)}", cause.title, cause.place, cause.reason])
   }
 
   if not left.is_empty() {
     noun = if left.size == 1 { "cause" } else { "causes" }
-    lines.push(["  {change(left.sum(cause => cause.cents))}", "{left.size} other {noun}"])
+    lines.push(["  {unit.change(left.sum(cause => cause.shown))}", "{left.size} other {noun}"])
   }
 
   "Largest causes\n{aligned(lines, "><<<")}\n"
@@ -151,21 +193,28 @@ fn label(row: Row, rows: [Row]) -> Text {
   "{if has_family { "Other " } else { "" }}{name}{suffix}"
 }
 
-fn nested_table(rows: [Row], depth: Int?) -> Text {
+fn nested_table(rows: [Row], depth: Int?, unit: Unit) -> Text {
   var lines: List<List<Text>> = [
     ["", "Plan", "Price", "Volume", "Mix", "Exchange", "Unplanned", "Actual", "Gap"],
   ]
   for row in rows.filter(row => row.is_shown(depth)) {
     lines.push(
-      ["  ".repeat(row.level) + label(row, rows)] + row.figures().map(cents => amount(cents))
+      ["  ".repeat(row.level) + label(row, rows)] + row.figures().map(count => unit.amount(count))
     )
   }
 
   aligned(lines, "<>>>>>>>>")
 }
 
-pub fn report(rows: [Row], books: Books, top: Int, depth: Int?) -> Text {
-  notes = idle_note(rows) + (if books.prices is none { "" } else { unpriced_note(rows[0]) })
-  "{headline(rows[0], books.home.code)}{notes}\n{walk(rows[0])}\n"
-    + "{largest_causes(rows, top)}{nested_table(rows, depth)}"
+// `thousands` has the same rows with their figures in thousands, for a report with `--thousands`.
+pub fn report(rows: [Row], books: Books, top: Int, depth: Int?, thousands: [Row]? = none) -> Text {
+  var notes = idle_note(rows) + (if books.prices is none { "" } else { unpriced_note(rows[0]) })
+  if thousands is not none {
+    notes.add("Amounts below are in thousands of {books.home.code}.\n")
+  }
+
+  unit: Unit = if thousands is none { :cent } else { :thousand }
+  shown = thousands else rows
+  "{headline(rows[0], books.home.code)}{notes}\n{walk(shown[0], unit)}\n"
+    + "{largest_causes(rows, shown, top, unit)}{nested_table(shown, depth, unit)}"
 }
