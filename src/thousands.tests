@@ -27,6 +27,11 @@ test "a line gives way, so that the lines add up to their total" {
   expect rounded([[1340], [1460]]) == ["1 0 0 0 0 0 1", "2 0 0 0 0 0 2"]
 }
 
+test "the walk keeps its nearest thousands if a line can give way instead" {
+  expect rounded([[0, 220, 0, 0, -220], [0, 300, 0, 0, -300]])
+    == ["0 0 0 0 0 0 0", "0 1 0 0 -1 0 0"]
+}
+
 test "a gap that rounding alone makes visible goes to an effect that isn't zero" {
   expect rounded([[1499, 0, 0, 0, 1]]) == ["1 0 0 0 1 0 2"]
 }

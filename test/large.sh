@@ -1,6 +1,6 @@
 #!/bin/sh
 # Runs the built program on a million sales of 50,000 items, 4,000 budget lines and 25,000 renames,
-# and then again with 200,000 prices.
+# and then again with 200,000 prices, in cents and in thousands.
 set -eu
 
 awk 'BEGIN {
@@ -54,3 +54,12 @@ diff - total <<'END'
 Sales with no item price: 20. The first is on line 2: G0/F0/I0 in EUR.
 Total 12,000,000.00 -1,188,120.00 0.00 -4,799,880.00 2,004,000.00 2,004,000.00 10,020,000.00 -1,980,000.00
 END
+
+start=$(date +%s)
+"$PROGRAM" budget.csv sales.csv --prices prices.csv --renames renames.csv --rates rates.csv \
+  --thousands > out
+echo "in thousands, they took $(( $(date +%s) - start )) s"
+
+# Each of the 40,000 unplanned rows is far under a thousand, and their total still shows.
+grep '^Total ' out | tr -s ' ' > total
+echo 'Total 12,000 -1,188 0 -4,800 2,004 2,004 10,020 -1,980' | diff - total
