@@ -5,6 +5,10 @@
   taken that it must be, since rules 1 and 2 still hold. So two lines of 1,400.00 show as 2 and 1
   under their total of 3. The alternative is the nearest thousand everywhere, with a note that the
   figures may not add up.
+- **Does rule 8 hold for figures in thousands?** It's taken to, so adding `--prices` never changes how
+  another column is rounded. Price and mix take up the difference, which can leave them over a
+  thousand out. It can be many thousands if many lines sold just their planned units, some exactly at
+  their item prices and some with none.
 
 ## Rules that must always hold
 1. On every row of the report, the plan and the five effects add up to actual revenue, to the cent.
@@ -77,12 +81,14 @@
 - A `--quarter` with no budget and no sales is refused. Rows outside `--quarter` must still be
   readable, but need no rates, and aren't refused for being negative or given twice.
 - A control character in a name is printed as `�`, in the text and in the CSV.
-- With `--thousands`, the table has the nearest thousands if those add up. Otherwise some figures are
-  rounded the other way. Those near a half go first, and the walk's effects go last.
+- With `--thousands`, the table has the nearest thousands if those add up and rule 8 allows.
+  Otherwise some figures are rounded the other way. Those near a half go first, and the walk's
+  effects go last.
 - In thousands, an amount is the same in the walk, the causes and the table, whatever `--depth` and
   `--top` are. So a row that's hidden can decide which way a visible one is rounded.
-- In thousands, a line's effect that's exactly zero shows as `0`, and none has the wrong sign. The
+- In thousands, a line's cause that's exactly zero shows as `0`, and none has the wrong sign. The
   product that a Price cause names is rounded by itself, but never past its line's figure.
 - A figure in thousands is at most a thousand from its exact amount. These can be further, since
   they're whatever the others leave: the gap of a quarter or a family (under two thousand), the
-  "other causes", and with `--prices`, mix and the subtotals of price.
+  "other causes", and with `--prices`, mix and the subtotals of price. If one of those is small, it
+  can show with the wrong sign.
