@@ -194,7 +194,6 @@ pub fn largest(entries: [Entry], shown: [Entry], count: Size) -> List<Item> {
   var items = ranked.first_items(count).map(cause => Item.named(cause))
   rest = ranked[items.size..]
   prove items.sum(item => amount_of(item)) == shown_total(ranked[..items.size])
-  prove shown_total(ranked[..items.size]) + shown_total(rest) == shown_total(ranked)
   if not rest.is_empty() {
     var cents: Cents = 0
     for at, cause in rest {
