@@ -1357,3 +1357,44 @@ test "--thousands refuses the same input, and nothing more" with scenarios {
       == "total,,,4,0,-4,0,0,276701161105643,276701161105643,276701161105639"
   })
 }
+
+const budget_header = "quarter,product,units,revenue,currency\n"
+const sales_header = "date,product,units,revenue,currency\n"
+const prices_header = "quarter,product,price,currency\n"
+
+test "in thousands, price and mix keep their signs when only some lines have item prices"
+    with scenarios {
+  var planned = "", sold = "", listed = ""
+  for at in 0..10 {
+    (unlisted, price) = if at < 2 { (10_600, 9400) } else { (9600, 10_400) }
+    planned.add("2026-Q1,A{at},1,10000.00,USD\n2026-Q1,B{at},1,10000.00,USD\n")
+    sold.add("2026-01-05,A{at},1,{unlisted}.00,USD\n2026-01-05,B{at}/x,1,{price}.00,USD\n")
+    listed.add("2026-Q1,B{at}/x,{price},USD\n")
+  }
+
+  with_tool(() => {
+    write_file("budget", "{budget_header}{planned}")
+    write_file("sales", "{sales_header}{sold}")
+    write_file("prices", "{prices_header}{listed}")
+    expect run_command("budget sales --prices prices --thousands --depth 0 --top 0")
+      == CommandResult {
+        stdout: """
+          Revenue met plan exactly, at 200,000.00 USD.
+          Amounts below are in thousands of USD.
+
+          Planned revenue       200
+            Price                -2
+            Volume                0
+            Product mix          +2
+            Exchange rate         0
+            Unplanned products    0
+          Actual revenue        200
+
+                     Plan  Price  Volume  Mix  Exchange  Unplanned  Actual  Gap
+          Total       200     -2       0    2         0          0     200    0
+            2026-Q1   200     -2       0    2         0          0     200    0
+
+          """,
+      }
+  })
+}

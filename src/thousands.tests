@@ -134,3 +134,14 @@ test "the other columns stay put even where that takes price and mix further fro
   total = report.build(round(entries)).bridge
   expect (total.price / 100_000, total.mix / 100_000) == (0, 10)
 }
+
+test "price and mix don't drift apart over 600 lines, half of which sold at their item prices" {
+  entries = List.filled_by(600, at => {
+    change = if at < 100 { 520 } else if at < 300 { -480 } else if at < 400 { -520 } else { 480 }
+    item_mix = if at < 300 { 0 } else { change }
+    entry(1, "L{at}", [10_000, change - item_mix, -2000, item_mix], item_mix)
+  })
+
+  total = report.build(round(entries)).bridge
+  expect (total.price / 100_000, total.mix / 100_000) == (-44, 44)
+}
