@@ -1329,16 +1329,14 @@ test "in thousands, matches a plain model and keeps the report's rules" (
       expect shown[0].figures()[column] == to_nearest(rows[0].figures())[column]
     }
 
-    has_item_mix = rows[0].leaves.any(leaf => leaf.item_mix != 0)
-    can_be_nearest = not has_item_mix and rows.all(row => adds_up_to_nearest(row))
+    can_be_nearest = rows.all(row => adds_up_to_nearest(row))
     for at, row in rows {
       exact = row.figures()
       figures = shown[at].figures()
       expect adds_up(figures)
       if can_be_nearest { expect figures == to_nearest(exact) }
       for column in 0..7 {
-        is_loose = has_item_mix and column is 1 | 3
-        expect is_loose or (figures[column] * 100_000 - exact[column]).abs() <= 100_000
+        expect (figures[column] * 100_000 - exact[column]).abs() <= 100_000
         if row.leaves.all(leaf => leaf.figures[column] == 0 and leaf.item_mix == 0) {
           expect figures[column] == 0
         }

@@ -203,6 +203,14 @@ pub fn round(entries: [Entry]) -> List<Entry> {
     entries.sum(entry => entry.bridge.actual),
   )
 
+  // No figure in the walk misleads, however many lines went into it.
+  claim every column: Column {
+    -100_000
+      <= result.sum(entry => entry.bridge.get(column))
+        - entries.sum(entry => entry.bridge.get(column))
+      <= 100_000
+  }
+
   sheet = settled_sheet(report.build(entries), entries.any(entry => entry.bridge.item_mix != 0))
   shown = entries.map(entry => Entry { ..entry, bridge: sheet.rounded(entry) })
   plan = nearest_thousand(entries.sum(entry => entry.bridge.plan))

@@ -53,7 +53,18 @@ test "the errors of many small lines don't pile up" {
 // Quarters of a thousand make zeros, ties and whole thousands common.
 type Quarters = Int where -6 <= it <= 6
 data Amount { quarters: Quarters, dollars: i8? }
-data Line { is_later: Bool, name: model.Name, amounts: [Amount; 6], item_mix: Amount }
+
+// Lines that are alike all round the same way, so their errors would pile up in the totals.
+type Copies = Int where 0 <= it <= 8
+
+data Line {
+  is_later: Bool,
+  name: model.Name,
+  amounts: [Amount; 6],
+  item_mix: Amount,
+  is_at_item_prices: Bool,
+  copies: Copies,
+}
 
 fn Amount.value(self) -> Int { @quarters * 250 + (@dollars else 0) }
 
@@ -62,11 +73,15 @@ fn entries_of(lines: [Line], has_item_prices: Bool) -> List<Entry> {
   for line in lines {
     var dollars = line.amounts.map(amount => amount.value())
     dollars[0] = dollars[0].abs()
-    item_mix = if has_item_prices { line.item_mix.value() } else { 0 }
+    shift = if line.is_at_item_prices { dollars[1] } else { line.item_mix.value() }
+    item_mix = if has_item_prices { shift } else { 0 }
     dollars[1] -= item_mix
     dollars[3] += item_mix
-    one = entry(if line.is_later { 2 } else { 1 }, line.name.path, dollars, item_mix)
-    entries[one.scope] = one
+    for at in 0..=line.copies {
+      path = if at == 0 { Text(line.name.path) } else { "{line.name.path}/{at}" }
+      one = entry(if line.is_later { 2 } else { 1 }, path, dollars, item_mix)
+      entries[one.scope] = one
+    }
   }
 
   entries.values()
@@ -79,7 +94,7 @@ fn bridges_of(entries: [Entry]) -> List<Bridge> {
 }
 
 test "every row is rounded up or down, and the walk's ends to the nearest" (lines: List<Line>) {
-  entries = entries_of(lines, has_item_prices: false)
+  entries = entries_of(lines, has_item_prices: each(true, false))
   exact = bridges_of(entries)
   shown = bridges_of(round(entries))
   expect shown[0].plan == nearest_thousand(exact[0].plan)
@@ -92,6 +107,8 @@ test "every row is rounded up or down, and the walk's ends to the nearest" (line
       expect bridge.get(column) % 100_000 == 0
       expect (bridge.get(column) - exact[at].get(column)).abs() <= most
     }
+
+    expect (bridge.gap() - exact[at].gap()).abs() < 200_000
   }
 }
 
