@@ -1,14 +1,7 @@
 # Notes
 
 ## Open questions about the spec
-- **With `--thousands`, may a figure be rounded the other way, so that the report adds up?** It's
-  taken that it must be, since rules 1 and 2 still hold. So two lines of 1,400.00 show as 2 and 1
-  under their total of 3. The alternative is the nearest thousand everywhere, with a note that the
-  figures may not add up.
-- **Does rule 8 hold for figures in thousands?** It's taken to, so adding `--prices` never changes how
-  another column is rounded. Price and mix take up the difference, which can leave them over a
-  thousand out. It can be many thousands if many lines sold just their planned units, some exactly at
-  their item prices and some with none.
+None.
 
 ## Rules that must always hold
 1. On every row of the report, the plan and the five effects add up to actual revenue, to the cent.
@@ -24,9 +17,12 @@
 6. A renamed product is one product, whichever of its names a file uses.
 7. A row that can't be understood stops the report. It's never skipped or guessed at.
 8. Item prices only move money between a line's price and its mix. The other columns stay the same
-   to the cent, and without `--prices` there's no item mix.
+   to the cent, and without `--prices` there's no item mix. This is about exact amounts only, so in
+   thousands, adding `--prices` may change which way another column is rounded.
 9. With `--thousands`, planned and actual revenue in the walk are the exact totals to the nearest
-   thousand, with halves going away from zero. The rules above hold for the figures as they're shown.
+   thousand, with halves going away from zero. Rules 1 to 7 hold for the figures as they're shown.
+10. In thousands, every effect in the walk, the named causes and the table is at most a thousand from
+    its exact amount, with or without `--prices`.
 
 ## Other rules
 - Names are compared exactly, including their case, apart from spaces around each part and whether
@@ -81,14 +77,13 @@
 - A `--quarter` with no budget and no sales is refused. Rows outside `--quarter` must still be
   readable, but need no rates, and aren't refused for being negative or given twice.
 - A control character in a name is printed as `�`, in the text and in the CSV.
-- With `--thousands`, the table has the nearest thousands if those add up and rule 8 allows.
-  Otherwise some figures are rounded the other way. Those near a half go first, and the walk's
-  effects go last.
+- With `--thousands`, the table has the nearest thousands if those add up. Otherwise some figures
+  are rounded the other way. Those near a half go first, and the walk's effects go last.
 - In thousands, an amount is the same in the walk, the causes and the table, whatever `--depth` and
   `--top` are. So a row that's hidden can decide which way a visible one is rounded.
 - In thousands, a line's cause that's exactly zero shows as `0`, and none has the wrong sign. The
   product that a Price cause names is rounded by itself, but never past its line's figure.
-- A figure in thousands is at most a thousand from its exact amount. These can be further, since
-  they're whatever the others leave: the gap of a quarter or a family (under two thousand), the
-  "other causes", and with `--prices`, mix and the subtotals of price. If one of those is small, it
-  can show with the wrong sign.
+- In thousands, a row's plan and actual are at most a thousand from their exact amounts, and so is
+  the gap of a line or the total. The gap of a quarter or a family is whatever those leave, so it can
+  be further (under two thousand), and can show with the wrong sign if it's small. So can the "other
+  causes".

@@ -7,11 +7,11 @@
 // bounds that has a flow has a whole-number one.
 import ./money { cents_per_thousand }
 
+// No figure is moved to more than a thousand from its exact amount.
 pub type Freedom =
-  | fixed   // It never moves.
-  | narrow  // It's never more than a thousand from its exact amount.
-  | wide    // It goes further than that if nothing else will do.
-  | last    // It's wide, but the others go up to a thousand before it moves.
+  | fixed  // It never moves.
+  | usual
+  | last  // The others go up to a thousand before it moves.
 
 // `from` and `to` are the numbers of its two sums. `error` is the rounded amount less the exact
 // one, in cents.
@@ -24,8 +24,7 @@ fn Figure.can_leave(self, sum: Size, tolerance: Tolerance) -> Bool {
   error = (@error + @step_from(sum)).abs()
   match @freedom {
     :fixed => false
-    :narrow => error <= min(tolerance.usual, cents_per_thousand)
-    :wide => error <= tolerance.usual
+    :usual => error <= tolerance.usual
     :last => error <= tolerance.last
   }
 }
@@ -134,16 +133,8 @@ pub fn settle(take figures: List<Figure>, sum_count: Size) -> List<Figure> {
     network.move_within(Tolerance { usual: cents_per_thousand - 1, last: error })
   }
 
-  // Only figures that are fixed can make a thousand too little.
-  var error = cents_per_thousand
-  while not network.is_balanced() {
-    if error > 2 * network.figures.size * cents_per_thousand {
-      panic("the fixed and narrow figures leave a way to add up")
-    }
-
-    network.move_within(Tolerance { usual: error, last: error })
-    error += error / 8
-  }
-
+  // Two fixed halves that round apart can leave a whole thousand for another figure to take.
+  network.move_within(Tolerance { usual: cents_per_thousand, last: cents_per_thousand })
+  if not network.is_balanced() { panic("the fixed figures leave a way to add up") }
   take network.figures
 }

@@ -10,23 +10,23 @@ fn settled(total: (Int, Freedom), parts: [(Int, Freedom)]) -> List<Int> {
 }
 
 test "figures that add up are left alone" {
-  expect settled((-10, :wide), [(490, :wide), (-500, :wide)]) == [-10, 490, -500]
+  expect settled((-10, :usual), [(490, :usual), (-500, :usual)]) == [-10, 490, -500]
 }
 
 test "the figure that's nearest a half moves" {
-  expect settled((200, :wide), [(-340, :narrow), (-460, :narrow)]) == [200, -340, 540]
-  expect settled((480, :wide), [(-300, :narrow), (-220, :narrow)]) == [-520, -300, -220]
+  expect settled((200, :usual), [(-340, :usual), (-460, :usual)]) == [200, -340, 540]
+  expect settled((480, :usual), [(-300, :usual), (-220, :usual)]) == [-520, -300, -220]
 }
 
 test "a figure that moves last waits for the others, and a fixed one never moves" {
-  expect settled((480, each(Freedom.last, :fixed)), [(-300, :narrow), (-220, :narrow)])
+  expect settled((480, each(Freedom.last, :fixed)), [(-300, :usual), (-220, :usual)])
     == [480, 700, -220]
   expect settled((480, :last), [(-300, :fixed), (-220, :fixed)]) == [-520, -300, -220]
 }
 
-test "only a wide figure goes more than a thousand from its amount" {
-  expect settled((0, :wide), [(900, :fixed), (900, :fixed), (900, :fixed), (300, :narrow)])
-    == [2000, 900, 900, 900, -700]
+test "a figure goes a whole thousand from its amount only if nothing else will do" {
+  expect settled((0, :usual), [(500, :fixed), (500, :fixed)]) == [1000, 500, 500]
+  expect settled((0, :usual), [(900, :fixed), (100, :usual)]) == [0, 900, -900]
 }
 
 type Sum = Size where it < 6
@@ -45,7 +45,7 @@ test "any flow is rounded up or down so that it adds up" (loops: List<Loop>) {
     from,
     to,
     error: Int(money.nearest_thousand(cents)) - cents,
-    freedom: if from == 0 { :last } else { :wide },
+    freedom: if from == 0 { :last } else { :usual },
   })
 
   var excess = [0; 6]

@@ -135,11 +135,6 @@ pub fn Bridge.gap(self) -> Cents {
 // The part of the mix that comes from the line's units, and not from its items.
 pub fn Bridge.line_mix(self) -> Cents { @mix - @item_mix }
 
-// What the bridge would be without `--prices`.
-pub fn Bridge.without_item_prices(self) -> Bridge {
-  Bridge { ..self, price: @price + @item_mix, mix: @line_mix(), item_mix: 0 }
-}
-
 pub fn Bridge.zero() -> Bridge { Bridge {} }
 
 // A bridge with other figures for the plan and the effects. Actual revenue is their sum.

@@ -42,10 +42,8 @@ fn Inner.of_bridge(self, bridge: Bridge) -> Cents {
 }
 
 // `entries` has the position of each entry's first figure. Its columns come first, and then the
-// inner figures. `earlier` has the same figures, as they were rounded without item prices.
+// inner figures.
 type Sheet {
-  has_item_prices: Bool,
-  earlier: List<Figure> = [],
   figures: List<Figure> = [],
   sum_count: Size = 1,  // The first sum is the walk.
   entries: Map<Scope, Size> = Map(),
@@ -53,20 +51,12 @@ type Sheet {
 
 // A figure of zero stays zero, so that nothing is blamed that didn't change.
 fn entry_freedom(exact: Cents) -> Freedom {
-  if exact == 0 { :fixed } else { :narrow }
-}
-
-fn Sheet.push(edit self, figure: Figure, depends_on_prices: Bool) {
-  if @has_item_prices and not depends_on_prices {
-    @figures.push(Figure { ..@earlier[@figures.size], freedom: :fixed })
-  } else {
-    @figures.push(figure)
-  }
+  if exact == 0 { :fixed } else { :usual }
 }
 
 // `above` is the first of the sums that the row's parent has, and is none for the total.
 fn Sheet.add(edit self, row: Row, above: Size?) {
-  exact = if @has_item_prices { row.bridge } else { row.bridge.without_item_prices() }
+  exact = row.bridge
   first = @sum_count
   scope: Scope? = match row.subject {
     :line(own) | :unplanned(own) => own
@@ -82,14 +72,14 @@ fn Sheet.add(edit self, row: Row, above: Size?) {
     (from, to) = if column == :actual { (inner, outer) } else { (outer, inner) }
     freedom: Freedom = if above is none {
       if column is :plan | :actual { :fixed } else { :last }
-    } else if scope is none or column == :mix {
-      :wide  // An entry's mix is held by its two parts.
+    } else if scope is none {
+      :usual
     } else {
       entry_freedom(cents)
     }
 
     error = Int(nearest_thousand(cents) - cents)
-    @push(Figure { from, to, error, freedom }, depends_on_prices: column is :price | :mix)
+    @figures.push(Figure { from, to, error, freedom })
   }
 
   if scope is not none { @add_inner_figures(exact, first) }
@@ -108,30 +98,20 @@ fn Sheet.add_inner_figures(edit self, exact: Bridge, first_sum: Size) {
       :item_mix => nearest_thousand(exact.mix) - line_mix
     }
 
-    figure = Figure {
+    @figures.push(Figure {
       from: first_sum + Int(inner.from),
       to: first_sum + Int(inner.to),
       error: Int(start - cents),
       freedom: entry_freedom(cents),
-    }
-
-    @push(figure, depends_on_prices: inner != :gap)
+    })
   }
 }
 
-fn Sheet.settled(take self, top: Row) -> Sheet {
-  var sheet = self
+fn settled_sheet(top: Row) -> Sheet {
+  var sheet = Sheet {}
   sheet.add(top, none)
   sheet.figures = balance.settle(replace(edit sheet.figures, []), sheet.sum_count)
   sheet
-}
-
-// Item prices may only move money between price and mix. So the other columns are settled as if
-// there were none, and then stay fixed.
-fn settled_sheet(top: Row, has_item_mix: Bool) -> Sheet {
-  plain = Sheet { has_item_prices: false }.settled(top)
-  if not has_item_mix { return plain }
-  Sheet { has_item_prices: true, earlier: take plain.figures }.settled(top)
 }
 
 // Whether `shown` is a whole thousand within a thousand of `exact`, which makes up no gain or loss.
@@ -146,6 +126,7 @@ spec fn is_rounding(shown: Bridge, exact: Bridge) -> Bool {
   stands_for(shown.plan, exact.plan)
     and stands_for(shown.price, exact.price)
     and stands_for(shown.volume, exact.volume)
+    and stands_for(shown.mix, exact.mix)
     and stands_for(shown.item_mix, exact.item_mix)
     and stands_for(shown.mix - shown.item_mix, exact.mix - exact.item_mix)
     and stands_for(
@@ -162,7 +143,7 @@ fn check_figure(shown: Cents, exact: Cents) {
 
   is_near = shown % cents_per_thousand == 0 and (shown - exact).abs() <= cents_per_thousand
   if not is_near or (shown != 0 and shown.sign() != exact.sign()) {
-    panic("an entry's figures are narrow or fixed")
+    panic("an entry's figures stay within a thousand, and its zeros are fixed")
   }
 }
 
@@ -176,10 +157,7 @@ fn Sheet.rounded(self, entry: Entry) -> Bridge {
   shown =
     Bridge.restated(column => exact.get(column) + @figures[first + Int(column)].error, item_mix)
 
-  for column in Column.all {
-    if column != :mix { check_figure(shown.get(column), exact.get(column)) }
-  }
-
+  for column in Column.all { check_figure(shown.get(column), exact.get(column)) }
   for inner in Inner.all { check_figure(inner.of_bridge(shown), inner.of_bridge(exact)) }
   shown
 }
@@ -211,13 +189,19 @@ pub fn round(entries: [Entry]) -> List<Entry> {
       <= 100_000
   }
 
-  sheet = settled_sheet(report.build(entries), entries.any(entry => entry.bridge.item_mix != 0))
+  sheet = settled_sheet(report.build(entries))
   shown = entries.map(entry => Entry { ..entry, bridge: sheet.rounded(entry) })
   plan = nearest_thousand(entries.sum(entry => entry.bridge.plan))
   actual = nearest_thousand(entries.sum(entry => entry.bridge.actual))
   if shown.sum(entry => entry.bridge.plan) != plan
       or shown.sum(entry => entry.bridge.actual) != actual {
     panic("the ends of the walk are fixed")
+  }
+
+  for column in Column.all {
+    error =
+      shown.sum(entry => entry.bridge.get(column)) - entries.sum(entry => entry.bridge.get(column))
+    if error.abs() > cents_per_thousand { panic("the walk's figures stay within a thousand") }
   }
 
   shown

@@ -112,22 +112,10 @@ test "every row is rounded up or down, and the walk's ends to the nearest" (line
   }
 }
 
-test "item prices leave the other columns as they were" (lines: List<Line>) {
-  priced = bridges_of(round(entries_of(lines, has_item_prices: true)))
-  plain = bridges_of(round(entries_of(lines, has_item_prices: false)))
-  for at, bridge in priced {
-    expect plain[at].item_mix == 0
-    for column in Column.all {
-      expect bridge.get(column) % 100_000 == 0
-      expect column is :price | :mix or bridge.get(column) == plain[at].get(column)
-    }
-  }
-}
-
 fn causes_of(bridge: Bridge) -> List<Cents> {
   line_mix = bridge.mix - bridge.item_mix
   [bridge.price, bridge.volume + line_mix, bridge.volume, line_mix, bridge.item_mix]
-    + [bridge.exchange, bridge.unplanned]
+    + [bridge.mix, bridge.exchange, bridge.unplanned]
 }
 
 test "a line's effects stay within a thousand, and keep their signs" (lines: List<Line>) {
@@ -142,14 +130,14 @@ test "a line's effects stay within a thousand, and keep their signs" (lines: Lis
 }
 
 // Price and mix are 5,000 each. Without item prices the lines are alike, and the last ten round up.
-test "the other columns stay put even where that takes price and mix further from their amounts" {
+test "price and mix stay near their amounts, even where another column must round the other way" {
   entries = List.filled_by(20, at => {
     item_mix = if at < 10 { 0 } else { 500 }
     entry(1, "P{at.zero_pad(2)}", [1000, 500 - item_mix, 0, item_mix], item_mix)
   })
 
   total = report.build(round(entries)).bridge
-  expect (total.price / 100_000, total.mix / 100_000) == (0, 10)
+  expect (total.price / 100_000, total.mix / 100_000) == (5, 5)
 }
 
 test "price and mix don't drift apart over 600 lines, half of which sold at their item prices" {
