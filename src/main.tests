@@ -1396,3 +1396,57 @@ test "in thousands, price and mix keep their signs when only some lines have ite
       }
   })
 }
+
+fn refused_for_ditto_marks(file: Str, line: Int) -> CommandResult {
+  refused(
+    1,
+    "{file}: line {line}: a cell looks like ditto marks (\"), which join rows together. "
+      + "Write out what they stand for",
+  )
+}
+
+test "ditto marks in the last column are refused, and don't lose a sale" with scenarios {
+  with_tool(() => {
+    write_file("budget", "{budget_header}2026-Q1,Bells,3,300.00,USD\n")
+    write_file(
+      "sales",
+      """
+        date,product,units,revenue,currency,customer
+        2026-01-05,Bells,1,100.00,USD,Corner shop
+        2026-01-06,Bells,1,100.00,USD,"
+        2026-01-07,Bells,1,100.00,USD,"
+
+        """,
+    )
+    expect run_command("budget sales") == refused_for_ditto_marks("sales", 3)
+  })
+}
+
+test "ditto marks in a middle column are refused, even rows apart" with scenarios {
+  planned = """
+    quarter,team,product,units,revenue,currency
+    2026-Q1,North,Bells,3,300.00,USD
+    2026-Q1,",Pumps,2,80.00,USD
+    2026-Q1,South,Locks,1,30.00,USD
+    2026-Q1,",Lamps,4,60.00,USD
+
+    """
+  with_tool(() => {
+    write_file("budget", planned.replace("\n", "\r\n"))
+    write_file("sales", "{sales_header}2026-01-05,Bells,3,300.00,USD\n")
+    expect run_command("budget sales") == refused_for_ditto_marks("budget", 3)
+  })
+}
+
+test "addresses and other quoted cells aren't taken for ditto marks" with scenarios {
+  customers = ["Corner shop,\n1 High Street,\n", "\nPaid in cash", "\"\"", ","]
+  sold = customers.map(customer => "2026-01-05,Bells,1,100.00,USD,\"{customer}\"\n").join("")
+  with_tool(() => {
+    write_file("budget", "{budget_header}2026-Q1,Bells,3,300.00,USD\n")
+    write_file("sales", "{sales_header}{"2026-01-05,Bells,1,100.00,USD\n".repeat(4)}")
+    plain = run_command("budget sales")
+    expect plain.stdout.starts_with("Revenue beat plan by 100.00 USD (33.3%).\n")
+    write_file("sales", "date,product,units,revenue,currency,customer\n{sold}")
+    expect run_command("budget sales") == plain
+  })
+}
