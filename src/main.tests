@@ -1450,3 +1450,72 @@ test "addresses and other quoted cells aren't taken for ditto marks" with scenar
     expect run_command("budget sales") == plain
   })
 }
+
+// The file's cells, with a column that isn't read before each of the given positions.
+fn good_cells(input: Input, extra_columns: [u8]) -> List<List<Text>> {
+  var rows: List<List<Text>> =
+    good_lines(input)[..].map(line => line.split(',').map(cell => Text(cell)))
+  for position in extra_columns {
+    for edit row in rows { row.insert(Int(position) % (row.size + 1), "note") }
+  }
+
+  rows
+}
+
+// Runs the report on good files, apart from this one.
+fn run_with(input: Input, rows: [List<Text>], line_break: Str) -> CommandResult {
+  for file in Input.all { write_file(file.name, good_lines(file).join("\n")) }
+  write_file(input.name, rows.map(row => "{row.join(",")}{line_break}").join(""))
+  run_command("budget sales --prices prices --renames renames --rates rates --quarter 2026-Q1")
+}
+
+type RowPair = Int where 0 <= it <= 2
+
+test "ditto marks never join two rows, in any file, row or column" (
+  input: Input,
+  extra_columns: List<u8>,
+  pair: RowPair,
+  columns: (u8, u8),
+  has_third_mark: Bool,
+  is_crlf: Bool,
+) with scenarios {
+  var rows = good_cells(input, extra_columns.first_items(3))
+  width = rows[0].size
+  (first, second) = [(0, 1), (0, 2), (1, 2)][pair]
+  rows[first][Int(columns.0) % width] = "\""
+  rows[second][Int(columns.1) % width] = "\""
+  if has_third_mark { rows[2][width - 1] = "\"" }
+  with_tool(() => {
+    expect run_with(input, rows, if is_crlf { "\r\n" } else { "\n" })
+      == refused_for_ditto_marks(input.name, first + 1)
+  })
+}
+
+table Piece | text: Str | is_break: Bool {
+  comma     | ","       | false
+  word      | "x"       | false
+  space     | " "       | false
+  quote     | "\"\""    | false
+  lf        | "\n"      | true
+  crlf      | "\r\n"    | true
+  cr        | "\r"      | true
+}
+
+test "a quoted cell is only refused if it has a line break, and one or a comma at each end" (
+  input: Input,
+  position: u8,
+  pieces: List<Piece>,
+) with scenarios {
+  var rows = good_cells(input, [position])
+  at = each(0..3)
+  column = rows[0].find("note") else panic("it was just added")
+  is_ditto = pieces.any(piece => piece.is_break)
+    and [pieces[0], pieces[pieces.size - 1]].all(end => end.is_break or end == :comma)
+  with_tool(() => {
+    plain = run_with(input, rows, "\n")
+    expect plain.exit_code == 0
+    rows[at][column] = "\"{pieces.map(piece => piece.text).join("")}\""
+    expect run_with(input, rows, "\n")
+      == if is_ditto { refused_for_ditto_marks(input.name, at + 1) } else { plain }
+  })
+}
