@@ -76,6 +76,8 @@ None.
   have no item price, and names the first. Unplanned sales aren't counted.
 - A `--quarter` with no budget and no sales is refused. Rows outside `--quarter` must still be
   readable, but need no rates, and aren't refused for being negative or given twice.
+- Ditto marks are refused in the header too, and in rows outside `--quarter`. A CR by itself counts as
+  a line break for that. If the marks also make their row unreadable, the message is about the marks.
 - A control character in a name is printed as `�`, in the text and in the CSV.
 - With `--thousands`, the table has the nearest thousands if those add up. Otherwise some figures
   are rounded the other way. Those near a half go first, and the walk's effects go last.

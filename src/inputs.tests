@@ -87,6 +87,15 @@ test "a file that could hide rows or figures is refused" {
   expect budget_mistake("{header},note\n{row},\"x\n{row},y\n") == "line 2: a quote isn't closed"
 }
 
+test "ditto marks are refused in a row that's otherwise empty, but an earlier mistake comes first" {
+  header = "quarter,product,units,revenue,currency"
+  marks = ",,,,\"\n\"\n"
+  expect budget_mistake("{header}\n{marks}").starts_with("line 2: a cell looks like ditto marks")
+  expect budget_mistake("{header}\n2026-Q1,A\n{marks}")
+    == "line 2: a row has a different number of cells than the header"
+  expect budget_mistake("{header}\n2026-Q1,A,1,1,\"\n") == "line 2: a quote isn't closed"
+}
+
 test "the rows after an empty one are still read" {
   expect budget_mistake("quarter,product,units,revenue,currency\n,,,,\n\n2026-Q5,A,1,1,USD\n")
     == "line 4: quarter must be a quarter, such as 2026-Q1"

@@ -9,13 +9,44 @@ pub data Mistake { message: Text }
 
 fn at_line(line: Int, reason: Str) -> Mistake { Mistake { message: "line {line}: {reason}" } }
 
+const line_breaks = ascii_set("\r\n")
+const cell_ends = ascii_set(",\r\n")
+
+// Two cells that are each a bare " are read as one quoted cell, which holds all that's between
+// them.
+fn looks_like_ditto_marks(cell: Str) -> Bool {
+  not cell.is_empty()
+    and cell_ends.has(cell[0])
+    and cell_ends.has(cell[cell.size - 1])
+    and cell.find_in(line_breaks) is not none
+}
+
+fn refuse_ditto_marks(reader: csv.Reader) {
+  if reader.row.any(cell => looks_like_ditto_marks(cell)) {
+    fail at_line(
+      reader.line,
+      "a cell looks like ditto marks (\"), which join rows together. Write out what they stand for",
+    )
+  }
+}
+
+// Ditto marks can also give a row the wrong length, or leave a quote open. They're what has to be
+// mended then, so the text is read again as far as that error, including the cells just before it.
+fn refuse_ditto_marks_before(error: csv.ParseError, text: Str) {
+  var reader = csv.reader(text, ',')
+  loop {
+    has_row = reader.next() catch _ { false }
+    if reader.line > error.line { return }
+    refuse_ditto_marks(reader)
+    if not has_row { return }
+  }
+}
+
 fn column_name(heading: Str) -> Text { heading.trim().lower_ascii() }
 
 // The reader refuses any repeated heading, though only the columns of T have to be told apart. If
 // one is repeated, this returns the text with each of the other columns numbered.
-fn with_other_columns_numbered<T: csv.Csv>(text: Str) -> Text? {
-  var header = csv.reader(text, ',')
-  if not header.next() { return none }
+fn with_other_columns_numbered<T: csv.Csv>(text: Str, header: csv.Reader) -> Text? {
   names = header.row.map(heading => column_name(heading))
   if Set.of(names).size == names.size { return none }
 
@@ -47,9 +78,13 @@ fn open<T: csv.Csv>(text: Str) -> csv.Reader {
 pub fn each_row<T: csv.Csv + Owned>(contents: [u8], handle: fn(T, Int) fails Refusal) {
   text = contents.utf8() else fail Mistake { message: "it isn't UTF-8. Save it as CSV UTF-8" }
   {
-    numbered = with_other_columns_numbered<T>(text)
+    var header = csv.reader(text, ',')
+    if header.next() { refuse_ditto_marks(header) }
+    numbered = with_other_columns_numbered<T>(text, header)
     var reader = open<T>(numbered else text)
     while reader.next() {
+      refuse_ditto_marks(reader)
+
       // A spreadsheet writes an empty row as a line of commas.
       if reader.row.all(cell => cell.is_blank()) { continue }
 
@@ -59,7 +94,10 @@ pub fn each_row<T: csv.Csv + Owned>(contents: [u8], handle: fn(T, Int) fails Ref
   } catch e {
     match e {
       Mistake(mistake) => fail mistake
-      csv.ParseError(error) => fail at_line(error.line, "{error.kind.message()}")
+      csv.ParseError(error) => {
+        refuse_ditto_marks_before(error, text)
+        fail at_line(error.line, "{error.kind.message()}")
+      }
       csv.RecordError(error) => fail at_line(error.line, "{error.column} {error.message}")
     }
   }
