@@ -1359,6 +1359,7 @@ test "--thousands refuses the same input, and nothing more" with scenarios {
 const budget_header = "quarter,product,units,revenue,currency\n"
 const sales_header = "date,product,units,revenue,currency\n"
 const prices_header = "quarter,product,price,currency\n"
+const rates_header = "period,currency,plan,actual\n"
 
 test "in thousands, price and mix keep their signs when only some lines have item prices"
     with scenarios {
@@ -1517,5 +1518,59 @@ test "a quoted cell is only refused if it has a line break, and one or a comma a
     rows[at][column] = "\"{pieces.map(piece => piece.text).join("")}\""
     expect run_with(input, rows, "\n")
       == if is_ditto { refused_for_ditto_marks(input.name, at + 1) } else { plain }
+  })
+}
+
+test "the percentage for Exchange rate is of the foreign sales alone" with scenarios {
+  with_tool(() => {
+    write_file(
+      "budget",
+      """
+        quarter,product,units,revenue,currency
+        2026-Q1,Bikes,100,120000.00,USD
+        2026-Q1,Pumps,100,5000.00,USD
+        2026-Q1,Locks,100,3700.00,USD
+        """,
+    )
+    write_file(
+      "sales",
+      """
+        date,product,units,revenue,currency
+        2026-01-05,Bikes,90,108000.00,USD
+        2026-02-05,Bikes,10,10000.00,EUR
+        2026-01-09,Pumps,110,5500.00,USD
+        2026-02-09,Pumps,-10,-400.00,GBP
+        2026-03-02,Locks,20,600.00,USD
+        2026-03-03,Locks,20,500.00,EUR
+        2026-03-04,Locks,60,2000.00,GBP
+        """,
+    )
+    write_file("rates", "{rates_header}2026-Q1,EUR,1.20,1.08\n2026-Q1,GBP,1.25,1.35\n")
+    expect run_command("budget sales --rates rates") == CommandResult {
+      stdout: """
+        Revenue missed plan by 1,100.00 USD (0.9%).
+
+        Planned revenue       128,700.00
+          Price                     0.00
+          Volume                    0.00
+          Product mix               0.00
+          Exchange rate        -1,100.00
+          Unplanned products        0.00
+        Actual revenue        127,600.00
+
+        Largest causes
+          -1,200.00  Exchange rate  2026-Q1 Bikes  10.0% below the plan's rates
+            +140.00  Exchange rate  2026-Q1 Locks  4.5% above the plan's rates
+             -40.00  Exchange rate  2026-Q1 Pumps
+
+                         Plan  Price  Volume   Mix   Exchange  Unplanned      Actual        Gap
+        Total      128,700.00   0.00    0.00  0.00  -1,100.00       0.00  127,600.00  -1,100.00
+          2026-Q1  128,700.00   0.00    0.00  0.00  -1,100.00       0.00  127,600.00  -1,100.00
+            Bikes  120,000.00   0.00    0.00  0.00  -1,200.00       0.00  118,800.00  -1,200.00
+            Locks    3,700.00   0.00    0.00  0.00     140.00       0.00    3,840.00     140.00
+            Pumps    5,000.00   0.00    0.00  0.00     -40.00       0.00    4,960.00     -40.00
+
+        """,
+    }
   })
 }
