@@ -1574,3 +1574,55 @@ test "the percentage for Exchange rate is of the foreign sales alone" with scena
     }
   })
 }
+
+// What the report says after the line's name, for each Exchange rate cause.
+fn exchange_explanations(command: Str) -> List<Text> {
+  run_command(command).stdout.lines().filter_map(line => {
+    place = try line.cut_text("Exchange rate  ").1
+    Text((try place.cut_text("2026-Q1 Bikes").1).trim())
+  })
+}
+
+type Move = Int where -99 <= it <= 99 and it != 0
+data WholeSale { currency: model.Currency, units: i8, amount: i16, has_item_price: Bool }
+
+test "if every rate moved alike, that's the percentage, whatever else the line sold" (
+  home: model.Currency,
+  move: Move,
+  sales: List<WholeSale>,
+) with scenarios {
+  rates = model.Currency.all
+    .filter(currency => currency != home)
+    .map(currency => "2026-Q1,{currency.code},2,{model.dollars(200 + 2 * move)}\n")
+  prices = model.Currency.all.map(currency => "2026-Q1,Bikes/x,7,{currency.code}\n")
+  sold = sales.map(sale => {
+    name = if sale.has_item_price { "Bikes/x" } else { "Bikes" }
+    "2026-01-05,{name},{sale.units},{sale.amount},{sale.currency.code}\n"
+  })
+
+  foreign = sales.filter(sale => sale.currency != home).sum(sale => Int(sale.amount))
+  words = "{move.abs()}.0% {if move < 0 { "below" } else { "above" }} the plan's rates"
+  command = "budget sales --rates rates --prices prices --currency {home.code}"
+  with_tool(() => {
+    write_file("budget", "{budget_header}2026-Q1,Bikes,10,1000,{home.code}\n")
+    write_file("sales", "{sales_header}{sold.join("")}")
+    write_file("prices", "{prices_header}{prices.join("")}")
+    write_file("rates", "{rates_header}{rates.join("")}")
+    explanations = exchange_explanations("{command}{each("", " --thousands")}")
+    expect explanations == if foreign > 0 { [words] } else if foreign < 0 { [""] } else { [] }
+  })
+}
+
+test "foreign sales are summed before they're rounded, even at a plan rate of 1" with scenarios {
+  with_tool(() => {
+    write_file("rates", "{rates_header}2026-Q1,JPY,0.004,0.008\n2026-Q1,EUR,1,1\n")
+    yen = "2026-01-05,Bikes,1,1,JPY\n"
+    write_file("sales", "{sales_csv}\n{yen.repeat(5)}2026-01-05,Bikes,1,0.06,EUR")
+    expect exchange_explanations("budget sales --rates rates --top 9")
+      == ["25.0% above the plan's rates"]
+
+    // These come to less than half a cent at the plan's rate.
+    write_file("sales", "{sales_csv}\n{yen}")
+    expect exchange_explanations("budget sales --rates rates --top 9") == [""]
+  })
+}

@@ -279,6 +279,7 @@ data Converted {
   line_number: Int,
   path: Text,
   currency: Currency,
+  is_foreign: Bool,
   units: Int,
   at_plan_rate: i128,
   actual: i128,
@@ -298,6 +299,7 @@ fn Books.in_quarter(self, facts: [Fact], quarter: Str) -> List<Converted> {
       line_number: at + 2,
       path: @path_of(fact.name),
       currency: fact.currency,
+      is_foreign: fact.currency != @home,
       units: fact.units,
       at_plan_rate: @converted(fact, [:plan]),
       actual: @converted(fact, [:date, :month, :quarter]),
@@ -364,6 +366,7 @@ pub data Leaf {
   item_value: Int = 0,
   item_effects: List<(Text, Int)> = [],
   at_plan_rate: Int = 0,
+  foreign_sales: Int = 0,
   unpriced: List<Unpriced> = [],
   item_mix: Int = 0,
 }
@@ -406,6 +409,7 @@ fn leaf(path: Str, budget: [Converted], all_sales: [Converted]) -> Leaf? {
     item_mix: item_value - at_plan_price,
     item_effects: item_effects_of(sales, path),
     at_plan_rate,
+    foreign_sales: nearest(at_plan_rates(sales.filter(sale => sale.is_foreign)), rate_of_one),
     unpriced: sales
       .filter(sale => sale.path != path and item_price(sale, path) is none)
       .map(sale => Unpriced {

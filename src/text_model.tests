@@ -109,7 +109,7 @@ fn item_effect(cents: Int, leaf: Leaf, shown: Leaf, unit: Unit) -> Int {
 }
 
 fn causes_of(leaf: Leaf, shown: Leaf, place: Str, unit: Unit) -> List<Cause> {
-  [_, price, volume, all_mix, exchange, unplanned, actual] =
+  [_, price, volume, all_mix, exchange, unplanned, _] =
     leaf.figures else panic("a leaf has seven figures")
   item_mix = leaf.item_value - leaf.at_plan_price
   mix = all_mix - item_mix
@@ -123,7 +123,7 @@ fn causes_of(leaf: Leaf, shown: Leaf, place: Str, unit: Unit) -> List<Cause> {
   shown_mix = shown.figures[3] - shown.item_mix
   counted = "{sold}, planned {units(leaf.planned_units)} "
     + "(volume {unit.change(shown.figures[2])}, mix {unit.change(shown_mix)})"
-  converted = compared(actual, leaf.at_plan_rate, "the plan's rates")
+  converted = compared(leaf.foreign_sales + exchange, leaf.foreign_sales, "the plan's rates")
   [
     Cause { title: "Price", cents: price, shown: shown.figures[1], place, reason: charged },
     Cause {
