@@ -66,7 +66,9 @@ None.
   volume and mix are one cause, without its item mix, which is another. Within a line, ties go
   Price, Volume and mix, Item mix, Exchange rate.
 - The percentage for Price is of the line's item value, and the one for Item mix is of units sold ×
-  the line's planned price. A cause has no explanation if that base isn't above zero.
+  the line's planned price. The one for Exchange rate is of the line's sales in foreign currencies
+  alone, at the plan's rates, summed exactly and rounded once to the cent. Any currency but the
+  report's is foreign, even at a rate of 1. A cause has no explanation if its base isn't above zero.
 - A Price cause names the listed product with the largest price effect of the same sign, if any has
   one. That effect covers the sales that took the product's price, in every currency. It's worked
   out exactly, and then rounded once. Ties in those cents go by name, in the table's order.

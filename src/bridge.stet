@@ -11,6 +11,7 @@ pub data Sold {
   has_sales: Bool = false,  // Returns may bring all the figures back to zero.
   units: MilliUnits = 0,
   at_plan_rate: Exact = 0,
+  foreign_at_plan_rate: Exact = 0,  // The part that wasn't sold in the report's currency.
   actual: Exact = 0,
   // The units that have an item price, and what they're worth at it, at the plan's rates.
   listed_units: MilliUnits = 0,
@@ -38,6 +39,7 @@ pub fn Sold.plus(self, other: Sold) -> Sold {
   // `Ledger.post` makes its claim in terms of this function, and so wouldn't notice a slip here.
   claim result.units == @units + other.units and result.actual == @actual + other.actual
   claim result.at_plan_rate == @at_plan_rate + other.at_plan_rate
+  claim result.foreign_at_plan_rate == @foreign_at_plan_rate + other.foreign_at_plan_rate
   claim result.has_sales == (@has_sales or other.has_sales)
   claim result.listed_units == @listed_units + other.listed_units
   claim result.at_item_prices.value() == @at_item_prices.value() + other.at_item_prices.value()
@@ -47,6 +49,7 @@ pub fn Sold.plus(self, other: Sold) -> Sold {
     has_sales: @has_sales or other.has_sales,
     units: @units + other.units,
     at_plan_rate: @at_plan_rate + other.at_plan_rate,
+    foreign_at_plan_rate: @foreign_at_plan_rate + other.foreign_at_plan_rate,
     actual: @actual + other.actual,
     listed_units: @listed_units + other.listed_units,
     at_item_prices: @at_item_prices.add(other.at_item_prices),

@@ -132,9 +132,19 @@ fn SaleRow.sold(self, rates: Rates) -> Sold {
       and result.currency_gain() == @revenue.units * (actual_rate.units - plan_rate.units)
   }
 
+  // The base of the percentage for Exchange rate has every sale that a rate can move, and no other.
+  claim if succeeds and @currency == rates.home {
+    result.foreign_at_plan_rate == 0 and result.currency_gain() == 0
+  }
+
+  claim if succeeds and @currency != rates.home {
+    result.foreign_at_plan_rate == result.at_plan_rate
+  }
+
   at_plan_rate = convert(@revenue, rates.plan_rate(@currency, Quarter.containing(@date)))
   actual = convert(@revenue, rates.actual_rate(@currency, @date))
-  Sold { has_sales: true, units: @units.units, at_plan_rate, actual }
+  foreign_at_plan_rate = if @currency == rates.home { 0 } else { at_plan_rate }
+  Sold { has_sales: true, units: @units.units, at_plan_rate, foreign_at_plan_rate, actual }
 }
 
 fn SaleRow.sold_with_price(self, price: Price, rates: Rates) -> Sold {
@@ -150,6 +160,7 @@ fn SaleRow.sold_with_price(self, price: Price, rates: Rates) -> Sold {
       and result.has_sales
       and result.units == plain.units
       and result.at_plan_rate == plain.at_plan_rate
+      and result.foreign_at_plan_rate == plain.foreign_at_plan_rate
       and result.actual == plain.actual
   }
 

@@ -2,7 +2,7 @@
 import ./bridge { Bridge, Sold }
 import ./budget { Budget, Scope }
 import ./items { ItemEffect, Items }
-import ./money { MilliUnits, exact_per_cent }
+import ./money { Cents, MilliUnits, exact_per_cent }
 import ./product { Product }
 
 // `accounts` has one entry for each budget line that isn't zero, and one for each product that was
@@ -38,6 +38,7 @@ pub data Entry {
   sold_units: MilliUnits,
   has_sales: Bool,
   bridge: Bridge,
+  foreign_sales: Cents = 0,          // A line's sales in foreign currencies, at the plan's rates.
   largest_item: ItemEffect? = none,  // The listed product that adds most to the price effect.
 }
 
@@ -137,6 +138,7 @@ spec fn Entry.is_worked_from(self, budget: Budget, sold: Sold) -> Bool {
     and if budget.lines.get(@scope) is some(line) and line.units > 0 {
       @planned_units == line.units
         and @sold_units == sold.units
+        and @foreign_sales == money.nearest(sold.foreign_at_plan_rate, 1, 1)
         and budget.total(@scope.quarter) is some(quarter)
         and @bridge.follows_formulas(line, quarter, sold)
         and @bridge.blames_only_changes(line, sold)
@@ -173,6 +175,7 @@ fn entry_for(budget: Budget, scope: Scope, sold: Sold, listed: Items) -> Entry {
     sold_units: sold.units,
     has_sales: sold.has_sales,
     bridge,
+    foreign_sales: money.round(sold.foreign_at_plan_rate),
     largest_item: items.largest_effect(listed, bridge.price),
   }
 }

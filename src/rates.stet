@@ -20,7 +20,7 @@ pub Currency is Shown, FromText {
 }
 
 pub type Rates {
-  home: Currency,
+  pub readonly home: Currency,
   plan: Map<(Currency, Period), Rate> = Map(),
   actual: Map<(Currency, Period), Rate> = Map(),
 }

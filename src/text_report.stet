@@ -102,7 +102,7 @@ fn explanation(cause: Cause, scale: Scale) -> Text {
       + "(volume {money.signed_text(cause.shown.bridge.volume, scale)}, "
       + "mix {money.signed_text(cause.shown.bridge.line_mix(), scale)})"
     :item_mix => item_mix_explanation(bridge.item_mix, item_value - bridge.item_mix)
-    :exchange => comparison(bridge.exchange, item_value + bridge.price, "the plan's rates")
+    :exchange => comparison(bridge.exchange, cause.entry.foreign_sales, "the plan's rates")
     :unplanned => "{sold}, with no budget"
   }
 }
