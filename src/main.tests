@@ -1626,3 +1626,60 @@ test "foreign sales are summed before they're rounded, even at a plan rate of 1"
     expect exchange_explanations("budget sales --rates rates --top 9") == [""]
   })
 }
+
+// Four lines are 1,520.00 over their plan, and four are 490.00 over.
+fn write_eight_lines() {
+  var planned = "", sold = ""
+  for at, name in ["Bags", "Bells", "Lamps", "Locks", "Pumps", "Racks", "Seats", "Tires"] {
+    planned.add("2026-Q1,{name},10,10000.00,USD\n")
+    sold.add("2026-01-05,{name},10,{if at < 4 { "11520.00" } else { "10490.00" }},USD\n")
+  }
+
+  write_file("budget", "{budget_header}{planned}")
+  write_file("sales", "{sales_header}{sold}")
+}
+
+test "in thousands, what the other causes can't take goes on a line for rounding" with scenarios {
+  with_tool(() => {
+    write_eight_lines()
+    expect run_command("budget sales --thousands --top 4 --depth 0") == CommandResult {
+      stdout: """
+        Revenue beat plan by 8,040.00 USD (10.1%).
+        Amounts below are in thousands of USD.
+
+        Planned revenue       80
+          Price               +8
+          Volume               0
+          Product mix          0
+          Exchange rate        0
+          Unplanned products   0
+        Actual revenue        88
+
+        Largest causes
+          +2  Price           2026-Q1 Bags   15.2% above the planned price
+          +2  Price           2026-Q1 Bells  15.2% above the planned price
+          +2  Price           2026-Q1 Lamps  15.2% above the planned price
+          +2  Price           2026-Q1 Locks  15.2% above the planned price
+          +2  4 other causes
+          -2  Rounding
+
+                   Plan  Price  Volume  Mix  Exchange  Unplanned  Actual  Gap
+        Total        80      8       0    0         0          0      88    8
+          2026-Q1    80      8       0    0         0          0      88    8
+
+        """,
+    }
+  })
+}
+
+test "in thousands, the other causes take what's left if it's under a thousand out" with scenarios {
+  with_tool(() => {
+    write_eight_lines()
+    expect run_command("budget sales --thousands --top 1 --depth 0").stdout.split_text("\n\n")[2]
+      == """
+        Largest causes
+          +2  Price           2026-Q1 Bags  15.2% above the planned price
+          +6  7 other causes
+        """
+  })
+}
