@@ -190,6 +190,13 @@ pub fn largest(entries: [Entry], shown: [Entry], count: Size) -> List<Item> {
     }
   }
 
+  // However the named causes were rounded, the others are under a thousand from their exact sum.
+  spec unnamed = all[min(all.size, count)..]
+  spec unnamed_cents = unnamed.sum(cause => cause.cents)
+  claim every item in result {
+    if item is :others(_, cents) { -100_000 < cents - unnamed_cents < 100_000 }
+  }
+
   ranked = rank(entries, shown)
   var items = ranked.first_items(count).map(cause => Item.named(cause))
   rest = ranked[items.size..]

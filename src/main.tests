@@ -1683,3 +1683,46 @@ test "in thousands, the other causes take what's left if it's under a thousand o
         """
   })
 }
+
+// The amount and the title of each line in the list of causes.
+fn listed_causes(command: Str) -> List<(Text, Text)> {
+  section = run_command(command).stdout.split_text("\n\n")[2]
+  section.lines()[1..].map(line => {
+    cells = line.trim().split_text("  ")
+    (Text(cells[0]), Text(cells[1]))
+  })
+}
+
+// A run of lines that are all the same number of twenties off their plan, and so round alike.
+type RunLength = Int where 1 <= it <= 12
+data Run { twenties: i8, length: RunLength }
+
+test "in thousands, each listed cause is near its amount in cents, and they add up to the gap" (
+  runs: List<Run>,
+  named: u8,
+) with scenarios {
+  changes = List.filled(4, 1520)
+    + runs.first_items(5).flat_map(run => List.filled(run.length, Int(run.twenties) * 20))
+  var planned = "", sold = ""
+  for at, change in changes {
+    planned.add("2026-Q1,L{at},1,10000,USD\n")
+    sold.add("2026-01-05,L{at},1,{10_000 + change},USD\n")
+  }
+
+  command = "budget sales --top {Int(named) % changes.size + 1}"
+  with_tool(() => {
+    write_file("budget", "{budget_header}{planned}")
+    write_file("sales", "{sales_header}{sold}")
+    exact = listed_causes(command)
+    shown = listed_causes("{command} --thousands")
+    for at, (amount, title) in exact {
+      expect shown[at].1 == title
+      cents = whole_number(amount.replace(".", ""))
+      expect (whole_number(shown[at].0) * 100_000 - cents).abs() < 100_000
+    }
+
+    expect shown[exact.size..].map(line => line.1) is [] | ["Rounding"]
+    expect shown.sum(line => whole_number(line.0))
+      == model.nearest(changes.size * 10_000 + changes.sum(), 1000) - changes.size * 10
+  })
+}

@@ -168,15 +168,20 @@ fn largest_causes(rows: [Row], shown: [Row], top: Int, unit: Unit) -> Text {
 
   if top == 0 or left.is_empty() { return "" }
 
-  var lines = List<List<Text>>()
+  var lines = List<List<Text>>(), unlisted = shown[0].figures()[7]
   while lines.size < top and left.find_min_by(cause => -cause.cents.abs()) is some(at) {
     cause = left.remove(at)
+    unlisted -= cause.shown
     lines.push(["  {unit.change(cause.shown)}", cause.title, cause.place, cause.reason])
   }
 
   if not left.is_empty() {
     noun = if left.size == 1 { "cause" } else { "causes" }
-    lines.push(["  {unit.change(left.sum(cause => cause.shown))}", "{left.size} other {noun}"])
+    exact = left.sum(cause => cause.cents)
+    is_far = unit == :thousand and (unlisted * 100_000 - exact).abs() >= 100_000
+    others = if is_far { model.nearest(exact, 100_000) } else { unlisted }
+    lines.push(["  {unit.change(others)}", "{left.size} other {noun}"])
+    if is_far { lines.push(["  {unit.change(unlisted - others)}", "Rounding"]) }
   }
 
   "Largest causes\n{aligned(lines, "><<<")}\n"
