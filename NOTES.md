@@ -5,7 +5,7 @@ None.
 
 ## Rules that must always hold
 1. On every row of the report, the plan and the five effects add up to actual revenue, to the cent.
-   The causes add up to the gap too.
+   The causes add up to the gap too, counting any Rounding line.
 2. Every row of the report is the sum of the rows nested under it, in every column.
 3. No sale is lost or counted twice. It counts against the most specific budget line that covers it,
    or else against none.
@@ -21,8 +21,8 @@ None.
    thousands, adding `--prices` may change which way another column is rounded.
 9. With `--thousands`, planned and actual revenue in the walk are the exact totals to the nearest
    thousand, with halves going away from zero. Rules 1 to 7 hold for the figures as they're shown.
-10. In thousands, every effect in the walk, the named causes and the table is at most a thousand from
-    its exact amount, with or without `--prices`.
+10. In thousands, every effect in the walk, the causes and the table is at most a thousand from its
+    exact amount, with or without `--prices`, and so are the other causes.
 
 ## Other rules
 - Names are compared exactly, including their case, apart from spaces around each part and whether
@@ -89,5 +89,7 @@ None.
   product that a Price cause names is rounded by itself, but never past its line's figure.
 - In thousands, a row's plan and actual are at most a thousand from their exact amounts, and so is
   the gap of a line or the total. The gap of a quarter or a family is whatever those leave, so it can
-  be further (under two thousand), and can show with the wrong sign if it's small. So can the "other
-  causes".
+  be further (under two thousand), and can show with the wrong sign if it's small.
+- In thousands, the "other causes" are what the named ones leave of the shown gap, if that's under a
+  thousand from their exact sum. Otherwise they're that sum's nearest thousand, with halves going
+  away from zero, and the difference is on a last line, titled `Rounding`.

@@ -2,7 +2,7 @@
 import ./bridge { Bridge }
 import ./budget { Scope }
 import ./ledger { Entry }
-import ./money { Cents }
+import ./money { Cents, cents_per_thousand }
 
 // A line's volume and mix are ranked together, since one change in its units causes both. Apart,
 // they can be large and opposite, and would crowd out causes that moved more money. Item mix has
@@ -20,12 +20,12 @@ pub data Cause { kind: Kind, cents: Cents, entry: read Entry, shown: read Entry 
   where cents > i128.min_value()  // Causes are ranked by `abs`.
 
 // A line in the list of the largest causes.
-pub type Item = named(Cause) | others(count: Size, cents: Cents)
+pub type Item = named(Cause) | others(count: Size, cents: Cents) | rounding(Cents)
 
 spec fn amount_of(item: Item) -> Int {
   match item {
     :named(cause) => effect_of(cause.shown.bridge, cause.kind)
-    :others(_, cents) => cents
+    :others(_, cents) | :rounding(cents) => cents
   }
 }
 
@@ -35,7 +35,7 @@ pub fn Item.cents(self) -> Cents {
 
   match self {
     :named(cause) => cause.kind.effect_in(cause.shown.bridge)
-    :others(_, cents) => cents
+    :others(_, cents) | :rounding(cents) => cents
   }
 }
 
@@ -176,23 +176,28 @@ fn sort_largest_first(edit causes: List<Cause>) {
 }
 
 // Names the `count` largest causes. The rest share one item, so that the list adds up to the gap.
-// They're chosen by the exact `entries`, and have their amounts from `shown`.
+// They're chosen by the exact `entries`, and have their amounts from `shown`. If rounding would put
+// that item a thousand out, the difference gets an item of its own.
 pub fn largest(entries: [Entry], shown: [Entry], count: Size) -> List<Item> {
   proved require can_show(shown, entries)
   claim result.sum(item => amount_of(item)) == gap_of(shown)
 
   spec all = rank(entries, shown)
-  claim result.size == min(all.size, count + 1)
+  spec unnamed = all[min(all.size, count)..]
+  spec unnamed_cents = unnamed.sum(cause => cause.cents)
+  spec is_near = -100_000 < shown_total(unnamed) - unnamed_cents < 100_000
+  claim result.size == if is_near { min(all.size, count + 1) } else { count + 2 }
   claim every at, item in result {
     match item {
       :named(cause) => at < count and cause == all[at]
-      :others(others, _) => at == count and others == all.size - count
+      :others(others, cents) => at == count
+        and others == all.size - count
+        and (is_near or money.is_nearest_thousand(cents, unnamed_cents))
+      :rounding(cents) => at == count + 1 and cents != 0
     }
   }
 
   // However the named causes were rounded, the others are under a thousand from their exact sum.
-  spec unnamed = all[min(all.size, count)..]
-  spec unnamed_cents = unnamed.sum(cause => cause.cents)
   claim every item in result {
     if item is :others(_, cents) { -100_000 < cents - unnamed_cents < 100_000 }
   }
@@ -201,15 +206,22 @@ pub fn largest(entries: [Entry], shown: [Entry], count: Size) -> List<Item> {
   var items = ranked.first_items(count).map(cause => Item.named(cause))
   rest = ranked[items.size..]
   prove items.sum(item => amount_of(item)) == shown_total(ranked[..items.size])
-  if not rest.is_empty() {
-    var cents: Cents = 0
-    for at, cause in rest {
-      invariant cents == shown_total(rest[..at])
+  if rest.is_empty() { return items }
 
-      cents += cause.kind.effect_in(cause.shown.bridge)
-    }
+  var left: Cents = 0
+  for at, cause in rest {
+    invariant left == shown_total(rest[..at])
 
-    items.push(:others(rest.size, cents))
+    left += cause.kind.effect_in(cause.shown.bridge)
+  }
+
+  exact = rest.sum(cause => cause.cents)
+  if (left - exact).abs() < cents_per_thousand {
+    items.push(:others(rest.size, left))
+  } else {
+    nearest = money.nearest_thousand(exact)
+    items.push(:others(rest.size, nearest))
+    items.push(:rounding(left - nearest))
   }
 
   items

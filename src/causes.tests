@@ -37,6 +37,7 @@ fn listed(count: Size) -> List<Text> {
   largest(entries, entries, count).map(item => match item {
     :named(cause) => "{cause.entry.scope.product} {item.cents()}"
     :others(others, _) => "{others} others {item.cents()}"
+    :rounding(cents) => "rounding {cents}"
   })
 }
 
@@ -52,4 +53,19 @@ test "causes are chosen by their exact amounts, and have the amounts that are sh
   items = largest(entries, shown, 2)
   expect items[0] is :named(cause) and "{cause.entry.scope.product}" == "B"
   expect items.map(item => item.cents()) == [0, 100, 100]
+}
+
+// The items after the one that's named, when another cause is shown as `shown`. All are in cents.
+fn after_named(exact: Int, shown: Int) -> List<Cents> {
+  named = unplanned("A", 900_000)
+  items = largest([named, unplanned("B", exact)], [named, unplanned("B", shown)], 1)
+  items[1..].map(item => item.cents())
+}
+
+test "rounding gets an item once the other causes are a whole thousand out" {
+  expect after_named(99_999, 0) == [0]
+  expect after_named(100_000, 0) == [100_000, -100_000]
+  expect after_named(-100_000, 0) == [-100_000, 100_000]
+  expect after_named(250_000, 100_000) == [300_000, -200_000]
+  expect after_named(-250_000, 100_000) == [-300_000, 400_000]
 }

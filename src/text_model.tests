@@ -181,7 +181,9 @@ fn largest_causes(rows: [Row], shown: [Row], top: Int, unit: Unit) -> Text {
     is_far = unit == :thousand and (unlisted * 100_000 - exact).abs() >= 100_000
     others = if is_far { model.nearest(exact, 100_000) } else { unlisted }
     lines.push(["  {unit.change(others)}", "{left.size} other {noun}"])
-    if is_far { lines.push(["  {unit.change(unlisted - others)}", "Rounding"]) }
+    if is_far {
+      lines.push(["  {unit.change(unlisted - others)}", "Rounding"])
+    }
   }
 
   "Largest causes\n{aligned(lines, "><<<")}\n"

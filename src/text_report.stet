@@ -115,6 +115,7 @@ fn description(item: Item, scale: Scale) -> List<Text> {
       explanation(cause, scale),
     ]
     :others(count, _) => [count.with_noun("other cause", "other causes")]
+    :rounding(_) => ["Rounding"]
   }
 }
 
