@@ -1726,3 +1726,28 @@ test "in thousands, each listed cause is near its amount in cents, and they add 
       == model.nearest(changes.size * 10_000 + changes.sum(), 1000) - changes.size * 10
   })
 }
+
+test "--csv writes both warnings to standard error" with scenarios {
+  with_tool(() => {
+    planned = "2026-Q1,Bikes,10,10000.00,USD\n2026-Q2,Bikes,10,10000.00,USD\n"
+    write_file("budget", "{budget_header}{planned}")
+    write_file("sales", "{sales_header}2026-01-05,Bikes/Kids,10,5000.00,USD\n")
+    write_file("prices", "{prices_header}2025-Q1,Bikes/Kids,500,USD\n")
+    expect run_command("budget sales --prices prices --csv") == CommandResult {
+      stdout: """
+        kind,quarter,product,plan,price,volume,mix,exchange,unplanned,actual,gap
+        total,,,20000.00,"-5000.00","-10000.00","0.00","0.00","0.00","5000.00","-15000.00"
+        quarter,2026-Q1,,10000.00,"-5000.00","0.00","0.00","0.00","0.00","5000.00","-5000.00"
+        line,2026-Q1,Bikes,10000.00,"-5000.00","0.00","0.00","0.00","0.00","5000.00","-5000.00"
+        quarter,2026-Q2,,10000.00,0.00,"-10000.00","0.00","0.00","0.00","0.00","-10000.00"
+        line,2026-Q2,Bikes,10000.00,0.00,"-10000.00","0.00","0.00","0.00","0.00","-10000.00"
+
+        """,
+      stderr: """
+        Nothing was sold in 2026-Q2. --quarter chooses the quarters to report on.
+        Sales with no item price: 1. The first is on line 2: Bikes/Kids in USD.
+
+        """,
+    }
+  })
+}
