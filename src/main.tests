@@ -1751,3 +1751,26 @@ test "--csv writes both warnings to standard error" with scenarios {
     }
   })
 }
+
+test "--csv warns of all that the text report notes under its headline, apart from thousands" (
+  generated: Books,
+  is_crowded: Bool,
+  day: Day?,
+  options: (Bool, Depth),
+) with scenarios {
+  idle = Fact { day: :next_year, name: :b, units: 1000, cents: 500, currency: generated.home }
+  drawn = if is_crowded { generated.crowded() } else { generated }
+  books = Books { ..drawn, budget: drawn.budget + [idle] }.allowed()
+  var command = "{command_for(books)} --depth {options.1}"
+  if options.0 { command.add(" --thousands") }
+  if day is some(chosen) { command.add(" --quarter {chosen.quarter}") }
+  with_tool(() => {
+    write_books(books)
+    text = run_command(command)
+    opening = text.stdout.cut_text("\n\n").0.lines()
+    notes = opening[min(1, opening.size)..].filter(line => not line.starts_with("Amounts below "))
+    sheet = run_command("{command} --csv")
+    expect sheet.exit_code == text.exit_code
+    expect sheet.stderr == text.stderr + notes.map(note => "{note}\n").join("")
+  })
+}
