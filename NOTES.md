@@ -73,9 +73,11 @@ None.
   one. That effect covers the sales that took the product's price, in every currency. It's worked
   out exactly, and then rounded once. Ties in those cents go by name, in the table's order.
 - "Other Bikes" in the table is the entry for `Bikes` itself, when narrower rows stand beside it.
-- A budgeted quarter with no row in the sales file counts as missed, and the text report says so.
-- With `--prices`, the text report counts the sales that are narrower than their budget line and
-  have no item price, and names the first. Unplanned sales aren't counted.
+- A budgeted quarter with no row in the sales file counts as missed, and the report says so.
+- With `--prices`, the report counts the sales that are narrower than their budget line and have no
+  item price, and names the first. Unplanned sales aren't counted.
+- With `--csv`, those two notes go to standard error before the table is printed, word for word, in
+  the same order and with no prefix. The line about thousands isn't written.
 - A `--quarter` with no budget and no sales is refused. Rows outside `--quarter` must still be
   readable, but need no rates, and aren't refused for being negative or given twice.
 - Ditto marks are refused in the header too, and in rows outside `--quarter`. A CR by itself counts as

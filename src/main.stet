@@ -116,6 +116,10 @@ fn render(entries: [Entry], missing: MissingPrices?, options: Options) -> Text {
 fn run(options: Options) {
   (entries, missing) = read_entries(options)
   output = render(entries, missing, options)
+  if options.csv {
+    for warning in text_report.warnings(entries, missing).lines() { io.print_error(warning) }
+  }
+
   io.with_stdout(print => print(output)) catch e {
     fail Failure { exit_code: output_lost, message: "the report is incomplete: {e}" }
   }

@@ -561,6 +561,7 @@ test "a sale takes the narrowest price below its line, in its own quarter and cu
         unplanned,2026-Q1,D/x,0.00,0.00,0.00,0.00,0.00,70.00,70.00,70.00
 
         """,
+      stderr: "Sales with no item price: 3. The first is on line 5: B/Own/x in USD.\n",
     }
   })
 }
@@ -893,8 +894,10 @@ test "every sale with no item price is counted, and its name can't drive the ter
     write_file("prices", "quarter,product,price,currency\n")
     sale = "2026-01-05,\"Bikes/\u{1b}[2J\nx\",-1,-1,USD\n"
     write_file("sales", "date,product,units,revenue,currency\n\n{sale.repeat(1204)}")
-    expect run_command("budget sales --prices prices").stdout.lines()[1]
-      == "Sales with no item price: 1,204. The first is on line 3: Bikes/\u{fffd}[2J\u{fffd}x in USD."
+    note =
+      "Sales with no item price: 1,204. The first is on line 3: Bikes/\u{fffd}[2J\u{fffd}x in USD."
+    expect run_command("budget sales --prices prices").stdout.lines()[1] == note
+    expect run_command("budget sales --prices prices --csv").stderr == "{note}\n"
   })
 }
 

@@ -47,6 +47,11 @@ fn missing_prices_note(missing: MissingPrices?) -> Text {
     + "The first is on line {line}: {name} in {currency}.\n"
 }
 
+// The lines that go under the headline, or to standard error if there's only a CSV.
+pub fn warnings(entries: [Entry], missing: MissingPrices?) -> Text {
+  idle_quarters_note(entries) + missing_prices_note(missing)
+}
+
 fn scale_note(layout: Layout) -> Text {
   match layout.scale {
     :cents => ""
@@ -160,7 +165,7 @@ pub fn render(entries: [Entry], shown: [Entry], missing: MissingPrices?, layout:
   proved require shown.all_distinct(entry => entry.scope), causes.can_show(shown, entries)
 
   top = report.build(shown)
-  notes = idle_quarters_note(entries) + missing_prices_note(missing) + scale_note(layout)
+  notes = warnings(entries, missing) + scale_note(layout)
   opening = headline(entries, layout.currency) + notes
   var sections: List<Text> = [opening, walk(top.bridge, layout.scale)]
   items = causes.largest(entries, shown, layout.cause_count)

@@ -17,7 +17,7 @@ expect_exit() {
 
 run_example() {
   "$PROGRAM" "$example/budget.csv" "$example/sales.csv" --prices "$example/prices.csv" \
-    --renames "$example/renames.csv" --rates "$example/rates.csv"
+    --renames "$example/renames.csv" --rates "$example/rates.csv" "$@"
 }
 
 expect_exit 0 run_example
@@ -29,3 +29,13 @@ expect_exit 2 "$PROGRAM" missing.csv missing.csv
 
 run_into_full_disk() { run_example > /dev/full; }
 [ ! -c /dev/full ] || expect_exit 3 run_into_full_disk
+
+# A warning that can't be written changes neither the CSV nor the exit code.
+expect_exit 0 run_example --csv
+grep -q '^Sales with no item price: ' err
+mv out sheet
+warn_into_full_disk() { run_example --csv 2> /dev/full; }
+if [ -c /dev/full ]; then
+  expect_exit 0 warn_into_full_disk
+  diff sheet out
+fi
