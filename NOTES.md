@@ -48,6 +48,8 @@ None.
 - A sale with revenue and no units, such as a rebate, is a price effect on its budget line.
 - A product's own rename comes before its family's. Two new names for one product are refused. So is
   a loop, which is any chain that uses one rename twice.
+- A row that renames a product to itself is ignored. It isn't a second new name or a loop, and
+  doesn't keep the product out of its family's rename.
 - A rename has no date, and applies to every row of the budget, the sales and the prices. So a name
   can't be used again, and renaming `A` to `A/Classic` is a loop.
 - A product that moves to another family only takes its budget along if it has its own line. If
@@ -55,7 +57,8 @@ None.
 - A product's own rename doesn't apply under its family's new name. Given `A` to `B` and `A/x` to
   `C`, a sale of `B/x` stays `B/x`.
 - An unplanned sale in a foreign currency needs a plan rate too, though it changes no figure.
-- A rate must be above zero and given once, and the report's own currency can only have the rate 1.
+- A rate that isn't above zero, or is given twice, is refused even outside `--quarter`. The report's
+  own currency can only have the rate 1.
 - Sales are converted exactly. Each value is rounded once for each budget line or unplanned product,
   with halves going away from zero, and the effects are differences between those. So actual revenue
   can differ from books that round each invoice, by up to half a cent a sale.
@@ -78,8 +81,9 @@ None.
   item price, and names the first. Unplanned sales aren't counted.
 - With `--csv`, those two notes go to standard error before the table is printed, word for word, in
   the same order and with no prefix. The line about thousands isn't written.
-- A `--quarter` with no budget and no sales is refused. Rows outside `--quarter` must still be
-  readable, but need no rates, and aren't refused for being negative or given twice.
+- A `--quarter` with no budget and no sales is refused. Rows of the budget, the sales and the prices
+  outside `--quarter` must still be readable, but need no rates, and aren't refused for being negative
+  or given twice.
 - Ditto marks are refused in the header too, and in rows outside `--quarter`. A CR by itself counts as
   a line break for that. If the marks also make their row unreadable, the message is about the marks.
 - A control character in a name is printed as `�`, in the text and in the CSV.

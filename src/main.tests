@@ -144,6 +144,18 @@ test "--quarter leaves out other quarters, which then need no rates" with scenar
   })
 }
 
+test "a rate that isn't above zero, or is given twice, is refused even outside --quarter"
+    with scenarios {
+  command = "budget sales --rates rates --quarter 2026-Q1"
+  with_tool(() => {
+    write_file("rates", "{rates_header}2026-Q2,EUR,{each("0,1", "1,-1")}\n")
+    expect run_command(command) == refused(1, "rates: line 2: a rate must be above zero")
+    write_file("rates", "{rates_header}2026-Q2,EUR,1,\n2026-Q2,EUR,1,\n")
+    expect run_command(command)
+      == refused(1, "rates: line 3: EUR already has a plan rate for 2026-Q2")
+  })
+}
+
 test "a quarter with no sales counts as missed, and is pointed out" with scenarios {
   with_tool(() => {
     write_file("budget", "{budget_csv}\n2026-Q3,Bikes,1,100,USD\n2026-Q2,Bikes,1,100,USD")
