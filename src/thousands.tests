@@ -32,6 +32,12 @@ test "the walk keeps its nearest thousands if a line can give way instead" {
     == ["0 0 0 0 0 0 0", "0 1 0 0 -1 0 0"]
 }
 
+test "the walk's price and mix go last with item prices too" {
+  entries = [entry(1, "A", [0, 220, 0, -220], -220), entry(1, "B", [0, 300, 0, -300], -300)]
+  total = report.build(round(entries)).bridge
+  expect (total.price / 100_000, total.mix / 100_000) == (1, -1)
+}
+
 test "a gap that rounding alone makes visible goes to an effect that isn't zero" {
   expect rounded([[1499, 0, 0, 0, 1]]) == ["1 0 0 0 1 0 2"]
 }
