@@ -10,8 +10,8 @@ import ./money { cents_per_thousand }
 // No figure is moved to more than a thousand from its exact amount.
 pub type Freedom =
   | fixed  // It never moves.
-  | usual
-  | last  // The others go up to a thousand before it moves.
+  | usual  // It moves when a sum needs it to.
+  | last   // The others go up to a thousand before it moves.
 
 // `from` and `to` are the numbers of its two sums. `error` is the rounded amount less the exact
 // one, in cents.

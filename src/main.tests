@@ -4,6 +4,11 @@ import server/scenarios { CommandResult, run_command, write_file }
 import ./model { Books, Day, Fact, Leaf, Listing, Name, Quote, Row }
 import ./text_model
 
+const budget_header = "quarter,product,units,revenue,currency\n"
+const sales_header = "date,product,units,revenue,currency\n"
+const prices_header = "quarter,product,price,currency\n"
+const rates_header = "period,currency,plan,actual\n"
+
 const budget_csv = """
   quarter,product,units,revenue,currency
   2026-Q1,Bikes,10,1000,USD
@@ -1370,11 +1375,6 @@ test "--thousands refuses the same input, and nothing more" with scenarios {
       == "total,,,4,0,-4,0,0,276701161105643,276701161105643,276701161105639"
   })
 }
-
-const budget_header = "quarter,product,units,revenue,currency\n"
-const sales_header = "date,product,units,revenue,currency\n"
-const prices_header = "quarter,product,price,currency\n"
-const rates_header = "period,currency,plan,actual\n"
 
 test "in thousands, price and mix keep their signs when only some lines have item prices"
     with scenarios {

@@ -12,8 +12,7 @@ fn at_line(line: Int, reason: Str) -> Mistake { Mistake { message: "line {line}:
 const line_breaks = ascii_set("\r\n")
 const cell_ends = ascii_set(",\r\n")
 
-// Two cells that are each a bare " are read as one quoted cell, which holds all that's between
-// them.
+// Two cells that are each a bare " are read as one quoted cell, with all that's between them.
 fn looks_like_ditto_marks(cell: Str) -> Bool {
   not cell.is_empty()
     and cell_ends.has(cell[0])
