@@ -4,26 +4,40 @@ import server/scenarios { CommandResult, run_command, write_file }
 import ./model { Books, Day, Fact, Leaf, Listing, Name, Quote, Row }
 import ./text_model
 
-const budget_header = "quarter,product,units,revenue,currency\n"
-const sales_header = "date,product,units,revenue,currency\n"
-const prices_header = "quarter,product,price,currency\n"
-const rates_header = "period,currency,plan,actual\n"
+// Each file is named after its case.
+table Input | header: Str {
+  budget    | "quarter,product,units,revenue,currency"
+  sales     | "date,product,units,revenue,currency"
+  prices    | "quarter,product,price,currency"
+  renames   | "old,new"
+  rates     | "period,currency,plan,actual"
+}
 
-const budget_csv = """
-  quarter,product,units,revenue,currency
+fn Input.with_header(self, rows: Str) -> Text { "{@header}\n{rows}" }
+
+fn write_budget(rows: Str) { write_file("budget", Input.budget.with_header(rows)) }
+fn write_sales(rows: Str) { write_file("sales", Input.sales.with_header(rows)) }
+fn write_prices(rows: Str) { write_file("prices", Input.prices.with_header(rows)) }
+fn write_renames(rows: Str) { write_file("renames", Input.renames.with_header(rows)) }
+fn write_rates(rows: Str) { write_file("rates", Input.rates.with_header(rows)) }
+
+const usual_budget = """
   2026-Q1,Bikes,10,1000,USD
   2026-Q1,Bikes/Road,10,3000,USD
   """
 
-const sales_csv = """
-  date,product,units,revenue,currency
+const usual_sales = """
   2026-01-05,Bikes/Road/Aero,6,1700,USD
   2026-02-05,Bikes/Kids,12,1230,USD
   2026-03-05,Socks,5,25,USD
   """
 
+// The machine starts with the usual budget and sales.
 fn with_tool(scene: fn()) {
-  files = [("budget", budget_csv), ("sales", sales_csv)]
+  files = [
+    ("budget", Input.budget.with_header(usual_budget)),
+    ("sales", Input.sales.with_header(usual_sales)),
+  ]
   scenarios.run(main, autostart: false, files: files.map(x => (x.0, x.1.bytes)), scene)
 }
 
@@ -68,7 +82,7 @@ test "the whole report" with scenarios {
 test "a bad file stops the report, and is named" with scenarios {
   with_tool(() => {
     expect run_command("budget nothing") == refused(2, "nothing: no such file or folder")
-    write_file("sales", "{sales_csv}\n2026-02-30,Socks,1,5,USD")
+    write_sales("{usual_sales}\n2026-02-30,Socks,1,5,USD")
     expect run_command("budget sales")
       == refused(1, "sales: line 5: date must be a date, such as 2026-01-02")
   })
@@ -76,16 +90,19 @@ test "a bad file stops the report, and is named" with scenarios {
 
 test "a figure that's too large is refused" with scenarios {
   with_tool(() => {
-    write_file("sales", "{sales_csv}\n2026-01-05,Bikes,9000000000000000,1,USD")
+    write_sales("{usual_sales}\n2026-01-05,Bikes,9000000000000000,1,USD")
     expect run_command("budget sales") == refused(1, "a figure is too large to report")
   })
 }
 
 test "old names in either file give the same report" with scenarios {
   with_tool(() => {
-    write_file("old-budget", budget_csv.replace("Bikes", "Cycles"))
-    write_file("old-sales", sales_csv.replace("Bikes/Road/Aero", "SKU-1"))
-    write_file("renames", "old,new\nCycles,Bikes\nSKU-1,Cycles/Road/Aero\n")
+    write_file("old-budget", Input.budget.with_header(usual_budget.replace("Bikes", "Cycles")))
+    write_file(
+      "old-sales",
+      Input.sales.with_header(usual_sales.replace("Bikes/Road/Aero", "SKU-1")),
+    )
+    write_renames("Cycles,Bikes\nSKU-1,Cycles/Road/Aero\n")
     expect run_command("old-budget old-sales --renames renames") == run_command("budget sales")
   })
 }
@@ -93,8 +110,8 @@ test "old names in either file give the same report" with scenarios {
 test "an accent matches whether it's saved as one character or two" with scenarios {
   spellings = ["Caf\u{e9}", "Cafe\u{301}"]
   with_tool(() => {
-    write_file("budget", budget_csv.replace("Bikes", each(spellings)))
-    write_file("sales", sales_csv.replace("Bikes", each(spellings)))
+    write_budget(usual_budget.replace("Bikes", each(spellings)))
+    write_sales(usual_sales.replace("Bikes", each(spellings)))
     expect row_names("budget sales --depth 1")[2..] == ["Caf\u{e9}", "Socks (unplanned)"]
   })
 }
@@ -112,7 +129,7 @@ test "a report in another currency needs rates for the dollar" with scenarios {
   with_tool(() => {
     expect run_command("budget sales --currency EUR")
       == refused(1, "budget: line 2: --rates has no plan rate from USD to EUR for 2026-Q1")
-    write_file("rates", "period,currency,plan,actual\n2026-Q1,USD,0.5,0.6\n")
+    write_rates("2026-Q1,USD,0.5,0.6\n")
     lines = run_command("budget sales --currency EUR --rates rates").stdout
       .lines()
       .map(line => line.words().list().join(" "))
@@ -129,9 +146,9 @@ test "the causes that --top leaves out share a line" with scenarios {
 
 test "the headline says when revenue beat the plan, or met it" with scenarios {
   with_tool(() => {
-    write_file("budget", "quarter,product,units,revenue,currency\n")
+    write_budget("")
     expect run_command("budget sales").stdout.starts_with("Revenue beat plan by 2,955.00 USD.\n")
-    write_file("sales", "date,product,units,revenue,currency\n")
+    write_sales("")
     expect run_command("budget sales").stdout
       .starts_with("Revenue met plan exactly, at 0.00 USD.\n")
   })
@@ -140,8 +157,8 @@ test "the headline says when revenue beat the plan, or met it" with scenarios {
 test "--quarter leaves out other quarters, which then need no rates" with scenarios {
   with_tool(() => {
     expected = run_command("budget sales")
-    write_file("budget", "{budget_csv}\n2026-Q2,Bikes,1,100,EUR")
-    write_file("sales", "{sales_csv}\n2025-12-31,Bikes,1,100,EUR")
+    write_budget("{usual_budget}\n2026-Q2,Bikes,1,100,EUR")
+    write_sales("{usual_sales}\n2025-12-31,Bikes,1,100,EUR")
     expect run_command("budget sales --quarter 2026-Q1") == expected
     expect run_command("budget sales --quarter 2026-Q1 --quarter 2027-Q1")
       == refused(1, "2027-Q1 has no budget and no sales")
@@ -153,9 +170,9 @@ test "a rate that isn't above zero, or is given twice, is refused even outside -
     with scenarios {
   command = "budget sales --rates rates --quarter 2026-Q1"
   with_tool(() => {
-    write_file("rates", "{rates_header}2026-Q2,EUR,{each("0,1", "1,-1")}\n")
+    write_rates("2026-Q2,EUR,{each("0,1", "1,-1")}\n")
     expect run_command(command) == refused(1, "rates: line 2: a rate must be above zero")
-    write_file("rates", "{rates_header}2026-Q2,EUR,1,\n2026-Q2,EUR,1,\n")
+    write_rates("2026-Q2,EUR,1,\n2026-Q2,EUR,1,\n")
     expect run_command(command)
       == refused(1, "rates: line 3: EUR already has a plan rate for 2026-Q2")
   })
@@ -163,7 +180,7 @@ test "a rate that isn't above zero, or is given twice, is refused even outside -
 
 test "a quarter with no sales counts as missed, and is pointed out" with scenarios {
   with_tool(() => {
-    write_file("budget", "{budget_csv}\n2026-Q3,Bikes,1,100,USD\n2026-Q2,Bikes,1,100,USD")
+    write_budget("{usual_budget}\n2026-Q3,Bikes,1,100,USD\n2026-Q2,Bikes,1,100,USD")
     expect run_command("budget sales").stdout.lines()[..2] == [
       "Revenue missed plan by 1,245.00 USD (29.6%).",
       "Nothing was sold in 2026-Q2, 2026-Q3. --quarter chooses the quarters to report on.",
@@ -174,7 +191,7 @@ test "a quarter with no sales counts as missed, and is pointed out" with scenari
 test "a quarter whose sales were all returned isn't said to have had none" with scenarios {
   with_tool(() => {
     sales = "2026-01-05,Bikes,1,100,USD\n2026-01-06,Bikes,-1,-100,USD\n"
-    write_file("sales", "date,product,units,revenue,currency\n{sales}")
+    write_sales(sales)
     expect run_command("budget sales").stdout.lines()[..2]
       == ["Revenue missed plan by 4,000.00 USD (100.0%).", ""]
   })
@@ -212,7 +229,7 @@ test "--csv prints the table for a spreadsheet" with scenarios {
 
 test "a product's name can't run as a formula or drive the terminal" with scenarios {
   with_tool(() => {
-    write_file("sales", "{sales_csv}\n2026-01-05,=1+1,1,900,USD\n2026-01-05,\u{1b}[2J,1,900,USD")
+    write_sales("{usual_sales}\n2026-01-05,=1+1,1,900,USD\n2026-01-05,\u{1b}[2J,1,900,USD")
     expect csv_rows("budget sales --csv").any(row => row.contains(",'=1+1,"))
     expect not run_command("budget sales").stdout.contains("\u{1b}")
     expect not run_command("budget sales --csv").stdout.contains("\u{1b}")
@@ -379,16 +396,6 @@ test "matches a plain model with any options" (
   })
 }
 
-const rates_csv = """
-  period,currency,plan,actual
-  2026-Q1,EUR,1.085,1.101
-  2026-03,EUR,,1.005
-  2026-Q2,EUR,1.093,1.2
-  2026-04-01,EUR,,1.093
-  """
-
-type Input = budget | sales | prices | renames | rates
-
 test "a damaged file gives a report or a message, and never both" (
   input: Input,
   position: u16,
@@ -396,9 +403,14 @@ test "a damaged file gives a report or a message, and never both" (
 ) with scenarios {
   with_tool(() => {
     write_file("renames", model.renames_csv(model.usual_renames))
-    write_file("rates", rates_csv)
-    write_file("prices", "quarter,product,price,currency\n2026-Q1,Bikes/Kids,99.5,USD\n")
-    write_file("sales", "{sales_csv}\n2026-03-31,\"Older/x\",-1.5,-20.25,EUR\n")
+    write_rates("""
+      2026-Q1,EUR,1.085,1.101
+      2026-03,EUR,,1.005
+      2026-Q2,EUR,1.093,1.2
+      2026-04-01,EUR,,1.093
+      """)
+    write_prices("2026-Q1,Bikes/Kids,99.5,USD\n")
+    write_sales("{usual_sales}\n2026-03-31,\"Older/x\",-1.5,-20.25,EUR\n")
     var contents = scenarios.read_file_bytes(input.name) else panic("it was just written")
     at = Int(position) % contents.size
     if new_byte is some(byte) { contents[at] = byte } else { contents.truncate(at) }
@@ -414,13 +426,15 @@ test "a damaged file gives a report or a message, and never both" (
 }
 
 // Two good rows for each file.
-table good_lines(input: Input) -> [Str; 3] {
-  :budget  => ["quarter,product,units,revenue,currency", "2026-Q1,A,1,5,USD", "2026-Q2,A,1,5,USD"]
-  :sales   => ["date,product,units,revenue,currency", "2026-01-05,A,1,5,USD", "2026-04-05,A,1,5,USD"]
-  :prices  => ["quarter,product,price,currency", "2026-Q1,A/x,5,USD", "2026-Q2,A/x,5,USD"]
-  :renames => ["old,new", "B,A", "C,A"]
-  :rates   => ["period,currency,plan,actual", "2026-Q1,EUR,1,2", "2026-Q2,EUR,1,2"]
+table good_rows(input: Input) -> [Str; 2] {
+  :budget  => ["2026-Q1,A,1,5,USD", "2026-Q2,A,1,5,USD"]
+  :sales   => ["2026-01-05,A,1,5,USD", "2026-04-05,A,1,5,USD"]
+  :prices  => ["2026-Q1,A/x,5,USD", "2026-Q2,A/x,5,USD"]
+  :renames => ["B,A", "C,A"]
+  :rates   => ["2026-Q1,EUR,1,2", "2026-Q2,EUR,1,2"]
 }
+
+fn good_lines(input: Input) -> [Str; 3] { [input.header, good_rows(input)[0], good_rows(input)[1]] }
 
 // Each way to make one cell of a row unreadable.
 fn spoiled_rows(row: Str, input: Input) -> List<Text> {
@@ -458,11 +472,11 @@ test "an unreadable cell in any row stops the report, even outside --quarter" wi
 
 test "a sale is refused, and not guessed at, if it lacks either rate" with scenarios {
   with_tool(() => {
-    write_file("sales", "{sales_csv}\n2026-01-05,Bikes,1,5,EUR")
-    write_file("rates", "period,currency,plan,actual\n2026-Q1,EUR,,2\n2026-Q2,EUR,1,2\n")
+    write_sales("{usual_sales}\n2026-01-05,Bikes,1,5,EUR")
+    write_rates("2026-Q1,EUR,,2\n2026-Q2,EUR,1,2\n")
     expect run_command("budget sales --rates rates")
       == refused(1, "sales: line 5: --rates has no plan rate from EUR to USD for 2026-Q1")
-    write_file("rates", "period,currency,plan,actual\n2026-Q1,EUR,2,\n2026-02,EUR,,2\n")
+    write_rates("2026-Q1,EUR,2,\n2026-02,EUR,,2\n")
     expect run_command("budget sales --rates rates")
       == refused(1, "sales: line 5: --rates has no actual rate from EUR to USD for 2026-01-05")
   })
@@ -470,29 +484,15 @@ test "a sale is refused, and not guessed at, if it lacks either rate" with scena
 
 test "a shift to cheaper items is item mix, and not price" with scenarios {
   with_tool(() => {
-    write_file(
-      "budget",
-      """
-        quarter,product,units,revenue,currency
-        2026-Q1,Bikes/Road,100,150000.00,USD
-        """,
-    )
-    write_file(
-      "sales",
-      """
-        date,product,units,revenue,currency
-        2026-01-10,Bikes/Road/Aero,20,40000.00,USD
-        2026-02-10,Bikes/Road/Climb,80,80000.00,USD
-        """,
-    )
-    write_file(
-      "prices",
-      """
-        quarter,product,price,currency
-        2026-Q1,Bikes/Road/Aero,2000,USD
-        2026-Q1,Bikes/Road/Climb,1000,USD
-        """,
-    )
+    write_budget("2026-Q1,Bikes/Road,100,150000.00,USD")
+    write_sales("""
+      2026-01-10,Bikes/Road/Aero,20,40000.00,USD
+      2026-02-10,Bikes/Road/Climb,80,80000.00,USD
+      """)
+    write_prices("""
+      2026-Q1,Bikes/Road/Aero,2000,USD
+      2026-Q1,Bikes/Road/Climb,1000,USD
+      """)
     expect run_command("budget sales --prices prices") == CommandResult {
       stdout: """
         Revenue missed plan by 30,000.00 USD (20.0%).
@@ -522,49 +522,31 @@ test "a shift to cheaper items is item mix, and not price" with scenarios {
 test "a sale takes the narrowest price below its line, in its own quarter and currency"
     with scenarios {
   with_tool(() => {
-    write_file(
-      "budget",
-      """
-        quarter,product,units,revenue,currency
-        2026-Q1,A,10,1000.00,USD
-        2026-Q1,B/Own,10,1000.00,USD
-        2026-Q1,C,10,1000.00,USD
-        2026-Q1,D,0,0.00,USD
-        """,
-    )
-    write_file(
-      "sales",
-      """
-        date,product,units,revenue,currency
-        2026-01-10,A/Big/Red,4,600.00,USD
-        2026-01-10,A/Big/Blue,6,780.00,USD
-        2026-01-10,B/Own,5,550.00,USD
-        2026-01-10,B/Own/x,5,550.00,USD
-        2026-01-10,C/x,5,300.00,EUR
-        2026-01-10,C/y,5,600.00,USD
-        2026-01-10,D/x,1,70.00,USD
-        """,
-    )
-    write_file(
-      "prices",
-      """
-        quarter,product,price,currency
-        2026-Q1,A/Big,120,USD
-        2026-Q1,A/Big/Red,150,USD
-        2026-Q1,B,120,USD
-        2026-Q1,B/Own,110,USD
-        2026-Q1,C/x,120,USD
-        2026-Q2,C/y,120,USD
-        2026-Q1,D/x,50,USD
-        """,
-    )
-    write_file(
-      "rates",
-      """
-        period,currency,plan,actual
-        2026-Q1,EUR,2,2
-        """,
-    )
+    write_budget("""
+      2026-Q1,A,10,1000.00,USD
+      2026-Q1,B/Own,10,1000.00,USD
+      2026-Q1,C,10,1000.00,USD
+      2026-Q1,D,0,0.00,USD
+      """)
+    write_sales("""
+      2026-01-10,A/Big/Red,4,600.00,USD
+      2026-01-10,A/Big/Blue,6,780.00,USD
+      2026-01-10,B/Own,5,550.00,USD
+      2026-01-10,B/Own/x,5,550.00,USD
+      2026-01-10,C/x,5,300.00,EUR
+      2026-01-10,C/y,5,600.00,USD
+      2026-01-10,D/x,1,70.00,USD
+      """)
+    write_prices("""
+      2026-Q1,A/Big,120,USD
+      2026-Q1,A/Big/Red,150,USD
+      2026-Q1,B,120,USD
+      2026-Q1,B/Own,110,USD
+      2026-Q1,C/x,120,USD
+      2026-Q2,C/y,120,USD
+      2026-Q1,D/x,50,USD
+      """)
+    write_rates("2026-Q1,EUR,2,2")
     expect run_command("budget sales --prices prices --rates rates --csv") == CommandResult {
       stdout: """
         kind,quarter,product,plan,price,volume,mix,exchange,unplanned,actual,gap
@@ -585,30 +567,16 @@ test "a sale takes the narrowest price below its line, in its own quarter and cu
 
 test "a line's item value is rounded once" with scenarios {
   with_tool(() => {
-    write_file(
-      "budget",
-      """
-        quarter,product,units,revenue,currency
-        2026-Q1,Bolts,3,1.00,USD
-        """,
-    )
-    write_file(
-      "sales",
-      """
-        date,product,units,revenue,currency
-        2026-01-10,Bolts/M3,1,0.12,USD
-        2026-01-10,Bolts/M4,1,0.12,USD
-        2026-01-10,Bolts,1,0.34,USD
-        """,
-    )
-    write_file(
-      "prices",
-      """
-        quarter,product,price,currency
-        2026-Q1,Bolts/M3,0.1221,USD
-        2026-Q1,Bolts/M4,0.1219,USD
-        """,
-    )
+    write_budget("2026-Q1,Bolts,3,1.00,USD")
+    write_sales("""
+      2026-01-10,Bolts/M3,1,0.12,USD
+      2026-01-10,Bolts/M4,1,0.12,USD
+      2026-01-10,Bolts,1,0.34,USD
+      """)
+    write_prices("""
+      2026-Q1,Bolts/M3,0.1221,USD
+      2026-Q1,Bolts/M4,0.1219,USD
+      """)
     expect run_command("budget sales --prices prices") == CommandResult {
       stdout: """
         Revenue missed plan by 0.42 USD (42.0%).
@@ -636,37 +604,17 @@ test "a line's item value is rounded once" with scenarios {
 
 test "two prices that only meet after renaming are refused" with scenarios {
   with_tool(() => {
-    write_file(
-      "budget",
-      """
-        quarter,product,units,revenue,currency
-        2026-Q1,Bikes/Road,100,150000.00,USD
-        """,
-    )
-    write_file(
-      "sales",
-      """
-        date,product,units,revenue,currency
-        2026-01-10,Bikes/Road/Aero,20,40000.00,USD
-        2026-02-10,Bikes/Road/Climb,80,80000.00,USD
-        """,
-    )
-    write_file(
-      "renames",
-      """
-        old,new
-        Bikes/Racing,Bikes/Road
-        """,
-    )
-    write_file(
-      "prices",
-      """
-        quarter,product,price,currency
-        2026-Q1,Bikes/Road/Aero,2000,USD
-        2026-Q1,Bikes/Road/Climb,1000,USD
-        2026-Q1,Bikes/Racing/Aero,1900,USD
-        """,
-    )
+    write_budget("2026-Q1,Bikes/Road,100,150000.00,USD")
+    write_sales("""
+      2026-01-10,Bikes/Road/Aero,20,40000.00,USD
+      2026-02-10,Bikes/Road/Climb,80,80000.00,USD
+      """)
+    write_renames("Bikes/Racing,Bikes/Road")
+    write_prices("""
+      2026-Q1,Bikes/Road/Aero,2000,USD
+      2026-Q1,Bikes/Road/Climb,1000,USD
+      2026-Q1,Bikes/Racing/Aero,1900,USD
+      """)
     expect run_command("budget sales --prices prices --renames renames")
       == refused(1, "prices: line 4: Bikes/Road/Aero is already priced at 2000 USD in 2026-Q1")
   })
@@ -674,29 +622,15 @@ test "two prices that only meet after renaming are refused" with scenarios {
 
 test "a negative price is refused" with scenarios {
   with_tool(() => {
-    write_file(
-      "budget",
-      """
-        quarter,product,units,revenue,currency
-        2026-Q1,Bikes/Road,100,150000.00,USD
-        """,
-    )
-    write_file(
-      "sales",
-      """
-        date,product,units,revenue,currency
-        2026-01-10,Bikes/Road/Aero,20,40000.00,USD
-        2026-02-10,Bikes/Road/Climb,80,80000.00,USD
-        """,
-    )
-    write_file(
-      "prices",
-      """
-        quarter,product,price,currency
-        2026-Q1,Bikes/Road/Aero,2000,USD
-        2026-Q1,Bikes/Road/Climb,-0.01,USD
-        """,
-    )
+    write_budget("2026-Q1,Bikes/Road,100,150000.00,USD")
+    write_sales("""
+      2026-01-10,Bikes/Road/Aero,20,40000.00,USD
+      2026-02-10,Bikes/Road/Climb,80,80000.00,USD
+      """)
+    write_prices("""
+      2026-Q1,Bikes/Road/Aero,2000,USD
+      2026-Q1,Bikes/Road/Climb,-0.01,USD
+      """)
     expect run_command("budget sales --prices prices")
       == refused(1, "prices: line 3: a price can't be negative")
   })
@@ -704,32 +638,18 @@ test "a negative price is refused" with scenarios {
 
 test "returns, rebates and free items take their item prices like any sale" with scenarios {
   with_tool(() => {
-    write_file(
-      "budget",
-      """
-        quarter,product,units,revenue,currency
-        2026-Q1,Bikes,10,10000.00,USD
-        """,
-    )
-    write_file(
-      "sales",
-      """
-        date,product,units,revenue,currency
-        2026-01-10,Bikes/Aero,7,14000.00,USD
-        2026-01-20,Bikes/Aero,-1,-2000.00,USD
-        2026-01-21,Bikes/Aero,0,-300.00,USD
-        2026-02-01,Bikes/Demo,2,0.00,USD
-        2026-02-02,Bikes,2,2000.00,USD
-        """,
-    )
-    write_file(
-      "prices",
-      """
-        quarter,product,price,currency
-        2026-Q1,Bikes/Aero,2000,USD
-        2026-Q1,Bikes/Demo,0,USD
-        """,
-    )
+    write_budget("2026-Q1,Bikes,10,10000.00,USD")
+    write_sales("""
+      2026-01-10,Bikes/Aero,7,14000.00,USD
+      2026-01-20,Bikes/Aero,-1,-2000.00,USD
+      2026-01-21,Bikes/Aero,0,-300.00,USD
+      2026-02-01,Bikes/Demo,2,0.00,USD
+      2026-02-02,Bikes,2,2000.00,USD
+      """)
+    write_prices("""
+      2026-Q1,Bikes/Aero,2000,USD
+      2026-Q1,Bikes/Demo,0,USD
+      """)
     expect run_command("budget sales --prices prices") == CommandResult {
       stdout: """
         Revenue beat plan by 3,700.00 USD (37.0%).
@@ -759,34 +679,20 @@ test "returns, rebates and free items take their item prices like any sale" with
 test "unused and repeated prices change nothing, and ties go by kind and then by name"
     with scenarios {
   with_tool(() => {
-    write_file(
-      "budget",
-      """
-        quarter,product,units,revenue,currency
-        2026-Q1,Tea,20,2000.00,USD
-        """,
-    )
-    write_file(
-      "sales",
-      """
-        date,product,units,revenue,currency
-        2026-01-10,Tea/Green,10,1150.00,USD
-        2026-01-10,Tea/Black,10,1050.00,USD
-        2026-04-10,Tea/White,10,950.00,USD
-        """,
-    )
-    write_file(
-      "prices",
-      """
-        quarter,product,price,currency
-        2026-Q1,Tea/Green,110,USD
-        2026-Q1,Tea/Black,100,USD
-        2026-Q1,Tea/Black,100.00,USD
-        2026-Q1,Tea/Black,15000,JPY
-        2026-Q2,Tea/Black,100,USD
-        2026-Q2,Tea/Black,110,USD
-        """,
-    )
+    write_budget("2026-Q1,Tea,20,2000.00,USD")
+    write_sales("""
+      2026-01-10,Tea/Green,10,1150.00,USD
+      2026-01-10,Tea/Black,10,1050.00,USD
+      2026-04-10,Tea/White,10,950.00,USD
+      """)
+    write_prices("""
+      2026-Q1,Tea/Green,110,USD
+      2026-Q1,Tea/Black,100,USD
+      2026-Q1,Tea/Black,100.00,USD
+      2026-Q1,Tea/Black,15000,JPY
+      2026-Q2,Tea/Black,100,USD
+      2026-Q2,Tea/Black,110,USD
+      """)
     expect run_command("budget sales --prices prices --quarter 2026-Q1") == CommandResult {
       stdout: """
         Revenue beat plan by 200.00 USD (10.0%).
@@ -815,53 +721,29 @@ test "unused and repeated prices change nothing, and ties go by kind and then by
 
 test "item prices follow renames and rates, and a missing one is pointed out" with scenarios {
   with_tool(() => {
-    write_file(
-      "budget",
-      """
-        quarter,product,units,revenue,currency
-        2026-Q1,Bikes/Road,100,150000.00,USD
-        2026-Q1,Bikes/City,200,100000.00,EUR
-        2026-Q2,Bikes/Road,10,15000.00,USD
-        """,
-    )
-    write_file(
-      "sales",
-      """
-        date,product,units,revenue,currency
-        2026-01-05,Helmets/Lid,10,500.00,USD
-        2026-01-10,Bikes/Racing/Aero,30,57000.00,USD
-        2026-02-10,Bikes/Road/Climb,50,50500.00,USD
-        2026-02-11,Bikes/Racing/Gravel,10,14000.00,USD
-        2026-03-01,Bikes/City/Commuter,50,20000.00,EUR
-        2026-03-02,Bikes/City/Folding,150,90000.00,EUR
-        2026-03-03,Locks,2,40.00,USD
-        """,
-    )
-    write_file(
-      "prices",
-      """
-        quarter,product,price,currency
-        2026-Q1,Bikes/Road/Aero,2000,USD
-        2026-Q1,Bikes/Racing/Climb,1000,USD
-        2026-Q1,Bikes/City/Commuter,400,EUR
-        2026-Q1,Bikes/City/Folding,600,EUR
-        2026-Q1,Helmets/Lid,60,USD
-        """,
-    )
-    write_file(
-      "renames",
-      """
-        old,new
-        Bikes/Racing,Bikes/Road
-        """,
-    )
-    write_file(
-      "rates",
-      """
-        period,currency,plan,actual
-        2026-Q1,EUR,1.10,1.05
-        """,
-    )
+    write_budget("""
+      2026-Q1,Bikes/Road,100,150000.00,USD
+      2026-Q1,Bikes/City,200,100000.00,EUR
+      2026-Q2,Bikes/Road,10,15000.00,USD
+      """)
+    write_sales("""
+      2026-01-05,Helmets/Lid,10,500.00,USD
+      2026-01-10,Bikes/Racing/Aero,30,57000.00,USD
+      2026-02-10,Bikes/Road/Climb,50,50500.00,USD
+      2026-02-11,Bikes/Racing/Gravel,10,14000.00,USD
+      2026-03-01,Bikes/City/Commuter,50,20000.00,EUR
+      2026-03-02,Bikes/City/Folding,150,90000.00,EUR
+      2026-03-03,Locks,2,40.00,USD
+      """)
+    write_prices("""
+      2026-Q1,Bikes/Road/Aero,2000,USD
+      2026-Q1,Bikes/Racing/Climb,1000,USD
+      2026-Q1,Bikes/City/Commuter,400,EUR
+      2026-Q1,Bikes/City/Folding,600,EUR
+      2026-Q1,Helmets/Lid,60,USD
+      """)
+    write_renames("Bikes/Racing,Bikes/Road")
+    write_rates("2026-Q1,EUR,1.10,1.05")
     expect run_command("budget sales --prices prices --renames renames --rates rates --top 9")
       == CommandResult {
         stdout: """
@@ -908,9 +790,9 @@ test "item prices follow renames and rates, and a missing one is pointed out" wi
 test "every sale with no item price is counted, and its name can't drive the terminal"
     with scenarios {
   with_tool(() => {
-    write_file("prices", "quarter,product,price,currency\n")
+    write_prices("")
     sale = "2026-01-05,\"Bikes/\u{1b}[2J\nx\",-1,-1,USD\n"
-    write_file("sales", "date,product,units,revenue,currency\n\n{sale.repeat(1204)}")
+    write_sales("\n{sale.repeat(1204)}")
     note =
       "Sales with no item price: 1,204. The first is on line 3: Bikes/\u{fffd}[2J\u{fffd}x in USD."
     expect run_command("budget sales --prices prices").stdout.lines()[1] == note
@@ -920,9 +802,9 @@ test "every sale with no item price is counted, and its name can't drive the ter
 
 test "a cause has no explanation unless its percentage has a base above zero" with scenarios {
   with_tool(() => {
-    write_file("prices", "quarter,product,price,currency\n2026-Q1,Bikes/Demo,0,USD\n")
+    write_prices("2026-Q1,Bikes/Demo,0,USD\n")
     sales = "2026-01-05,Bikes/Demo,1,7,USD\n2026-01-05,Bikes/Demo,-2,0,USD\n"
-    write_file("sales", "date,product,units,revenue,currency\n{sales}")
+    write_sales(sales)
     lines = run_command("budget sales --prices prices").stdout
       .lines()
       .map(line => line.words().list().join(" "))
@@ -933,35 +815,27 @@ test "a cause has no explanation unless its percentage has a base above zero" wi
 test "item values are exact at any size, and only refused if their sum is too large"
     with scenarios {
   with_tool(() => {
-    write_file("prices", "quarter,product,price,currency\n2026-Q1,Bikes/x,900000000000000,USD\n")
-    sale = "{sales_csv}\n2026-01-05,Bikes/x,90000000000000,1,USD\n"
-    write_file("sales", sale)
+    write_prices("2026-Q1,Bikes/x,900000000000000,USD\n")
+    sale = "{usual_sales}\n2026-01-05,Bikes/x,90000000000000,1,USD\n"
+    write_sales(sale)
     expect run_command("budget sales --prices prices")
       == refused(1, "a figure is too large to report")
-    write_file("sales", "{sale}2026-01-06,Bikes/x,-90000000000000,-1,USD\n")
+    write_sales("{sale}2026-01-06,Bikes/x,-90000000000000,-1,USD\n")
     expect csv_rows("budget sales --prices prices --csv") == csv_rows("budget sales --csv")
   })
 }
 
 test "--thousands rounds the walk, the causes and the table, but not the headline" with scenarios {
   with_tool(() => {
-    write_file(
-      "budget",
-      """
-        quarter,product,units,revenue,currency
-        2026-Q1,Bikes,1000,1200000.00,USD
-        2026-Q1,Scooters,1000,400000.00,USD
-        """,
-    )
-    write_file(
-      "sales",
-      """
-        date,product,units,revenue,currency
-        2026-01-12,Bikes/Road,900,1076040.00,USD
-        2026-02-20,Scooters/Zip,1050,427030.00,USD
-        2026-03-23,Helmets,150,8980.00,USD
-        """,
-    )
+    write_budget("""
+      2026-Q1,Bikes,1000,1200000.00,USD
+      2026-Q1,Scooters,1000,400000.00,USD
+      """)
+    write_sales("""
+      2026-01-12,Bikes/Road,900,1076040.00,USD
+      2026-02-20,Scooters/Zip,1050,427030.00,USD
+      2026-03-23,Helmets,150,8980.00,USD
+      """)
     expect run_command("budget sales --thousands") == CommandResult {
       stdout: """
         Revenue missed plan by 87,950.00 USD (5.5%).
@@ -996,39 +870,21 @@ test "--thousands rounds the walk, the causes and the table, but not the headlin
 
 test "the note on thousands comes last, and names the report's currency" with scenarios {
   with_tool(() => {
-    write_file(
-      "budget",
-      """
-        quarter,product,units,revenue,currency
-        2026-Q1,Bikes/Road,100,200000.00,EUR
-        2026-Q1,Bikes/City,100,125000.00,USD
-        2026-Q2,Bikes/Road,10,20010.00,EUR
-        """,
-    )
-    write_file(
-      "sales",
-      """
-        date,product,units,revenue,currency
-        2026-01-12,Bikes/Road/Aero,20,53020.00,EUR
-        2026-02-20,Bikes/Road/Climb,70,105000.00,EUR
-        2026-03-09,Bikes/City/Folding,100,125000.00,USD
-        """,
-    )
-    write_file(
-      "prices",
-      """
-        quarter,product,price,currency
-        2026-Q1,Bikes/Road/Aero,3000,EUR
-        2026-Q1,Bikes/Road/Climb,1500,EUR
-        """,
-    )
-    write_file(
-      "rates",
-      """
-        period,currency,plan,actual
-        2026-Q1,USD,0.8,0.7761
-        """,
-    )
+    write_budget("""
+      2026-Q1,Bikes/Road,100,200000.00,EUR
+      2026-Q1,Bikes/City,100,125000.00,USD
+      2026-Q2,Bikes/Road,10,20010.00,EUR
+      """)
+    write_sales("""
+      2026-01-12,Bikes/Road/Aero,20,53020.00,EUR
+      2026-02-20,Bikes/Road/Climb,70,105000.00,EUR
+      2026-03-09,Bikes/City/Folding,100,125000.00,USD
+      """)
+    write_prices("""
+      2026-Q1,Bikes/Road/Aero,3000,EUR
+      2026-Q1,Bikes/Road/Climb,1500,EUR
+      """)
+    write_rates("2026-Q1,USD,0.8,0.7761")
     expect run_command("budget sales --thousands --prices prices --rates rates --currency EUR")
       == CommandResult {
         stdout: """
@@ -1069,23 +925,15 @@ test "the note on thousands comes last, and names the report's currency" with sc
 
 test "--csv has thousands without separators, and no note" with scenarios {
   with_tool(() => {
-    write_file(
-      "budget",
-      """
-        quarter,product,units,revenue,currency
-        2026-Q1,Bikes/Road,1000,1000000.00,USD
-        2026-Q1,Bikes/City,500,500000.00,USD
-        """,
-    )
-    write_file(
-      "sales",
-      """
-        date,product,units,revenue,currency
-        2026-01-12,Bikes/Road/Aero,1250,1258040.00,USD
-        2026-02-20,Bikes/City/Folding,510,511970.00,USD
-        2026-03-23,Helmets,100,6010.00,USD
-        """,
-    )
+    write_budget("""
+      2026-Q1,Bikes/Road,1000,1000000.00,USD
+      2026-Q1,Bikes/City,500,500000.00,USD
+      """)
+    write_sales("""
+      2026-01-12,Bikes/Road/Aero,1250,1258040.00,USD
+      2026-02-20,Bikes/City/Folding,510,511970.00,USD
+      2026-03-23,Helmets,100,6010.00,USD
+      """)
     expect run_command("budget sales --thousands --csv") == CommandResult {
       stdout: """
         kind,quarter,product,plan,price,volume,mix,exchange,unplanned,actual,gap
@@ -1103,23 +951,15 @@ test "--csv has thousands without separators, and no note" with scenarios {
 
 test "causes that show as 0 are still listed, in their exact order" with scenarios {
   with_tool(() => {
-    write_file(
-      "budget",
-      """
-        quarter,product,units,revenue,currency
-        2026-Q1,Bells,1000,10000.00,USD
-        2026-Q1,Pumps,500,20000.00,USD
-        """,
-    )
-    write_file(
-      "sales",
-      """
-        date,product,units,revenue,currency
-        2026-01-12,Bells,1000,9970.00,USD
-        2026-02-20,Pumps,500,20080.00,USD
-        2026-03-23,Stickers,12.5,50.00,USD
-        """,
-    )
+    write_budget("""
+      2026-Q1,Bells,1000,10000.00,USD
+      2026-Q1,Pumps,500,20000.00,USD
+      """)
+    write_sales("""
+      2026-01-12,Bells,1000,9970.00,USD
+      2026-02-20,Pumps,500,20080.00,USD
+      2026-03-23,Stickers,12.5,50.00,USD
+      """)
     expect run_command("budget sales --thousands") == CommandResult {
       stdout: """
         Revenue beat plan by 100.00 USD (0.3%).
@@ -1152,20 +992,8 @@ test "causes that show as 0 are still listed, in their exact order" with scenari
 
 test "half a thousand rounds away from zero" with scenarios {
   with_tool(() => {
-    write_file(
-      "budget",
-      """
-        quarter,product,units,revenue,currency
-        2026-Q1,Bikes,5,2500.00,USD
-        """,
-    )
-    write_file(
-      "sales",
-      """
-        date,product,units,revenue,currency
-        2026-01-12,Bikes/Kids,5,2500.00,USD
-        """,
-    )
+    write_budget("2026-Q1,Bikes,5,2500.00,USD")
+    write_sales("2026-01-12,Bikes/Kids,5,2500.00,USD")
     expect run_command("budget sales --thousands") == CommandResult {
       stdout: """
         Revenue met plan exactly, at 2,500.00 USD.
@@ -1191,24 +1019,16 @@ test "half a thousand rounds away from zero" with scenarios {
 
 test "--thousands works with --quarter, --depth and --top" with scenarios {
   with_tool(() => {
-    write_file(
-      "budget",
-      """
-        quarter,product,units,revenue,currency
-        2026-Q1,Bikes/Road,100,150400.00,USD
-        2026-Q2,Bikes/Road,2000,3000000.00,USD
-        2026-Q2,Bikes/City,2000,1000000.00,USD
-        """,
-    )
-    write_file(
-      "sales",
-      """
-        date,product,units,revenue,currency
-        2026-01-12,Bikes/Road/Aero,90,131700.00,USD
-        2026-04-14,Bikes/Road/Aero,1200,1775025.00,USD
-        2026-05-20,Bikes/City/Folding,2100,1060990.00,USD
-        """,
-    )
+    write_budget("""
+      2026-Q1,Bikes/Road,100,150400.00,USD
+      2026-Q2,Bikes/Road,2000,3000000.00,USD
+      2026-Q2,Bikes/City,2000,1000000.00,USD
+      """)
+    write_sales("""
+      2026-01-12,Bikes/Road/Aero,90,131700.00,USD
+      2026-04-14,Bikes/Road/Aero,1200,1775025.00,USD
+      2026-05-20,Bikes/City/Folding,2100,1060990.00,USD
+      """)
     expect run_command("budget sales --thousands --quarter 2026-Q2 --depth 1 --top 1")
       == CommandResult {
         stdout: """
@@ -1241,11 +1061,11 @@ test "in thousands, figures give way so that the rows, the columns and the cause
     with scenarios {
   with_tool(() => {
     planned = "2026-Q1,Bells,1,1400,USD\n2026-Q1,Pumps,1,1400,USD\n"
-    write_file("budget", "quarter,product,units,revenue,currency\n{planned}")
+    write_budget(planned)
     sold =
       "2026-01-05,Bells/Big,1,4850,USD\n2026-01-05,Pumps,1,1400,USD\n2026-01-05,Tape,1,300,USD\n"
-    write_file("sales", "date,product,units,revenue,currency\n{sold}")
-    write_file("prices", "quarter,product,price,currency\n2026-Q1,Bells/Big,1400,USD\n")
+    write_sales(sold)
+    write_prices("2026-Q1,Bells/Big,1400,USD\n")
     expect run_command("budget sales --prices prices --thousands --top 1") == CommandResult {
       stdout: """
         Revenue beat plan by 3,750.00 USD (133.9%).
@@ -1367,10 +1187,10 @@ test "in thousands, matches a plain model and keeps the report's rules" (
 
 test "--thousands refuses the same input, and nothing more" with scenarios {
   with_tool(() => {
-    write_file("sales", "{sales_csv}\n2026-01-05,Bikes,9000000000000000,1,USD")
+    write_sales("{usual_sales}\n2026-01-05,Bikes,9000000000000000,1,USD")
     expect run_command("budget sales --thousands") == refused(1, "a figure is too large to report")
     huge = ["A", "B", "C"].map(name => "2026-01-05,{name},1,92233720368547758.07,USD\n").join("")
-    write_file("sales", "date,product,units,revenue,currency\n{huge}")
+    write_sales(huge)
     expect csv_rows("budget sales --thousands --csv")[1]
       == "total,,,4,0,-4,0,0,276701161105643,276701161105643,276701161105639"
   })
@@ -1387,9 +1207,9 @@ test "in thousands, price and mix keep their signs when only some lines have ite
   }
 
   with_tool(() => {
-    write_file("budget", "{budget_header}{planned}")
-    write_file("sales", "{sales_header}{sold}")
-    write_file("prices", "{prices_header}{listed}")
+    write_budget(planned)
+    write_sales(sold)
+    write_prices(listed)
     expect run_command("budget sales --prices prices --thousands --depth 0 --top 0")
       == CommandResult {
         stdout: """
@@ -1423,7 +1243,7 @@ fn refused_for_ditto_marks(file: Str, line: Int) -> CommandResult {
 
 test "ditto marks in the last column are refused, and don't lose a sale" with scenarios {
   with_tool(() => {
-    write_file("budget", "{budget_header}2026-Q1,Bells,3,300.00,USD\n")
+    write_budget("2026-Q1,Bells,3,300.00,USD\n")
     write_file(
       "sales",
       """
@@ -1449,7 +1269,7 @@ test "ditto marks in a middle column are refused, even rows apart" with scenario
     """
   with_tool(() => {
     write_file("budget", planned.replace("\n", "\r\n"))
-    write_file("sales", "{sales_header}2026-01-05,Bells,3,300.00,USD\n")
+    write_sales("2026-01-05,Bells,3,300.00,USD\n")
     expect run_command("budget sales") == refused_for_ditto_marks("budget", 3)
   })
 }
@@ -1458,11 +1278,11 @@ test "addresses and other quoted cells aren't taken for ditto marks" with scenar
   customers = ["Corner shop,\n1 High Street,\n", "\nPaid in cash", "\"\"", ","]
   sold = customers.map(customer => "2026-01-05,Bells,1,100.00,USD,\"{customer}\"\n").join("")
   with_tool(() => {
-    write_file("budget", "{budget_header}2026-Q1,Bells,3,300.00,USD\n")
-    write_file("sales", "{sales_header}{"2026-01-05,Bells,1,100.00,USD\n".repeat(4)}")
+    write_budget("2026-Q1,Bells,3,300.00,USD\n")
+    write_sales("2026-01-05,Bells,1,100.00,USD\n".repeat(4))
     plain = run_command("budget sales")
     expect plain.stdout.starts_with("Revenue beat plan by 100.00 USD (33.3%).\n")
-    write_file("sales", "date,product,units,revenue,currency,customer\n{sold}")
+    write_file("sales", "{Input.sales.header},customer\n{sold}")
     expect run_command("budget sales") == plain
   })
 }
@@ -1538,29 +1358,21 @@ test "a quoted cell is only refused if it has a line break, and one or a comma a
 
 test "the percentage for Exchange rate is of the foreign sales alone" with scenarios {
   with_tool(() => {
-    write_file(
-      "budget",
-      """
-        quarter,product,units,revenue,currency
-        2026-Q1,Bikes,100,120000.00,USD
-        2026-Q1,Pumps,100,5000.00,USD
-        2026-Q1,Locks,100,3700.00,USD
-        """,
-    )
-    write_file(
-      "sales",
-      """
-        date,product,units,revenue,currency
-        2026-01-05,Bikes,90,108000.00,USD
-        2026-02-05,Bikes,10,10000.00,EUR
-        2026-01-09,Pumps,110,5500.00,USD
-        2026-02-09,Pumps,-10,-400.00,GBP
-        2026-03-02,Locks,20,600.00,USD
-        2026-03-03,Locks,20,500.00,EUR
-        2026-03-04,Locks,60,2000.00,GBP
-        """,
-    )
-    write_file("rates", "{rates_header}2026-Q1,EUR,1.20,1.08\n2026-Q1,GBP,1.25,1.35\n")
+    write_budget("""
+      2026-Q1,Bikes,100,120000.00,USD
+      2026-Q1,Pumps,100,5000.00,USD
+      2026-Q1,Locks,100,3700.00,USD
+      """)
+    write_sales("""
+      2026-01-05,Bikes,90,108000.00,USD
+      2026-02-05,Bikes,10,10000.00,EUR
+      2026-01-09,Pumps,110,5500.00,USD
+      2026-02-09,Pumps,-10,-400.00,GBP
+      2026-03-02,Locks,20,600.00,USD
+      2026-03-03,Locks,20,500.00,EUR
+      2026-03-04,Locks,60,2000.00,GBP
+      """)
+    write_rates("2026-Q1,EUR,1.20,1.08\n2026-Q1,GBP,1.25,1.35\n")
     expect run_command("budget sales --rates rates") == CommandResult {
       stdout: """
         Revenue missed plan by 1,100.00 USD (0.9%).
@@ -1619,10 +1431,10 @@ test "if every rate moved alike, that's the percentage, whatever else the line s
   words = "{move.abs()}.0% {if move < 0 { "below" } else { "above" }} the plan's rates"
   command = "budget sales --rates rates --prices prices --currency {home.code}"
   with_tool(() => {
-    write_file("budget", "{budget_header}2026-Q1,Bikes,10,1000,{home.code}\n")
-    write_file("sales", "{sales_header}{sold.join("")}")
-    write_file("prices", "{prices_header}{prices.join("")}")
-    write_file("rates", "{rates_header}{rates.join("")}")
+    write_budget("2026-Q1,Bikes,10,1000,{home.code}\n")
+    write_sales(sold.join(""))
+    write_prices(prices.join(""))
+    write_rates(rates.join(""))
     explanations = exchange_explanations("{command}{each("", " --thousands")}")
     expect explanations == if foreign > 0 { [words] } else if foreign < 0 { [""] } else { [] }
   })
@@ -1630,14 +1442,14 @@ test "if every rate moved alike, that's the percentage, whatever else the line s
 
 test "foreign sales are summed before they're rounded, even at a plan rate of 1" with scenarios {
   with_tool(() => {
-    write_file("rates", "{rates_header}2026-Q1,JPY,0.004,0.008\n2026-Q1,EUR,1,1\n")
+    write_rates("2026-Q1,JPY,0.004,0.008\n2026-Q1,EUR,1,1\n")
     yen = "2026-01-05,Bikes,1,1,JPY\n"
-    write_file("sales", "{sales_csv}\n{yen.repeat(5)}2026-01-05,Bikes,1,0.06,EUR")
+    write_sales("{usual_sales}\n{yen.repeat(5)}2026-01-05,Bikes,1,0.06,EUR")
     expect exchange_explanations("budget sales --rates rates --top 9")
       == ["25.0% above the plan's rates"]
 
     // These come to less than half a cent at the plan's rate.
-    write_file("sales", "{sales_csv}\n{yen}")
+    write_sales("{usual_sales}\n{yen}")
     expect exchange_explanations("budget sales --rates rates --top 9") == [""]
   })
 }
@@ -1650,8 +1462,8 @@ fn write_eight_lines() {
     sold.add("2026-01-05,{name},10,{if at < 4 { "11520.00" } else { "10490.00" }},USD\n")
   }
 
-  write_file("budget", "{budget_header}{planned}")
-  write_file("sales", "{sales_header}{sold}")
+  write_budget(planned)
+  write_sales(sold)
 }
 
 test "in thousands, what the other causes can't take goes on a line for rounding" with scenarios {
@@ -1726,8 +1538,8 @@ test "in thousands, each listed cause is near its amount in cents, and they add 
 
   command = "budget sales --top {Int(named) % changes.size + 1}"
   with_tool(() => {
-    write_file("budget", "{budget_header}{planned}")
-    write_file("sales", "{sales_header}{sold}")
+    write_budget(planned)
+    write_sales(sold)
     exact = listed_causes(command)
     shown = listed_causes("{command} --thousands")
     for at, (amount, title) in exact {
@@ -1745,9 +1557,9 @@ test "in thousands, each listed cause is near its amount in cents, and they add 
 test "--csv writes both warnings to standard error" with scenarios {
   with_tool(() => {
     planned = "2026-Q1,Bikes,10,10000.00,USD\n2026-Q2,Bikes,10,10000.00,USD\n"
-    write_file("budget", "{budget_header}{planned}")
-    write_file("sales", "{sales_header}2026-01-05,Bikes/Kids,10,5000.00,USD\n")
-    write_file("prices", "{prices_header}2025-Q1,Bikes/Kids,500,USD\n")
+    write_budget(planned)
+    write_sales("2026-01-05,Bikes/Kids,10,5000.00,USD\n")
+    write_prices("2025-Q1,Bikes/Kids,500,USD\n")
     expect run_command("budget sales --prices prices --csv") == CommandResult {
       stdout: """
         kind,quarter,product,plan,price,volume,mix,exchange,unplanned,actual,gap
