@@ -1,10 +1,5 @@
 import ./bridge { Bridge, Sold }
-import ./samples { plan, scope, sold }
-
-fn unplanned(path: Str, cents: Int) -> Entry {
-  bridge = Bridge.of_unplanned(sold(1, cents, cents))
-  Entry { scope: scope(1, path), planned_units: 0, sold_units: 1000, has_sales: true, bridge }
-}
+import ./samples { plan, scope, sold, unplanned }
 
 test "causes are ranked by size whatever their sign, and ties by name" {
   bridge = Bridge.of_line(plan(10, 3000), plan(20, 4000), sold(8, 2320, 2300))

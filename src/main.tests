@@ -45,6 +45,11 @@ fn refused(exit_code: u8, message: Str) -> CommandResult {
   CommandResult { exit_code, stderr: "revenue-gap: {message}\n" }
 }
 
+// The lines that a command prints, with one space between their words.
+fn squeezed_lines(command: Str) -> List<Text> {
+  run_command(command).stdout.lines().map(line => line.words().list().join(" "))
+}
+
 test "the whole report" with scenarios {
   with_tool(() => {
     expect run_command("budget sales") == CommandResult {
@@ -130,9 +135,7 @@ test "a report in another currency needs rates for the dollar" with scenarios {
     expect run_command("budget sales --currency EUR")
       == refused(1, "budget: line 2: --rates has no plan rate from USD to EUR for 2026-Q1")
     write_rates("2026-Q1,USD,0.5,0.6\n")
-    lines = run_command("budget sales --currency EUR --rates rates").stdout
-      .lines()
-      .map(line => line.words().list().join(" "))
+    lines = squeezed_lines("budget sales --currency EUR --rates rates")
     expect lines.has("Total 2,000.00 -35.00 -200.00 -300.00 293.00 15.00 1,773.00 -227.00")
   })
 }
@@ -436,17 +439,36 @@ table good_rows(input: Input) -> [Str; 2] {
 
 fn good_lines(input: Input) -> [Str; 3] { [input.header, good_rows(input)[0], good_rows(input)[1]] }
 
+// The file's cells, with a column that isn't read before each of the given positions.
+fn good_cells(input: Input, extra_columns: [u8] = []) -> List<List<Text>> {
+  var rows: List<List<Text>> =
+    good_lines(input)[..].map(line => line.split(',').map(cell => Text(cell)))
+  for position in extra_columns {
+    for edit row in rows { row.insert(Int(position) % (row.size + 1), "note") }
+  }
+
+  rows
+}
+
+fn file_text(rows: [List<Text>], line_break: Str = "\n") -> Text {
+  rows.map(row => "{row.join(",")}{line_break}").join("")
+}
+
+// Runs the report on good files, apart from this one.
+fn run_with(input: Input, contents: Str) -> CommandResult {
+  for file in Input.all { write_file(file.name, good_lines(file).join("\n")) }
+  write_file(input.name, contents)
+  run_command("budget sales --prices prices --renames renames --rates rates --quarter 2026-Q1")
+}
+
 // Each way to make one cell of a row unreadable.
-fn spoiled_rows(row: Str, input: Input) -> List<Text> {
-  cells: List<Text> = row.split(',').map(cell => Text(cell))
-  var rows = List<Text>()
+fn spoiled_rows(cells: [Text], input: Input) -> List<List<Text>> {
+  var rows = List<List<Text>>()
   for at, cell in cells {
     var replacements: List<List<Text>> = [["/"], ["{cell}\""], [], [cell, cell]]
     may_be_empty = input == :rates and at >= 2
     if not may_be_empty { replacements.push([""]) }
-    for replacement in replacements {
-      rows.push((cells[..at] + replacement + cells[at + 1..]).join(","))
-    }
+    for replacement in replacements { rows.push(cells[..at] + replacement + cells[at + 1..]) }
   }
 
   rows
@@ -455,15 +477,12 @@ fn spoiled_rows(row: Str, input: Input) -> List<Text> {
 test "an unreadable cell in any row stops the report, even outside --quarter" with scenarios {
   input = each(Input.all)
   at = each(1, 2)
-  command = "budget sales --prices prices --renames renames --rates rates --quarter 2026-Q1"
+  var lines = good_lines(input).map(line => Text(line))
   with_tool(() => {
-    for file in Input.all { write_file(file.name, good_lines(file).join("\n")) }
-    expect run_command(command).exit_code == 0
-    var lines = good_lines(input).map(line => Text(line))
-    for row in spoiled_rows(good_lines(input)[at], input) {
-      lines[at] = row
-      write_file(input.name, lines.join("\n"))
-      outcome = run_command(command)
+    expect run_with(input, lines.join("\n")).exit_code == 0
+    for cells in spoiled_rows(good_cells(input)[at], input) {
+      lines[at] = cells.join(",")
+      outcome = run_with(input, lines.join("\n"))
       expect (outcome.exit_code, outcome.stdout) == (1, "")
       expect outcome.stderr.starts_with("revenue-gap: {input.name}: line {at + 1}: ")
     }
@@ -604,11 +623,6 @@ test "a line's item value is rounded once" with scenarios {
 
 test "two prices that only meet after renaming are refused" with scenarios {
   with_tool(() => {
-    write_budget("2026-Q1,Bikes/Road,100,150000.00,USD")
-    write_sales("""
-      2026-01-10,Bikes/Road/Aero,20,40000.00,USD
-      2026-02-10,Bikes/Road/Climb,80,80000.00,USD
-      """)
     write_renames("Bikes/Racing,Bikes/Road")
     write_prices("""
       2026-Q1,Bikes/Road/Aero,2000,USD
@@ -622,15 +636,7 @@ test "two prices that only meet after renaming are refused" with scenarios {
 
 test "a negative price is refused" with scenarios {
   with_tool(() => {
-    write_budget("2026-Q1,Bikes/Road,100,150000.00,USD")
-    write_sales("""
-      2026-01-10,Bikes/Road/Aero,20,40000.00,USD
-      2026-02-10,Bikes/Road/Climb,80,80000.00,USD
-      """)
-    write_prices("""
-      2026-Q1,Bikes/Road/Aero,2000,USD
-      2026-Q1,Bikes/Road/Climb,-0.01,USD
-      """)
+    write_prices("2026-Q1,Bikes/Road/Aero,2000,USD\n2026-Q1,Bikes/Road/Climb,-0.01,USD")
     expect run_command("budget sales --prices prices")
       == refused(1, "prices: line 3: a price can't be negative")
   })
@@ -805,9 +811,7 @@ test "a cause has no explanation unless its percentage has a base above zero" wi
     write_prices("2026-Q1,Bikes/Demo,0,USD\n")
     sales = "2026-01-05,Bikes/Demo,1,7,USD\n2026-01-05,Bikes/Demo,-2,0,USD\n"
     write_sales(sales)
-    lines = run_command("budget sales --prices prices").stdout
-      .lines()
-      .map(line => line.words().list().join(" "))
+    lines = squeezed_lines("budget sales --prices prices")
     expect lines.has("+100.00 Item mix 2026-Q1 Bikes") and lines.has("+7.00 Price 2026-Q1 Bikes")
   })
 }
@@ -1101,8 +1105,7 @@ fn whole_number(text: Str) -> Int { text.replace(",", "").to_int() else panic("i
 // program, and works out the rest of the report from those.
 fn rows_in_thousands(rows: [Row], command: Str) -> List<Row> {
   printed = csv_rows("{command} --csv")
-  causes =
-    run_command("{command} --top 999").stdout.lines().map(line => line.words().list().join(" "))
+  causes = squeezed_lines("{command} --top 999")
   var shown = List<Row>()
   for row in reverse rows {
     leaves = if row.kind == "total" {
@@ -1287,24 +1290,6 @@ test "addresses and other quoted cells aren't taken for ditto marks" with scenar
   })
 }
 
-// The file's cells, with a column that isn't read before each of the given positions.
-fn good_cells(input: Input, extra_columns: [u8]) -> List<List<Text>> {
-  var rows: List<List<Text>> =
-    good_lines(input)[..].map(line => line.split(',').map(cell => Text(cell)))
-  for position in extra_columns {
-    for edit row in rows { row.insert(Int(position) % (row.size + 1), "note") }
-  }
-
-  rows
-}
-
-// Runs the report on good files, apart from this one.
-fn run_with(input: Input, rows: [List<Text>], line_break: Str) -> CommandResult {
-  for file in Input.all { write_file(file.name, good_lines(file).join("\n")) }
-  write_file(input.name, rows.map(row => "{row.join(",")}{line_break}").join(""))
-  run_command("budget sales --prices prices --renames renames --rates rates --quarter 2026-Q1")
-}
-
 type RowPair = Int where 0 <= it <= 2
 
 test "ditto marks never join two rows, in any file, row or column" (
@@ -1322,7 +1307,7 @@ test "ditto marks never join two rows, in any file, row or column" (
   rows[second][Int(columns.1) % width] = "\""
   if has_third_mark { rows[2][width - 1] = "\"" }
   with_tool(() => {
-    expect run_with(input, rows, if is_crlf { "\r\n" } else { "\n" })
+    expect run_with(input, file_text(rows, if is_crlf { "\r\n" } else { "\n" }))
       == refused_for_ditto_marks(input.name, first + 1)
   })
 }
@@ -1348,10 +1333,10 @@ test "a quoted cell is only refused if it has a line break, and one or a comma a
   is_ditto = pieces.any(piece => piece.is_break)
     and [pieces[0], pieces[pieces.size - 1]].all(end => end.is_break or end == :comma)
   with_tool(() => {
-    plain = run_with(input, rows, "\n")
+    plain = run_with(input, file_text(rows))
     expect plain.exit_code == 0
     rows[at][column] = "\"{pieces.map(piece => piece.text).join("")}\""
-    expect run_with(input, rows, "\n")
+    expect run_with(input, file_text(rows))
       == if is_ditto { refused_for_ditto_marks(input.name, at + 1) } else { plain }
   })
 }

@@ -1,9 +1,4 @@
-import ./samples { scope, sold }
-
-fn entry(quarter: Int, path: Str, cents: Int) -> Entry {
-  bridge = Bridge.of_unplanned(sold(1, cents, cents))
-  Entry { scope: scope(quarter, path), planned_units: 0, sold_units: 1000, has_sales: true, bridge }
-}
+import ./samples { unplanned }
 
 fn outline(row: Row) -> Text {
   name = match row.subject {
@@ -17,13 +12,18 @@ fn outline(row: Row) -> Text {
 }
 
 test "entries are nested by quarter and family, in order" {
-  entries = [entry(2, "A", 1), entry(1, "B/y", 2), entry(1, "A", 4), entry(1, "B/x", 8)]
+  entries = [
+    unplanned("A", 1, quarter: 2),
+    unplanned("B/y", 2),
+    unplanned("A", 4),
+    unplanned("B/x", 8),
+  ]
   expect outline(build(entries))
     == "total 15 (2026-Q1 14 (A 4, B 10 (B/x 8, B/y 2)), 2026-Q2 1 (A 1))"
 }
 
 test "a family's own entry is nested beside the narrower ones" {
-  entries = [entry(1, "A/x/1", 1), entry(1, "A-", 4), entry(1, "A", 2)]
+  entries = [unplanned("A/x/1", 1), unplanned("A-", 4), unplanned("A", 2)]
   expect outline(build(entries)) == "total 7 (2026-Q1 7 (A 3 (A 2, A/x 1 (A/x/1 1)), A- 4))"
 }
 

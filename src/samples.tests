@@ -1,6 +1,7 @@
 // Short ways to write the values that tests need.
-import ./bridge { Plan, Sold }
+import ./bridge { Bridge, Plan, Sold }
 import ./budget { Scope }
+import ./ledger { Entry }
 import ./money { exact_per_cent }
 import ./period { Quarter }
 import ./product { Product }
@@ -31,4 +32,10 @@ pub fn listed(units: Int, cents: Int, cents_at_item_prices: Int) -> Sold {
     listed_units: units * 1000,
     at_item_prices: money.to_fine(i128(cents_at_item_prices) * exact_per_cent),
   }
+}
+
+// The entry for a product with no budget, which sold one unit.
+pub fn unplanned(path: Str, cents: Int, quarter: Int = 1) -> Entry {
+  bridge = Bridge.of_unplanned(sold(1, cents, cents))
+  Entry { scope: scope(quarter, path), planned_units: 0, sold_units: 1000, has_sales: true, bridge }
 }
