@@ -5,35 +5,35 @@ import ./model { Books, Day, Fact, Leaf, Listing, Name, Quote, Row }
 import ./text_model
 
 // Each file is named after its case.
-table Input | header: Str {
-  budget    | "quarter,product,units,revenue,currency"
-  sales     | "date,product,units,revenue,currency"
-  prices    | "quarter,product,price,currency"
-  renames   | "old,new"
-  rates     | "period,currency,plan,actual"
+pub table Input | header: Str {
+  budget        | "quarter,product,units,revenue,currency"
+  sales         | "date,product,units,revenue,currency"
+  prices        | "quarter,product,price,currency"
+  renames       | "old,new"
+  rates         | "period,currency,plan,actual"
 }
 
 fn Input.with_header(self, rows: Str) -> Text { "{@header}\n{rows}" }
 
-fn write_budget(rows: Str) { write_file("budget", Input.budget.with_header(rows)) }
-fn write_sales(rows: Str) { write_file("sales", Input.sales.with_header(rows)) }
-fn write_prices(rows: Str) { write_file("prices", Input.prices.with_header(rows)) }
+pub fn write_budget(rows: Str) { write_file("budget", Input.budget.with_header(rows)) }
+pub fn write_sales(rows: Str) { write_file("sales", Input.sales.with_header(rows)) }
+pub fn write_prices(rows: Str) { write_file("prices", Input.prices.with_header(rows)) }
 fn write_renames(rows: Str) { write_file("renames", Input.renames.with_header(rows)) }
-fn write_rates(rows: Str) { write_file("rates", Input.rates.with_header(rows)) }
+pub fn write_rates(rows: Str) { write_file("rates", Input.rates.with_header(rows)) }
 
 const usual_budget = """
   2026-Q1,Bikes,10,1000,USD
   2026-Q1,Bikes/Road,10,3000,USD
   """
 
-const usual_sales = """
+pub const usual_sales = """
   2026-01-05,Bikes/Road/Aero,6,1700,USD
   2026-02-05,Bikes/Kids,12,1230,USD
   2026-03-05,Socks,5,25,USD
   """
 
 // The machine starts with the usual budget and sales.
-fn with_tool(scene: fn()) {
+pub fn with_tool(scene: fn()) {
   files = [
     ("budget", Input.budget.with_header(usual_budget)),
     ("sales", Input.sales.with_header(usual_sales)),
@@ -41,7 +41,7 @@ fn with_tool(scene: fn()) {
   scenarios.run(main, autostart: false, files: files.map(x => (x.0, x.1.bytes)), scene)
 }
 
-fn refused(exit_code: u8, message: Str) -> CommandResult {
+pub fn refused(exit_code: u8, message: Str) -> CommandResult {
   CommandResult { exit_code, stderr: "revenue-gap: {message}\n" }
 }
 
@@ -84,22 +84,6 @@ test "the whole report" with scenarios {
   })
 }
 
-test "a bad file stops the report, and is named" with scenarios {
-  with_tool(() => {
-    expect run_command("budget nothing") == refused(2, "nothing: no such file or folder")
-    write_sales("{usual_sales}\n2026-02-30,Socks,1,5,USD")
-    expect run_command("budget sales")
-      == refused(1, "sales: line 5: date must be a date, such as 2026-01-02")
-  })
-}
-
-test "a figure that's too large is refused" with scenarios {
-  with_tool(() => {
-    write_sales("{usual_sales}\n2026-01-05,Bikes,9000000000000000,1,USD")
-    expect run_command("budget sales") == refused(1, "a figure is too large to report")
-  })
-}
-
 test "old names in either file give the same report" with scenarios {
   with_tool(() => {
     write_file("old-budget", Input.budget.with_header(usual_budget.replace("Bikes", "Cycles")))
@@ -118,15 +102,6 @@ test "an accent matches whether it's saved as one character or two" with scenari
     write_budget(usual_budget.replace("Bikes", each(spellings)))
     write_sales(usual_sales.replace("Bikes", each(spellings)))
     expect row_names("budget sales --depth 1")[2..] == ["Caf\u{e9}", "Socks (unplanned)"]
-  })
-}
-
-test "a second table is refused, and doesn't silently replace the first" with scenarios {
-  option = each("--renames", "--rates", "--prices")
-  with_tool(() => {
-    for file in ["first", "second"] { write_file(file, "old,new,period,currency,plan,actual\n") }
-    expect run_command("budget sales {option} first {option} second")
-      == refused(2, "{option} was given twice (see --help)")
   })
 }
 
@@ -399,35 +374,6 @@ test "matches a plain model with any options" (
   })
 }
 
-test "a damaged file gives a report or a message, and never both" (
-  input: Input,
-  position: u16,
-  new_byte: u8?,
-) with scenarios {
-  with_tool(() => {
-    write_file("renames", model.renames_csv(model.usual_renames))
-    write_rates("""
-      2026-Q1,EUR,1.085,1.101
-      2026-03,EUR,,1.005
-      2026-Q2,EUR,1.093,1.2
-      2026-04-01,EUR,,1.093
-      """)
-    write_prices("2026-Q1,Bikes/Kids,99.5,USD\n")
-    write_sales("{usual_sales}\n2026-03-31,\"Older/x\",-1.5,-20.25,EUR\n")
-    var contents = scenarios.read_file_bytes(input.name) else panic("it was just written")
-    at = Int(position) % contents.size
-    if new_byte is some(byte) { contents[at] = byte } else { contents.truncate(at) }
-    write_file(input.name, contents)
-
-    outcome = run_command("budget sales --prices prices --renames renames --rates rates")
-    expect (outcome.exit_code, outcome.stdout.is_empty(), outcome.stderr.is_empty()) is (
-      0,
-      false,
-      true,
-    ) | (1, true, false)
-  })
-}
-
 // Two good rows for each file.
 table good_rows(input: Input) -> [Str; 2] {
   :budget  => ["2026-Q1,A,1,5,USD", "2026-Q2,A,1,5,USD"]
@@ -437,10 +383,12 @@ table good_rows(input: Input) -> [Str; 2] {
   :rates   => ["2026-Q1,EUR,1,2", "2026-Q2,EUR,1,2"]
 }
 
-fn good_lines(input: Input) -> [Str; 3] { [input.header, good_rows(input)[0], good_rows(input)[1]] }
+pub fn good_lines(input: Input) -> [Str; 3] {
+  [input.header, good_rows(input)[0], good_rows(input)[1]]
+}
 
 // The file's cells, with a column that isn't read before each of the given positions.
-fn good_cells(input: Input, extra_columns: [u8] = []) -> List<List<Text>> {
+pub fn good_cells(input: Input, extra_columns: [u8] = []) -> List<List<Text>> {
   var rows: List<List<Text>> =
     good_lines(input)[..].map(line => line.split(',').map(cell => Text(cell)))
   for position in extra_columns {
@@ -450,43 +398,15 @@ fn good_cells(input: Input, extra_columns: [u8] = []) -> List<List<Text>> {
   rows
 }
 
-fn file_text(rows: [List<Text>], line_break: Str = "\n") -> Text {
+pub fn file_text(rows: [List<Text>], line_break: Str = "\n") -> Text {
   rows.map(row => "{row.join(",")}{line_break}").join("")
 }
 
 // Runs the report on good files, apart from this one.
-fn run_with(input: Input, contents: Str) -> CommandResult {
+pub fn run_with(input: Input, contents: Str) -> CommandResult {
   for file in Input.all { write_file(file.name, good_lines(file).join("\n")) }
   write_file(input.name, contents)
   run_command("budget sales --prices prices --renames renames --rates rates --quarter 2026-Q1")
-}
-
-// Each way to make one cell of a row unreadable.
-fn spoiled_rows(cells: [Text], input: Input) -> List<List<Text>> {
-  var rows = List<List<Text>>()
-  for at, cell in cells {
-    var replacements: List<List<Text>> = [["/"], ["{cell}\""], [], [cell, cell]]
-    may_be_empty = input == :rates and at >= 2
-    if not may_be_empty { replacements.push([""]) }
-    for replacement in replacements { rows.push(cells[..at] + replacement + cells[at + 1..]) }
-  }
-
-  rows
-}
-
-test "an unreadable cell in any row stops the report, even outside --quarter" with scenarios {
-  input = each(Input.all)
-  at = each(1, 2)
-  var lines = good_lines(input).map(line => Text(line))
-  with_tool(() => {
-    expect run_with(input, lines.join("\n")).exit_code == 0
-    for cells in spoiled_rows(good_cells(input)[at], input) {
-      lines[at] = cells.join(",")
-      outcome = run_with(input, lines.join("\n"))
-      expect (outcome.exit_code, outcome.stdout) == (1, "")
-      expect outcome.stderr.starts_with("revenue-gap: {input.name}: line {at + 1}: ")
-    }
-  })
 }
 
 test "a sale is refused, and not guessed at, if it lacks either rate" with scenarios {
@@ -1233,111 +1153,6 @@ test "in thousands, price and mix keep their signs when only some lines have ite
 
           """,
       }
-  })
-}
-
-fn refused_for_ditto_marks(file: Str, line: Int) -> CommandResult {
-  refused(
-    1,
-    "{file}: line {line}: a cell looks like ditto marks (\"), which join rows together. "
-      + "Write out what they stand for",
-  )
-}
-
-test "ditto marks in the last column are refused, and don't lose a sale" with scenarios {
-  with_tool(() => {
-    write_budget("2026-Q1,Bells,3,300.00,USD\n")
-    write_file(
-      "sales",
-      """
-        date,product,units,revenue,currency,customer
-        2026-01-05,Bells,1,100.00,USD,Corner shop
-        2026-01-06,Bells,1,100.00,USD,"
-        2026-01-07,Bells,1,100.00,USD,"
-
-        """,
-    )
-    expect run_command("budget sales") == refused_for_ditto_marks("sales", 3)
-  })
-}
-
-test "ditto marks in a middle column are refused, even rows apart" with scenarios {
-  planned = """
-    quarter,team,product,units,revenue,currency
-    2026-Q1,North,Bells,3,300.00,USD
-    2026-Q1,",Pumps,2,80.00,USD
-    2026-Q1,South,Locks,1,30.00,USD
-    2026-Q1,",Lamps,4,60.00,USD
-
-    """
-  with_tool(() => {
-    write_file("budget", planned.replace("\n", "\r\n"))
-    write_sales("2026-01-05,Bells,3,300.00,USD\n")
-    expect run_command("budget sales") == refused_for_ditto_marks("budget", 3)
-  })
-}
-
-test "addresses and other quoted cells aren't taken for ditto marks" with scenarios {
-  customers = ["Corner shop,\n1 High Street,\n", "\nPaid in cash", "\"\"", ","]
-  sold = customers.map(customer => "2026-01-05,Bells,1,100.00,USD,\"{customer}\"\n").join("")
-  with_tool(() => {
-    write_budget("2026-Q1,Bells,3,300.00,USD\n")
-    write_sales("2026-01-05,Bells,1,100.00,USD\n".repeat(4))
-    plain = run_command("budget sales")
-    expect plain.stdout.starts_with("Revenue beat plan by 100.00 USD (33.3%).\n")
-    write_file("sales", "{Input.sales.header},customer\n{sold}")
-    expect run_command("budget sales") == plain
-  })
-}
-
-type RowPair = Int where 0 <= it <= 2
-
-test "ditto marks never join two rows, in any file, row or column" (
-  input: Input,
-  extra_columns: List<u8>,
-  pair: RowPair,
-  columns: (u8, u8),
-  has_third_mark: Bool,
-  is_crlf: Bool,
-) with scenarios {
-  var rows = good_cells(input, extra_columns.first_items(3))
-  width = rows[0].size
-  (first, second) = [(0, 1), (0, 2), (1, 2)][pair]
-  rows[first][Int(columns.0) % width] = "\""
-  rows[second][Int(columns.1) % width] = "\""
-  if has_third_mark { rows[2][width - 1] = "\"" }
-  with_tool(() => {
-    expect run_with(input, file_text(rows, if is_crlf { "\r\n" } else { "\n" }))
-      == refused_for_ditto_marks(input.name, first + 1)
-  })
-}
-
-table Piece | text: Str | is_break: Bool {
-  comma     | ","       | false
-  word      | "x"       | false
-  space     | " "       | false
-  quote     | "\"\""    | false
-  lf        | "\n"      | true
-  crlf      | "\r\n"    | true
-  cr        | "\r"      | true
-}
-
-test "a quoted cell is only refused if it has a line break, and one or a comma at each end" (
-  input: Input,
-  position: u8,
-  pieces: List<Piece>,
-) with scenarios {
-  var rows = good_cells(input, [position])
-  at = each(0..3)
-  column = rows[0].find("note") else panic("it was just added")
-  is_ditto = pieces.any(piece => piece.is_break)
-    and [pieces[0], pieces[pieces.size - 1]].all(end => end.is_break or end == :comma)
-  with_tool(() => {
-    plain = run_with(input, file_text(rows))
-    expect plain.exit_code == 0
-    rows[at][column] = "\"{pieces.map(piece => piece.text).join("")}\""
-    expect run_with(input, file_text(rows))
-      == if is_ditto { refused_for_ditto_marks(input.name, at + 1) } else { plain }
   })
 }
 
