@@ -188,7 +188,7 @@ test "--depth hides the deeper rows" with scenarios {
 }
 
 // The rows of a command's CSV, without the quotes that the writer adds to keep a spreadsheet safe.
-fn csv_rows(command: Str) -> List<Text> {
+pub fn csv_rows(command: Str) -> List<Text> {
   rows = csv.rows(run_command(command).stdout, ',') catch e { panic("the output isn't CSV: {e}") }
   rows.map(cells => cells.join(","))
 }
@@ -749,277 +749,7 @@ test "item values are exact at any size, and only refused if their sum is too la
   })
 }
 
-test "--thousands rounds the walk, the causes and the table, but not the headline" with scenarios {
-  with_tool(() => {
-    write_budget("""
-      2026-Q1,Bikes,1000,1200000.00,USD
-      2026-Q1,Scooters,1000,400000.00,USD
-      """)
-    write_sales("""
-      2026-01-12,Bikes/Road,900,1076040.00,USD
-      2026-02-20,Scooters/Zip,1050,427030.00,USD
-      2026-03-23,Helmets,150,8980.00,USD
-      """)
-    expect run_command("budget sales --thousands") == CommandResult {
-      stdout: """
-        Revenue missed plan by 87,950.00 USD (5.5%).
-        Amounts below are in thousands of USD.
-
-        Planned revenue       1,600
-          Price                  +3
-          Volume                -40
-          Product mix           -60
-          Exchange rate           0
-          Unplanned products     +9
-        Actual revenue        1,512
-
-        Largest causes
-          -120  Volume and mix     2026-Q1 Bikes     sold 900, planned 1,000 (volume -80, mix -40)
-           +20  Volume and mix     2026-Q1 Scooters  sold 1,050, planned 1,000 (volume +40, mix -20)
-            +9  Unplanned product  2026-Q1 Helmets   sold 150, with no budget
-            +7  Price              2026-Q1 Scooters  1.7% above the planned price
-            -4  Price              2026-Q1 Bikes     0.4% below the planned price
-
-                                  Plan  Price  Volume  Mix  Exchange  Unplanned  Actual   Gap
-        Total                    1,600      3     -40  -60         0          9   1,512   -88
-          2026-Q1                1,600      3     -40  -60         0          9   1,512   -88
-            Bikes                1,200     -4     -80  -40         0          0   1,076  -124
-            Helmets (unplanned)      0      0       0    0         0          9       9     9
-            Scooters               400      7      40  -20         0          0     427    27
-
-        """,
-    }
-  })
-}
-
-test "the note on thousands comes last, and names the report's currency" with scenarios {
-  with_tool(() => {
-    write_budget("""
-      2026-Q1,Bikes/Road,100,200000.00,EUR
-      2026-Q1,Bikes/City,100,125000.00,USD
-      2026-Q2,Bikes/Road,10,20010.00,EUR
-      """)
-    write_sales("""
-      2026-01-12,Bikes/Road/Aero,20,53020.00,EUR
-      2026-02-20,Bikes/Road/Climb,70,105000.00,EUR
-      2026-03-09,Bikes/City/Folding,100,125000.00,USD
-      """)
-    write_prices("""
-      2026-Q1,Bikes/Road/Aero,3000,EUR
-      2026-Q1,Bikes/Road/Climb,1500,EUR
-      """)
-    write_rates("2026-Q1,USD,0.8,0.7761")
-    expect run_command("budget sales --thousands --prices prices --rates rates --currency EUR")
-      == CommandResult {
-        stdout: """
-          Revenue missed plan by 64,977.50 EUR (20.3%).
-          Nothing was sold in 2026-Q2. --quarter chooses the quarters to report on.
-          Sales with no item price: 1. The first is on line 4: Bikes/City/Folding in USD.
-          Amounts below are in thousands of EUR.
-
-          Planned revenue       320
-            Price                -7
-            Volume              -35
-            Product mix         -20
-            Exchange rate        -3
-            Unplanned products    0
-          Actual revenue        255
-
-          Largest causes
-            -20  Volume and mix  2026-Q2 Bikes/Road  sold 0, planned 10 (volume -20, mix 0)
-            -20  Volume and mix  2026-Q1 Bikes/Road  sold 90, planned 100 (volume -15, mix -5)
-            -15  Item mix        2026-Q1 Bikes/Road  items 8.3% cheaper than planned
-             -7  Price           2026-Q1 Bikes/Road  4.2% below the planned price, including -7 on Bikes/Road/Aero
-             -3  Exchange rate   2026-Q1 Bikes/City  3.0% below the plan's rates
-
-                      Plan  Price  Volume  Mix  Exchange  Unplanned  Actual  Gap
-          Total        320     -7     -35  -20        -3          0     255  -65
-            2026-Q1    300     -7     -15  -20        -3          0     255  -45
-              Bikes    300     -7     -15  -20        -3          0     255  -45
-                City   100      0       0    0        -3          0      97   -3
-                Road   200     -7     -15  -20         0          0     158  -42
-            2026-Q2     20      0     -20    0         0          0       0  -20
-              Bikes     20      0     -20    0         0          0       0  -20
-                Road    20      0     -20    0         0          0       0  -20
-
-          """,
-      }
-  })
-}
-
-test "--csv has thousands without separators, and no note" with scenarios {
-  with_tool(() => {
-    write_budget("""
-      2026-Q1,Bikes/Road,1000,1000000.00,USD
-      2026-Q1,Bikes/City,500,500000.00,USD
-      """)
-    write_sales("""
-      2026-01-12,Bikes/Road/Aero,1250,1258040.00,USD
-      2026-02-20,Bikes/City/Folding,510,511970.00,USD
-      2026-03-23,Helmets,100,6010.00,USD
-      """)
-    expect run_command("budget sales --thousands --csv") == CommandResult {
-      stdout: """
-        kind,quarter,product,plan,price,volume,mix,exchange,unplanned,actual,gap
-        total,,,1500,10,260,0,0,6,1776,276
-        quarter,2026-Q1,,1500,10,260,0,0,6,1776,276
-        family,2026-Q1,Bikes,1500,10,260,0,0,0,1770,270
-        line,2026-Q1,Bikes/City,500,2,10,0,0,0,512,12
-        line,2026-Q1,Bikes/Road,1000,8,250,0,0,0,1258,258
-        unplanned,2026-Q1,Helmets,0,0,0,0,0,6,6,6
-
-        """,
-    }
-  })
-}
-
-test "causes that show as 0 are still listed, in their exact order" with scenarios {
-  with_tool(() => {
-    write_budget("""
-      2026-Q1,Bells,1000,10000.00,USD
-      2026-Q1,Pumps,500,20000.00,USD
-      """)
-    write_sales("""
-      2026-01-12,Bells,1000,9970.00,USD
-      2026-02-20,Pumps,500,20080.00,USD
-      2026-03-23,Stickers,12.5,50.00,USD
-      """)
-    expect run_command("budget sales --thousands") == CommandResult {
-      stdout: """
-        Revenue beat plan by 100.00 USD (0.3%).
-        Amounts below are in thousands of USD.
-
-        Planned revenue       30
-          Price                0
-          Volume               0
-          Product mix          0
-          Exchange rate        0
-          Unplanned products   0
-        Actual revenue        30
-
-        Largest causes
-          0  Price              2026-Q1 Pumps     0.4% above the planned price
-          0  Unplanned product  2026-Q1 Stickers  sold 12.5, with no budget
-          0  Price              2026-Q1 Bells     0.3% below the planned price
-
-                                  Plan  Price  Volume  Mix  Exchange  Unplanned  Actual  Gap
-        Total                       30      0       0    0         0          0      30    0
-          2026-Q1                   30      0       0    0         0          0      30    0
-            Bells                   10      0       0    0         0          0      10    0
-            Pumps                   20      0       0    0         0          0      20    0
-            Stickers (unplanned)     0      0       0    0         0          0       0    0
-
-        """,
-    }
-  })
-}
-
-test "half a thousand rounds away from zero" with scenarios {
-  with_tool(() => {
-    write_budget("2026-Q1,Bikes,5,2500.00,USD")
-    write_sales("2026-01-12,Bikes/Kids,5,2500.00,USD")
-    expect run_command("budget sales --thousands") == CommandResult {
-      stdout: """
-        Revenue met plan exactly, at 2,500.00 USD.
-        Amounts below are in thousands of USD.
-
-        Planned revenue       3
-          Price               0
-          Volume              0
-          Product mix         0
-          Exchange rate       0
-          Unplanned products  0
-        Actual revenue        3
-
-                   Plan  Price  Volume  Mix  Exchange  Unplanned  Actual  Gap
-        Total         3      0       0    0         0          0       3    0
-          2026-Q1     3      0       0    0         0          0       3    0
-            Bikes     3      0       0    0         0          0       3    0
-
-        """,
-    }
-  })
-}
-
-test "--thousands works with --quarter, --depth and --top" with scenarios {
-  with_tool(() => {
-    write_budget("""
-      2026-Q1,Bikes/Road,100,150400.00,USD
-      2026-Q2,Bikes/Road,2000,3000000.00,USD
-      2026-Q2,Bikes/City,2000,1000000.00,USD
-      """)
-    write_sales("""
-      2026-01-12,Bikes/Road/Aero,90,131700.00,USD
-      2026-04-14,Bikes/Road/Aero,1200,1775025.00,USD
-      2026-05-20,Bikes/City/Folding,2100,1060990.00,USD
-      """)
-    expect run_command("budget sales --thousands --quarter 2026-Q2 --depth 1 --top 1")
-      == CommandResult {
-        stdout: """
-          Revenue missed plan by 1,163,985.00 USD (29.1%).
-          Amounts below are in thousands of USD.
-
-          Planned revenue       4,000
-            Price                 -14
-            Volume               -700
-            Product mix          -450
-            Exchange rate           0
-            Unplanned products      0
-          Actual revenue        2,836
-
-          Largest causes
-            -1,200  Volume and mix  2026-Q2 Bikes/Road  sold 1,200, planned 2,000 (volume -800, mix -400)
-               +36  3 other causes
-
-                      Plan  Price  Volume   Mix  Exchange  Unplanned  Actual     Gap
-          Total      4,000    -14    -700  -450         0          0   2,836  -1,164
-            2026-Q2  4,000    -14    -700  -450         0          0   2,836  -1,164
-              Bikes  4,000    -14    -700  -450         0          0   2,836  -1,164
-
-          """,
-      }
-  })
-}
-
-test "in thousands, figures give way so that the rows, the columns and the causes add up"
-    with scenarios {
-  with_tool(() => {
-    planned = "2026-Q1,Bells,1,1400,USD\n2026-Q1,Pumps,1,1400,USD\n"
-    write_budget(planned)
-    sold =
-      "2026-01-05,Bells/Big,1,4850,USD\n2026-01-05,Pumps,1,1400,USD\n2026-01-05,Tape,1,300,USD\n"
-    write_sales(sold)
-    write_prices("2026-Q1,Bells/Big,1400,USD\n")
-    expect run_command("budget sales --prices prices --thousands --top 1") == CommandResult {
-      stdout: """
-        Revenue beat plan by 3,750.00 USD (133.9%).
-        Amounts below are in thousands of USD.
-
-        Planned revenue        3
-          Price               +4
-          Volume               0
-          Product mix          0
-          Exchange rate        0
-          Unplanned products   0
-        Actual revenue         7
-
-        Largest causes
-          +4  Price          2026-Q1 Bells  246.4% above the planned price, including +4 on Bells/Big
-           0  1 other cause
-
-                              Plan  Price  Volume  Mix  Exchange  Unplanned  Actual  Gap
-        Total                    3      4       0    0         0          0       7    4
-          2026-Q1                3      4       0    0         0          0       7    4
-            Bells                1      4       0    0         0          0       5    4
-            Pumps                2      0       0    0         0          0       2    0
-            Tape (unplanned)     0      0       0    0         0          0       0    0
-
-        """,
-    }
-  })
-}
-
-fn whole_number(text: Str) -> Int { text.replace(",", "").to_int() else panic("it's a number") }
+pub fn whole_number(text: Str) -> Int { text.replace(",", "").to_int() else panic("it's a number") }
 
 // There's more than one right way to round. So the model takes each line's figures from the
 // program, and works out the rest of the report from those.
@@ -1105,54 +835,6 @@ test "in thousands, matches a plain model and keeps the report's rules" (
         }
       }
     }
-  })
-}
-
-test "--thousands refuses the same input, and nothing more" with scenarios {
-  with_tool(() => {
-    write_sales("{usual_sales}\n2026-01-05,Bikes,9000000000000000,1,USD")
-    expect run_command("budget sales --thousands") == refused(1, "a figure is too large to report")
-    huge = ["A", "B", "C"].map(name => "2026-01-05,{name},1,92233720368547758.07,USD\n").join("")
-    write_sales(huge)
-    expect csv_rows("budget sales --thousands --csv")[1]
-      == "total,,,4,0,-4,0,0,276701161105643,276701161105643,276701161105639"
-  })
-}
-
-test "in thousands, price and mix keep their signs when only some lines have item prices"
-    with scenarios {
-  var planned = "", sold = "", listed = ""
-  for at in 0..10 {
-    (unlisted, price) = if at < 2 { (10_600, 9400) } else { (9600, 10_400) }
-    planned.add("2026-Q1,A{at},1,10000.00,USD\n2026-Q1,B{at},1,10000.00,USD\n")
-    sold.add("2026-01-05,A{at},1,{unlisted}.00,USD\n2026-01-05,B{at}/x,1,{price}.00,USD\n")
-    listed.add("2026-Q1,B{at}/x,{price},USD\n")
-  }
-
-  with_tool(() => {
-    write_budget(planned)
-    write_sales(sold)
-    write_prices(listed)
-    expect run_command("budget sales --prices prices --thousands --depth 0 --top 0")
-      == CommandResult {
-        stdout: """
-          Revenue met plan exactly, at 200,000.00 USD.
-          Amounts below are in thousands of USD.
-
-          Planned revenue       200
-            Price                -2
-            Volume                0
-            Product mix          +2
-            Exchange rate         0
-            Unplanned products    0
-          Actual revenue        200
-
-                     Plan  Price  Volume  Mix  Exchange  Unplanned  Actual  Gap
-          Total       200     -2       0    2         0          0     200    0
-            2026-Q1   200     -2       0    2         0          0     200    0
-
-          """,
-      }
   })
 }
 
@@ -1251,106 +933,6 @@ test "foreign sales are summed before they're rounded, even at a plan rate of 1"
     // These come to less than half a cent at the plan's rate.
     write_sales("{usual_sales}\n{yen}")
     expect exchange_explanations("budget sales --rates rates --top 9") == [""]
-  })
-}
-
-// Four lines are 1,520.00 over their plan, and four are 490.00 over.
-fn write_eight_lines() {
-  var planned = "", sold = ""
-  for at, name in ["Bags", "Bells", "Lamps", "Locks", "Pumps", "Racks", "Seats", "Tires"] {
-    planned.add("2026-Q1,{name},10,10000.00,USD\n")
-    sold.add("2026-01-05,{name},10,{if at < 4 { "11520.00" } else { "10490.00" }},USD\n")
-  }
-
-  write_budget(planned)
-  write_sales(sold)
-}
-
-test "in thousands, what the other causes can't take goes on a line for rounding" with scenarios {
-  with_tool(() => {
-    write_eight_lines()
-    expect run_command("budget sales --thousands --top 4 --depth 0") == CommandResult {
-      stdout: """
-        Revenue beat plan by 8,040.00 USD (10.1%).
-        Amounts below are in thousands of USD.
-
-        Planned revenue       80
-          Price               +8
-          Volume               0
-          Product mix          0
-          Exchange rate        0
-          Unplanned products   0
-        Actual revenue        88
-
-        Largest causes
-          +2  Price           2026-Q1 Bags   15.2% above the planned price
-          +2  Price           2026-Q1 Bells  15.2% above the planned price
-          +2  Price           2026-Q1 Lamps  15.2% above the planned price
-          +2  Price           2026-Q1 Locks  15.2% above the planned price
-          +2  4 other causes
-          -2  Rounding
-
-                   Plan  Price  Volume  Mix  Exchange  Unplanned  Actual  Gap
-        Total        80      8       0    0         0          0      88    8
-          2026-Q1    80      8       0    0         0          0      88    8
-
-        """,
-    }
-  })
-}
-
-test "in thousands, the other causes take what's left if it's under a thousand out" with scenarios {
-  with_tool(() => {
-    write_eight_lines()
-    expect run_command("budget sales --thousands --top 1 --depth 0").stdout.split_text("\n\n")[2]
-      == """
-        Largest causes
-          +2  Price           2026-Q1 Bags  15.2% above the planned price
-          +6  7 other causes
-        """
-  })
-}
-
-// The amount and the title of each line in the list of causes.
-fn listed_causes(command: Str) -> List<(Text, Text)> {
-  section = run_command(command).stdout.split_text("\n\n")[2]
-  section.lines()[1..].map(line => {
-    cells = line.trim().split_text("  ")
-    (Text(cells[0]), Text(cells[1]))
-  })
-}
-
-// A run of lines that are all the same number of twenties off their plan, and so round alike.
-type RunLength = Int where 1 <= it <= 12
-data Run { twenties: i8, length: RunLength }
-
-test "in thousands, each listed cause is near its amount in cents, and they add up to the gap" (
-  runs: List<Run>,
-  named: u8,
-) with scenarios {
-  changes = List.filled(4, 1520)
-    + runs.first_items(5).flat_map(run => List.filled(run.length, Int(run.twenties) * 20))
-  var planned = "", sold = ""
-  for at, change in changes {
-    planned.add("2026-Q1,L{at},1,10000,USD\n")
-    sold.add("2026-01-05,L{at},1,{10_000 + change},USD\n")
-  }
-
-  command = "budget sales --top {Int(named) % changes.size + 1}"
-  with_tool(() => {
-    write_budget(planned)
-    write_sales(sold)
-    exact = listed_causes(command)
-    shown = listed_causes("{command} --thousands")
-    for at, (amount, title) in exact {
-      expect shown[at].1 == title
-      cents = whole_number(amount.replace(".", ""))
-      expect (whole_number(shown[at].0) * 100_000 - cents).abs() < 100_000
-    }
-
-    expect shown[exact.size..].map(line => line.1) is [] | ["Rounding"]
-    expect shown.sum(line => whole_number(line.0))
-      == model.nearest(changes.size * 10_000 + changes.sum(), 1000) - changes.size * 10
   })
 }
 
