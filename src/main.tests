@@ -1,7 +1,7 @@
 // These tests run the real main on a simulated machine.
 import csv
 import server/scenarios { CommandResult, run_command, write_file }
-import ./model { Books, Day, Fact, Leaf, Quote, Row }
+import ./model { Books, Day, Leaf, Row }
 import ./text_model
 
 // Each file is named after its case.
@@ -21,7 +21,7 @@ pub fn write_prices(rows: Str) { write_file("prices", Input.prices.with_header(r
 pub fn write_renames(rows: Str) { write_file("renames", Input.renames.with_header(rows)) }
 pub fn write_rates(rows: Str) { write_file("rates", Input.rates.with_header(rows)) }
 
-const usual_budget = """
+pub const usual_budget = """
   2026-Q1,Bikes,10,1000,USD
   2026-Q1,Bikes/Road,10,3000,USD
   """
@@ -46,7 +46,7 @@ pub fn refused(exit_code: u8, message: Str) -> CommandResult {
 }
 
 // The lines that a command prints, with one space between their words.
-fn squeezed_lines(command: Str) -> List<Text> {
+pub fn squeezed_lines(command: Str) -> List<Text> {
   run_command(command).stdout.lines().map(line => line.words().list().join(" "))
 }
 
@@ -105,16 +105,6 @@ test "an accent matches whether it's saved as one character or two" with scenari
   })
 }
 
-test "a report in another currency needs rates for the dollar" with scenarios {
-  with_tool(() => {
-    expect run_command("budget sales --currency EUR")
-      == refused(1, "budget: line 2: --rates has no plan rate from USD to EUR for 2026-Q1")
-    write_rates("2026-Q1,USD,0.5,0.6\n")
-    lines = squeezed_lines("budget sales --currency EUR --rates rates")
-    expect lines.has("Total 2,000.00 -35.00 -200.00 -300.00 293.00 15.00 1,773.00 -227.00")
-  })
-}
-
 test "the causes that --top leaves out share a line" with scenarios {
   with_tool(() => {
     expect run_command("budget sales --top 1").stdout.contains("\n    +155.00  4 other causes\n")
@@ -144,37 +134,6 @@ test "--quarter leaves out other quarters, which then need no rates" with scenar
   })
 }
 
-test "a rate that isn't above zero, or is given twice, is refused even outside --quarter"
-    with scenarios {
-  command = "budget sales --rates rates --quarter 2026-Q1"
-  with_tool(() => {
-    write_rates("2026-Q2,EUR,{each("0,1", "1,-1")}\n")
-    expect run_command(command) == refused(1, "rates: line 2: a rate must be above zero")
-    write_rates("2026-Q2,EUR,1,\n2026-Q2,EUR,1,\n")
-    expect run_command(command)
-      == refused(1, "rates: line 3: EUR already has a plan rate for 2026-Q2")
-  })
-}
-
-test "a quarter with no sales counts as missed, and is pointed out" with scenarios {
-  with_tool(() => {
-    write_budget("{usual_budget}\n2026-Q3,Bikes,1,100,USD\n2026-Q2,Bikes,1,100,USD")
-    expect run_command("budget sales").stdout.lines()[..2] == [
-      "Revenue missed plan by 1,245.00 USD (29.6%).",
-      "Nothing was sold in 2026-Q2, 2026-Q3. --quarter chooses the quarters to report on.",
-    ]
-  })
-}
-
-test "a quarter whose sales were all returned isn't said to have had none" with scenarios {
-  with_tool(() => {
-    sales = "2026-01-05,Bikes,1,100,USD\n2026-01-06,Bikes,-1,-100,USD\n"
-    write_sales(sales)
-    expect run_command("budget sales").stdout.lines()[..2]
-      == ["Revenue missed plan by 4,000.00 USD (100.0%).", ""]
-  })
-}
-
 fn row_names(command: Str) -> List<Text> {
   (_, rows) = run_command(command).stdout.cut_text("Gap\n")
   (rows else panic("there's a table")).lines().map(line => Text(line.trim().cut_text("  ").0))
@@ -191,27 +150,6 @@ test "--depth hides the deeper rows" with scenarios {
 pub fn csv_rows(command: Str) -> List<Text> {
   rows = csv.rows(run_command(command).stdout, ',') catch e { panic("the output isn't CSV: {e}") }
   rows.map(cells => cells.join(","))
-}
-
-test "--csv prints the table for a spreadsheet" with scenarios {
-  with_tool(() => {
-    expect csv_rows("budget sales --csv --depth 1") == [
-      "kind,quarter,product,plan,price,volume,mix,exchange,unplanned,actual,gap",
-      "total,,,4000.00,-70.00,-400.00,-600.00,0.00,25.00,2955.00,-1045.00",
-      "quarter,2026-Q1,,4000.00,-70.00,-400.00,-600.00,0.00,25.00,2955.00,-1045.00",
-      "family,2026-Q1,Bikes,4000.00,-70.00,-400.00,-600.00,0.00,0.00,2930.00,-1070.00",
-      "unplanned,2026-Q1,Socks,0.00,0.00,0.00,0.00,0.00,25.00,25.00,25.00",
-    ]
-  })
-}
-
-test "a product's name can't run as a formula or drive the terminal" with scenarios {
-  with_tool(() => {
-    write_sales("{usual_sales}\n2026-01-05,=1+1,1,900,USD\n2026-01-05,\u{1b}[2J,1,900,USD")
-    expect csv_rows("budget sales --csv").any(row => row.contains(",'=1+1,"))
-    expect not run_command("budget sales").stdout.contains("\u{1b}")
-    expect not run_command("budget sales --csv").stdout.contains("\u{1b}")
-  })
 }
 
 pub fn command_for(books: Books) -> Text {
@@ -263,41 +201,7 @@ test "matches a plain model when many sales have item prices" (generated: Books)
   })
 }
 
-test "rates that stay at the plan's give no row an exchange effect" (generated: Books)
-    with scenarios {
-  books = generated.allowed()
-  planned = books.quotes.filter(quote => quote.span == :plan)
-  steady = Books {
-    ..books,
-    quotes: planned + planned.map(quote => Quote { ..quote, span: :quarter }),
-  }
-
-  with_tool(() => {
-    write_books(steady)
-    rows = csv_rows("{command_for(steady)} --csv")
-    column = rows[0].split(',').list().find("exchange") else panic("there's an exchange column")
-    for row in rows[1..] { expect row.split(',').get(column) == "0.00" }
-  })
-}
-
-test "only the budgeted quarters with no row of sales are said to have sold nothing" (
-  generated: Books,
-) with scenarios {
-  kept = generated.allowed()
-  returns = kept.sales.map(sale => Fact { ..sale, units: 0 -% sale.units, cents: 0 -% sale.cents })
-  books = Books { ..kept, sales: kept.sales + (if each(true, false) { returns } else { [] }) }
-  budgeted = Set.of(books.budget.filter(row => row.units > 0).map(row => Text(row.day.quarter)))
-  idle = budgeted.keys().filter(quarter => not books.sales.any(sale => sale.day.quarter == quarter))
-  with_tool(() => {
-    write_books(books)
-    lines = run_command(command_for(books)).stdout.lines()
-    note = lines.filter(line => not line.starts_with("Sales with no item price: "))[1].cut('.').0
-    expect note
-      == if idle.is_empty() { "" } else { "Nothing was sold in {idle.sorted().join(", ")}" }
-  })
-}
-
-type Depth = Int where 0 <= it <= 4
+pub type Depth = Int where 0 <= it <= 4
 
 test "matches a plain model with any options" (
   generated: Books,
@@ -359,31 +263,6 @@ pub fn run_with(input: Input, contents: Str) -> CommandResult {
   for file in Input.all { write_file(file.name, good_lines(file).join("\n")) }
   write_file(input.name, contents)
   run_command("budget sales --prices prices --renames renames --rates rates --quarter 2026-Q1")
-}
-
-test "a sale is refused, and not guessed at, if it lacks either rate" with scenarios {
-  with_tool(() => {
-    write_sales("{usual_sales}\n2026-01-05,Bikes,1,5,EUR")
-    write_rates("2026-Q1,EUR,,2\n2026-Q2,EUR,1,2\n")
-    expect run_command("budget sales --rates rates")
-      == refused(1, "sales: line 5: --rates has no plan rate from EUR to USD for 2026-Q1")
-    write_rates("2026-Q1,EUR,2,\n2026-02,EUR,,2\n")
-    expect run_command("budget sales --rates rates")
-      == refused(1, "sales: line 5: --rates has no actual rate from EUR to USD for 2026-01-05")
-  })
-}
-
-test "every sale with no item price is counted, and its name can't drive the terminal"
-    with scenarios {
-  with_tool(() => {
-    write_prices("")
-    sale = "2026-01-05,\"Bikes/\u{1b}[2J\nx\",-1,-1,USD\n"
-    write_sales("\n{sale.repeat(1204)}")
-    note =
-      "Sales with no item price: 1,204. The first is on line 3: Bikes/\u{fffd}[2J\u{fffd}x in USD."
-    expect run_command("budget sales --prices prices").stdout.lines()[1] == note
-    expect run_command("budget sales --prices prices --csv").stderr == "{note}\n"
-  })
 }
 
 test "a cause has no explanation unless its percentage has a base above zero" with scenarios {
@@ -482,151 +361,5 @@ test "in thousands, matches a plain model and keeps the report's rules" (
         }
       }
     }
-  })
-}
-
-test "the percentage for Exchange rate is of the foreign sales alone" with scenarios {
-  with_tool(() => {
-    write_budget("""
-      2026-Q1,Bikes,100,120000.00,USD
-      2026-Q1,Pumps,100,5000.00,USD
-      2026-Q1,Locks,100,3700.00,USD
-      """)
-    write_sales("""
-      2026-01-05,Bikes,90,108000.00,USD
-      2026-02-05,Bikes,10,10000.00,EUR
-      2026-01-09,Pumps,110,5500.00,USD
-      2026-02-09,Pumps,-10,-400.00,GBP
-      2026-03-02,Locks,20,600.00,USD
-      2026-03-03,Locks,20,500.00,EUR
-      2026-03-04,Locks,60,2000.00,GBP
-      """)
-    write_rates("2026-Q1,EUR,1.20,1.08\n2026-Q1,GBP,1.25,1.35\n")
-    expect run_command("budget sales --rates rates") == CommandResult {
-      stdout: """
-        Revenue missed plan by 1,100.00 USD (0.9%).
-
-        Planned revenue       128,700.00
-          Price                     0.00
-          Volume                    0.00
-          Product mix               0.00
-          Exchange rate        -1,100.00
-          Unplanned products        0.00
-        Actual revenue        127,600.00
-
-        Largest causes
-          -1,200.00  Exchange rate  2026-Q1 Bikes  10.0% below the plan's rates
-            +140.00  Exchange rate  2026-Q1 Locks  4.5% above the plan's rates
-             -40.00  Exchange rate  2026-Q1 Pumps
-
-                         Plan  Price  Volume   Mix   Exchange  Unplanned      Actual        Gap
-        Total      128,700.00   0.00    0.00  0.00  -1,100.00       0.00  127,600.00  -1,100.00
-          2026-Q1  128,700.00   0.00    0.00  0.00  -1,100.00       0.00  127,600.00  -1,100.00
-            Bikes  120,000.00   0.00    0.00  0.00  -1,200.00       0.00  118,800.00  -1,200.00
-            Locks    3,700.00   0.00    0.00  0.00     140.00       0.00    3,840.00     140.00
-            Pumps    5,000.00   0.00    0.00  0.00     -40.00       0.00    4,960.00     -40.00
-
-        """,
-    }
-  })
-}
-
-// What the report says after the line's name, for each Exchange rate cause.
-fn exchange_explanations(command: Str) -> List<Text> {
-  run_command(command).stdout.lines().filter_map(line => {
-    place = try line.cut_text("Exchange rate  ").1
-    Text((try place.cut_text("2026-Q1 Bikes").1).trim())
-  })
-}
-
-type Move = Int where -99 <= it <= 99 and it != 0
-data WholeSale { currency: model.Currency, units: i8, amount: i16, has_item_price: Bool }
-
-test "if every rate moved alike, that's the percentage, whatever else the line sold" (
-  home: model.Currency,
-  move: Move,
-  sales: List<WholeSale>,
-) with scenarios {
-  rates = model.Currency.all
-    .filter(currency => currency != home)
-    .map(currency => "2026-Q1,{currency.code},2,{model.dollars(200 + 2 * move)}\n")
-  prices = model.Currency.all.map(currency => "2026-Q1,Bikes/x,7,{currency.code}\n")
-  sold = sales.map(sale => {
-    name = if sale.has_item_price { "Bikes/x" } else { "Bikes" }
-    "2026-01-05,{name},{sale.units},{sale.amount},{sale.currency.code}\n"
-  })
-
-  foreign = sales.filter(sale => sale.currency != home).sum(sale => Int(sale.amount))
-  words = "{move.abs()}.0% {if move < 0 { "below" } else { "above" }} the plan's rates"
-  command = "budget sales --rates rates --prices prices --currency {home.code}"
-  with_tool(() => {
-    write_budget("2026-Q1,Bikes,10,1000,{home.code}\n")
-    write_sales(sold.join(""))
-    write_prices(prices.join(""))
-    write_rates(rates.join(""))
-    explanations = exchange_explanations("{command}{each("", " --thousands")}")
-    expect explanations == if foreign > 0 { [words] } else if foreign < 0 { [""] } else { [] }
-  })
-}
-
-test "foreign sales are summed before they're rounded, even at a plan rate of 1" with scenarios {
-  with_tool(() => {
-    write_rates("2026-Q1,JPY,0.004,0.008\n2026-Q1,EUR,1,1\n")
-    yen = "2026-01-05,Bikes,1,1,JPY\n"
-    write_sales("{usual_sales}\n{yen.repeat(5)}2026-01-05,Bikes,1,0.06,EUR")
-    expect exchange_explanations("budget sales --rates rates --top 9")
-      == ["25.0% above the plan's rates"]
-
-    // These come to less than half a cent at the plan's rate.
-    write_sales("{usual_sales}\n{yen}")
-    expect exchange_explanations("budget sales --rates rates --top 9") == [""]
-  })
-}
-
-test "--csv writes both warnings to standard error" with scenarios {
-  with_tool(() => {
-    planned = "2026-Q1,Bikes,10,10000.00,USD\n2026-Q2,Bikes,10,10000.00,USD\n"
-    write_budget(planned)
-    write_sales("2026-01-05,Bikes/Kids,10,5000.00,USD\n")
-    write_prices("2025-Q1,Bikes/Kids,500,USD\n")
-    expect run_command("budget sales --prices prices --csv") == CommandResult {
-      stdout: """
-        kind,quarter,product,plan,price,volume,mix,exchange,unplanned,actual,gap
-        total,,,20000.00,"-5000.00","-10000.00","0.00","0.00","0.00","5000.00","-15000.00"
-        quarter,2026-Q1,,10000.00,"-5000.00","0.00","0.00","0.00","0.00","5000.00","-5000.00"
-        line,2026-Q1,Bikes,10000.00,"-5000.00","0.00","0.00","0.00","0.00","5000.00","-5000.00"
-        quarter,2026-Q2,,10000.00,0.00,"-10000.00","0.00","0.00","0.00","0.00","-10000.00"
-        line,2026-Q2,Bikes,10000.00,0.00,"-10000.00","0.00","0.00","0.00","0.00","-10000.00"
-
-        """,
-      stderr: """
-        Nothing was sold in 2026-Q2. --quarter chooses the quarters to report on.
-        Sales with no item price: 1. The first is on line 2: Bikes/Kids in USD.
-
-        """,
-    }
-  })
-}
-
-test "--csv warns of all that the text report notes under its headline, apart from thousands" (
-  generated: Books,
-  is_crowded: Bool,
-  day: Day?,
-  options: (Bool, Depth),
-) with scenarios {
-  idle = Fact { day: :next_year, name: :b, units: 1000, cents: 500, currency: generated.home }
-  drawn = if is_crowded { generated.crowded() } else { generated }
-  books = Books { ..drawn, budget: drawn.budget + [idle] }.allowed()
-  var command = "{command_for(books)} --depth {options.1}"
-  if options.0 { command.add(" --thousands") }
-  if day is some(chosen) { command.add(" --quarter {chosen.quarter}") }
-  with_tool(() => {
-    write_books(books)
-    text = run_command(command)
-    opening = text.stdout.cut_text("\n\n").0.lines()
-    notes = opening[min(1, opening.size)..].filter(line => not line.starts_with("Amounts below "))
-    sheet = run_command("{command} --csv")
-    expect sheet.exit_code == text.exit_code
-    expect sheet.stderr == text.stderr + notes.map(note => "{note}\n").join("")
   })
 }
