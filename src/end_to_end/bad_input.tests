@@ -1,8 +1,8 @@
 // A file or a row that can't be understood stops the report.
 import server/scenarios { run_command, write_file }
 import ../main {
-  Input, good_cells, good_lines, refused, run_with, usual_sales, with_tool, write_prices,
-  write_rates, write_sales,
+  Input, good_cells, good_lines, refused, run_with, usual_sales, with_tool, write_budget,
+  write_prices, write_rates, write_sales,
 }
 import ../model
 
@@ -85,5 +85,13 @@ test "an unreadable cell in any row stops the report, even outside --quarter" wi
       expect (outcome.exit_code, outcome.stdout) == (1, "")
       expect outcome.stderr.starts_with("revenue-gap: {input.name}: line {at + 1}: ")
     }
+  })
+}
+
+test "a missing table of rates stops the report, though no sale needs it" with scenarios {
+  with_tool(() => {
+    write_budget("2026-Q1,Bikes,10,1000.00,USD")
+    write_sales("2026-01-05,Bikes/Kids,10,1000.00,USD")
+    expect run_command("budget sales --rates rates") == refused(2, "rates: no such file or folder")
   })
 }

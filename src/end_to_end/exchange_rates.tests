@@ -154,3 +154,59 @@ test "foreign sales are summed before they're rounded, even at a plan rate of 1"
     expect exchange_explanations("budget sales --rates rates --top 9") == [""]
   })
 }
+
+test "a sale takes its day's rate, or else its month's, or else its quarter's" with scenarios {
+  with_tool(() => {
+    write_budget("""
+      2026-Q1,Bikes,10,1200.00,USD
+      2026-Q1,Bikes,30,3000.00,EUR
+      """)
+    write_sales("""
+      2026-01-15,Bikes/Kids,10,1000.00,EUR
+      2026-03-08,Bikes/Kids,10,1000.00,EUR
+      2026-03-09,Bikes/Kids,10,1000.00,EUR
+      2026-03-09,Bikes/Kids,10,1150.00,USD
+      """)
+    write_rates("""
+      2026-03-09,EUR,,1.00
+      2026-Q1,EUR,1.20,1.25
+      2026-03,EUR,,1.10
+      """)
+    expect run_command("budget sales --rates rates") == CommandResult {
+      stdout: """
+        Revenue missed plan by 300.00 USD (6.3%).
+
+        Planned revenue       4,800.00
+          Price                 -50.00
+          Volume                  0.00
+          Product mix             0.00
+          Exchange rate        -250.00
+          Unplanned products      0.00
+        Actual revenue        4,500.00
+
+        Largest causes
+          -250.00  Exchange rate  2026-Q1 Bikes  6.9% below the plan's rates
+           -50.00  Price          2026-Q1 Bikes  1.0% below the planned price
+
+                       Plan   Price  Volume   Mix  Exchange  Unplanned    Actual      Gap
+        Total      4,800.00  -50.00    0.00  0.00   -250.00       0.00  4,500.00  -300.00
+          2026-Q1  4,800.00  -50.00    0.00  0.00   -250.00       0.00  4,500.00  -300.00
+            Bikes  4,800.00  -50.00    0.00  0.00   -250.00       0.00  4,500.00  -300.00
+
+        """,
+    }
+  })
+}
+
+test "an actual rate of zero is refused, though no sale needs it" with scenarios {
+  with_tool(() => {
+    write_budget("2026-Q1,Bikes,10,1000.00,USD")
+    write_sales("2026-01-05,Bikes/Kids,10,1000.00,USD")
+    write_rates("""
+      2026-Q1,EUR,1.10,1.05
+      2026-Q2,EUR,1.10,0
+      """)
+    expect run_command("budget sales --rates rates --quarter 2026-Q1")
+      == refused(1, "rates: line 3: a rate must be above zero")
+  })
+}

@@ -84,3 +84,20 @@ test "--quarter leaves out other quarters, which then need no rates" with scenar
     expect run_command("budget sales --quarter Q1").exit_code == 2
   })
 }
+
+test "each --quarter must have a budget or sales" with scenarios {
+  with_tool(() => {
+    write_budget("2026-Q1,Bikes,10,1000.00,USD")
+    write_sales("2026-01-05,Bikes/Kids,10,1000.00,USD")
+    expect run_command("budget sales --quarter 2026-Q1 --quarter 2026-Q3")
+      == refused(1, "2026-Q3 has no budget and no sales")
+  })
+}
+
+test "--csv and --thousands may be given twice" with scenarios {
+  flag = each("--csv", "--thousands")
+  with_tool(() => {
+    once = run_command("budget sales {flag}")
+    expect once.exit_code == 0 and run_command("budget sales {flag} {flag}") == once
+  })
+}
