@@ -138,6 +138,16 @@ pub fn Bridge.gap(self) -> Cents {
 // The part of the mix that comes from the line's units, and not from its items.
 pub fn Bridge.line_mix(self) -> Cents { @mix - @item_mix }
 
+// All that a change in a line's units did, which is the cause "Volume and mix".
+pub fn Bridge.volume_and_mix(self) -> Cents { @volume + @line_mix() }
+
+// What a line's sales were worth at their planned prices. Volume and mix take the plan to this
+// value, and price and the exchange rate take it from there to actual revenue.
+pub fn Bridge.item_value(self) -> Cents { @plan + @volume + @mix }
+
+// What the units that a line sold were worth at the line's own planned price.
+pub fn Bridge.at_line_price(self) -> Cents { @item_value() - @item_mix }
+
 pub fn Bridge.zero() -> Bridge { Bridge {} }
 
 // A bridge with other figures for the plan and the effects. Actual revenue is their sum.
@@ -202,6 +212,13 @@ pub spec fn Bridge.follows_formulas(self, line: Plan, quarter: Plan, sold: Sold)
     and @exchange == actual - at_plan_rate
     and @unplanned == 0
     and @actual == actual
+}
+
+// The values that a line's effects were worked out from can be had back from its bridge.
+pub proof fn bridge_keeps_its_values(bridge: Bridge, line: Plan, quarter: Plan, sold: Sold) {
+  require bridge.follows_formulas(line, quarter, sold)
+  claim bridge.item_value() == sold.item_value(line)
+  claim bridge.at_line_price() == money.nearest(line.revenue, sold.units, line.units)
 }
 
 // How much dearer the items were than the line's planned price, on the scale of

@@ -44,7 +44,7 @@ fn Kind.effect_in(self, bridge: Bridge) -> Cents {
 
   match self {
     :price => bridge.price
-    :units => bridge.volume + bridge.line_mix()
+    :units => bridge.volume_and_mix()
     :item_mix => bridge.item_mix
     :exchange => bridge.exchange
     :unplanned => bridge.unplanned

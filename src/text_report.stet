@@ -85,28 +85,27 @@ fn beside_line(item: Cents, cause: Cause) -> Cents {
   }
 }
 
-fn price_explanation(cause: Cause, item_value: Cents, scale: Scale) -> Text {
-  overall = comparison(cause.cents, item_value, "the planned price")
+fn price_explanation(cause: Cause, scale: Scale) -> Text {
+  overall = comparison(cause.cents, cause.entry.bridge.item_value(), "the planned price")
   if overall.is_empty() { return "" }
   item = cause.entry.largest_item else return overall
   "{overall}, including {money.signed_text(beside_line(item.cents, cause), scale)} on {item.product}"
 }
 
-fn item_mix_explanation(item_mix: Cents, at_plan_price: Cents) -> Text {
-  percent = money.percent_text(item_mix, at_plan_price) else return ""
+fn item_mix_explanation(item_mix: Cents, at_line_price: Cents) -> Text {
+  percent = money.percent_text(item_mix, at_line_price) else return ""
   "items {percent} {if item_mix < 0 { "cheaper" } else { "dearer" }} than planned"
 }
 
 fn explanation(cause: Cause, scale: Scale) -> Text {
   bridge = cause.entry.bridge
   sold = "sold {money.units_text(cause.entry.sold_units)}"
-  item_value = bridge.plan + bridge.volume + bridge.mix
   match cause.kind {
-    :price => price_explanation(cause, item_value, scale)
+    :price => price_explanation(cause, scale)
     :units => "{sold}, planned {money.units_text(cause.entry.planned_units)} "
       + "(volume {money.signed_text(cause.shown.bridge.volume, scale)}, "
       + "mix {money.signed_text(cause.shown.bridge.line_mix(), scale)})"
-    :item_mix => item_mix_explanation(bridge.item_mix, item_value - bridge.item_mix)
+    :item_mix => item_mix_explanation(bridge.item_mix, bridge.at_line_price())
     :exchange => comparison(bridge.exchange, cause.entry.foreign_sales, "the plan's rates")
     :unplanned => "{sold}, with no budget"
   }

@@ -35,7 +35,7 @@ table Inner | from: Sum | to: Sum {
 fn Inner.of_bridge(self, bridge: Bridge) -> Cents {
   match self {
     :gap => bridge.gap()
-    :units => bridge.volume + bridge.line_mix()
+    :units => bridge.volume_and_mix()
     :line_mix => bridge.line_mix()
     :item_mix => bridge.item_mix
   }
