@@ -15,23 +15,22 @@ pub table Kind | title: Str {
   unplanned    | "Unplanned product"
 }
 
-// `cents` and `entry` are exact. `shown` is the same entry as the table shows it.
-pub data Cause { kind: Kind, cents: Cents, entry: read Entry, shown: read Entry }
-  where cents > i128.min_value()  // Causes are ranked by `abs`.
+// `exact_cents` and `entry` are exact. `shown` is the same entry as the table shows it.
+pub data Cause { kind: Kind, exact_cents: Cents, entry: read Entry, shown: read Entry }
+  where exact_cents > i128.min_value()  // Causes are ranked by `abs`.
 
-// A line in the list of the largest causes.
-pub type Item = named(Cause) | others(count: Size, cents: Cents) | rounding(Cents)
+// A row in the list of the largest causes. Its amounts are the ones that are shown.
+pub type CauseRow = named(Cause) | others(count: Size, cents: Cents) | rounding(Cents)
 
-spec fn amount_of(item: Item) -> Int {
-  match item {
+spec fn shown_amount_of(row: CauseRow) -> Int {
+  match row {
     :named(cause) => effect_of(cause.shown.bridge, cause.kind)
     :others(_, cents) | :rounding(cents) => cents
   }
 }
 
-// The amount that's shown.
-pub fn Item.cents(self) -> Cents {
-  claim result == amount_of(self)
+pub fn CauseRow.shown_cents(self) -> Cents {
+  claim result == shown_amount_of(self)
 
   match self {
     :named(cause) => cause.kind.effect_in(cause.shown.bridge)
@@ -80,7 +79,7 @@ spec fn shown_total(causes: [Cause]) -> Int {
 }
 
 spec fn size_of(cause: Cause) -> Int {
-  if cause.cents < 0 { -cause.cents } else { cause.cents }
+  if cause.exact_cents < 0 { -cause.exact_cents } else { cause.exact_cents }
 }
 
 spec fn is_largest_first(causes: [Cause]) -> Bool {
@@ -92,8 +91,8 @@ spec fn is_largest_first(causes: [Cause]) -> Bool {
 fn add_cause(edit causes: List<Cause>, kind: Kind, entry: Entry, shown: Entry) {
   from entry, shown
   proved require effect_of(entry.bridge, kind) != 0 or effect_of(shown.bridge, kind) == 0
-  claim causes.sum(cause => cause.cents)
-    == (old causes).sum(cause => cause.cents) + effect_of(entry.bridge, kind)
+  claim causes.sum(cause => cause.exact_cents)
+    == (old causes).sum(cause => cause.exact_cents) + effect_of(entry.bridge, kind)
   claim shown_total(causes) == shown_total(old causes) + effect_of(shown.bridge, kind)
   claim every scope: Scope {
     every counted: Kind {
@@ -108,19 +107,21 @@ fn add_cause(edit causes: List<Cause>, kind: Kind, entry: Entry, shown: Entry) {
   }
 
   cents = kind.effect_in(entry.bridge)
-  if cents != 0 { causes.push(Cause { kind, cents, entry, shown }) }
+  if cents != 0 {
+    causes.push(Cause { kind, exact_cents: cents, entry, shown })
+  }
 }
 
 // Returns every cause that isn't zero. The largest comes first, whether it helped or hurt.
 fn rank(entries: [Entry], shown: [Entry]) -> List<Cause> {
   proved require can_show(shown, entries)
-  claim result.sum(cause => cause.cents) == gap_of(entries)
+  claim result.sum(cause => cause.exact_cents) == gap_of(entries)
   claim shown_total(result) == gap_of(shown)
   claim is_largest_first(result)
   claim every cause in result {
-    cause.cents != 0
+    cause.exact_cents != 0
       and entries.has(cause.entry)
-      and cause.cents == effect_of(cause.entry.bridge, cause.kind)
+      and cause.exact_cents == effect_of(cause.entry.bridge, cause.kind)
   }
 
   claim every cause in result {
@@ -137,12 +138,12 @@ fn rank(entries: [Entry], shown: [Entry]) -> List<Cause> {
 
   var causes = List<Cause>()
   for at, entry in entries {
-    invariant causes.sum(cause => cause.cents) == gap_of(entries[..at])
+    invariant causes.sum(cause => cause.exact_cents) == gap_of(entries[..at])
     invariant shown_total(causes) == gap_of(shown[..at])
     invariant every cause in causes {
-      cause.cents != 0
+      cause.exact_cents != 0
         and entries.has(cause.entry)
-        and cause.cents == effect_of(cause.entry.bridge, cause.kind)
+        and cause.exact_cents == effect_of(cause.entry.bridge, cause.kind)
     }
 
     invariant every cause in causes {
@@ -175,20 +176,20 @@ fn sort_largest_first(edit causes: List<Cause>) {
   causes.sort_with((a, b) => a.comes_before(b))
 }
 
-// Names the `count` largest causes. The rest share one item, so that the list adds up to the gap.
+// Names the `count` largest causes. The rest share one row, so that the list adds up to the gap.
 // They're chosen by the exact `entries`, and have their amounts from `shown`. If rounding would put
-// that item a thousand out, the difference gets an item of its own.
-pub fn largest(entries: [Entry], shown: [Entry], count: Size) -> List<Item> {
+// that row a thousand out, the difference gets a row of its own.
+pub fn largest(entries: [Entry], shown: [Entry], count: Size) -> List<CauseRow> {
   proved require can_show(shown, entries)
-  claim result.sum(item => amount_of(item)) == gap_of(shown)
+  claim result.sum(row => shown_amount_of(row)) == gap_of(shown)
 
   spec all = rank(entries, shown)
   spec unnamed = all[min(all.size, count)..]
-  spec unnamed_cents = unnamed.sum(cause => cause.cents)
+  spec unnamed_cents = unnamed.sum(cause => cause.exact_cents)
   spec is_near = -100_000 < shown_total(unnamed) - unnamed_cents < 100_000
   claim result.size == if is_near { min(all.size, count + 1) } else { count + 2 }
-  claim every at, item in result {
-    match item {
+  claim every at, row in result {
+    match row {
       :named(cause) => at < count and cause == all[at]
       :others(others, cents) => at == count
         and others == all.size - count
@@ -198,15 +199,15 @@ pub fn largest(entries: [Entry], shown: [Entry], count: Size) -> List<Item> {
   }
 
   // However the named causes were rounded, the others are under a thousand from their exact sum.
-  claim every item in result {
-    if item is :others(_, cents) { -100_000 < cents - unnamed_cents < 100_000 }
+  claim every row in result {
+    if row is :others(_, cents) { -100_000 < cents - unnamed_cents < 100_000 }
   }
 
   ranked = rank(entries, shown)
-  var items = ranked.first_items(count).map(cause => Item.named(cause))
-  rest = ranked[items.size..]
-  prove items.sum(item => amount_of(item)) == shown_total(ranked[..items.size])
-  if rest.is_empty() { return items }
+  var rows = ranked.first_items(count).map(cause => CauseRow.named(cause))
+  rest = ranked[rows.size..]
+  prove rows.sum(row => shown_amount_of(row)) == shown_total(ranked[..rows.size])
+  if rest.is_empty() { return rows }
 
   var left: Cents = 0
   for at, cause in rest {
@@ -215,21 +216,21 @@ pub fn largest(entries: [Entry], shown: [Entry], count: Size) -> List<Item> {
     left += cause.kind.effect_in(cause.shown.bridge)
   }
 
-  exact = rest.sum(cause => cause.cents)
+  exact = rest.sum(cause => cause.exact_cents)
   if (left - exact).abs() < cents_per_thousand {
-    items.push(:others(rest.size, left))
+    rows.push(:others(rest.size, left))
   } else {
     nearest = money.nearest_thousand(exact)
-    items.push(:others(rest.size, nearest))
-    items.push(:rounding(left - nearest))
+    rows.push(:others(rest.size, nearest))
+    rows.push(:rounding(left - nearest))
   }
 
-  items
+  rows
 }
 
 // Ties go by quarter and name, so that the order of the input's rows doesn't matter.
 fn Cause.comes_before(self, other: Cause) -> Bool {
-  size = @cents.abs()
-  other_size = other.cents.abs()
+  size = @exact_cents.abs()
+  other_size = other.exact_cents.abs()
   if size != other_size { size > other_size } else { @entry.scope < other.entry.scope }
 }

@@ -13,7 +13,7 @@ test "causes are ranked by size whatever their sign, and ties by name" {
 
   entries = [unplanned("C", 80), line, unplanned("A", 80), unplanned("D", 0), unplanned("E", 700)]
   expect rank(entries, entries)
-      .map(cause => "{cause.entry.scope.product} {cause.kind.name} {cause.cents}")
+      .map(cause => "{cause.entry.scope.product} {cause.kind.name} {cause.exact_cents}")
     == [
       "E unplanned 700", "B units -600", "A unplanned 80", "B price -80", "C unplanned 80",
       "B exchange -20",
@@ -23,20 +23,20 @@ test "causes are ranked by size whatever their sign, and ties by name" {
 test "item mix is a cause of its own, which comes between units and the exchange rate in a tie" {
   sales = Sold { ..samples.listed(2, 400, 300), actual: sold(2, 400, 500).actual }
   line = Entry { ..unplanned("A", 0), bridge: Bridge.of_line(plan(1, 100), plan(1, 100), sales) }
-  expect rank([line], [line]).map(cause => "{cause.kind.name} {cause.cents}")
+  expect rank([line], [line]).map(cause => "{cause.kind.name} {cause.exact_cents}")
     == ["price 100", "units 100", "item_mix 100", "exchange 100"]
 }
 
 fn listed(count: Size) -> List<Text> {
   entries = [unplanned("A", 5), unplanned("B", -5), unplanned("C", 70)]
-  largest(entries, entries, count).map(item => match item {
-    :named(cause) => "{cause.entry.scope.product} {item.cents()}"
-    :others(others, _) => "{others} others {item.cents()}"
+  largest(entries, entries, count).map(row => match row {
+    :named(cause) => "{cause.entry.scope.product} {row.shown_cents()}"
+    :others(others, _) => "{others} others {row.shown_cents()}"
     :rounding(cents) => "rounding {cents}"
   })
 }
 
-test "the causes that aren't named share an item, even if they cancel out" {
+test "the causes that aren't named share a row, even if they cancel out" {
   expect listed(1) == ["C 70", "2 others 0"]
   expect listed(2) == ["C 70", "A 5", "1 others -5"]
   expect listed(each(3, 4)) == ["C 70", "A 5", "B -5"]
@@ -45,19 +45,19 @@ test "the causes that aren't named share an item, even if they cancel out" {
 test "causes are chosen by their exact amounts, and have the amounts that are shown" {
   entries = [unplanned("A", 40), unplanned("B", 45), unplanned("C", 30), unplanned("D", 20)]
   shown = [unplanned("A", 100), unplanned("B", 0), unplanned("C", 0), unplanned("D", 100)]
-  items = largest(entries, shown, 2)
-  expect items[0] is :named(cause) and "{cause.entry.scope.product}" == "B"
-  expect items.map(item => item.cents()) == [0, 100, 100]
+  rows = largest(entries, shown, 2)
+  expect rows[0] is :named(cause) and "{cause.entry.scope.product}" == "B"
+  expect rows.map(row => row.shown_cents()) == [0, 100, 100]
 }
 
-// The items after the one that's named, when another cause is shown as `shown`. All are in cents.
+// The rows after the one that's named, when another cause is shown as `shown`. All are in cents.
 fn after_named(exact: Int, shown: Int) -> List<Cents> {
   named = unplanned("A", 900_000)
-  items = largest([named, unplanned("B", exact)], [named, unplanned("B", shown)], 1)
-  items[1..].map(item => item.cents())
+  rows = largest([named, unplanned("B", exact)], [named, unplanned("B", shown)], 1)
+  rows[1..].map(row => row.shown_cents())
 }
 
-test "rounding gets an item once the other causes are a whole thousand out" {
+test "rounding gets a row once the other causes are a whole thousand out" {
   expect after_named(99_999, 0) == [0]
   expect after_named(100_000, 0) == [100_000, -100_000]
   expect after_named(-100_000, 0) == [-100_000, 100_000]

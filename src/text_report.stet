@@ -2,7 +2,7 @@
 import printf
 import unicode
 import ./bridge { Bridge, Column }
-import ./causes { Cause, Item }
+import ./causes { Cause, CauseRow }
 import ./ledger { Entry }
 import ./money { Cents, Scale }
 import ./period { Quarter }
@@ -77,8 +77,8 @@ fn comparison(change: Cents, base: Cents, what: Str) -> Text {
 // A line's price effect may have been rounded the other way. Its product's then stays on the same
 // side of it, so that -3 isn't said to include -4 when they're the same amount.
 fn beside_line(item: Cents, cause: Cause) -> Cents {
-  if item == cause.cents { return cause.shown.bridge.price }
-  if item < cause.cents {
+  if item == cause.exact_cents { return cause.shown.bridge.price }
+  if item < cause.exact_cents {
     min(item, cause.shown.bridge.price)
   } else {
     max(item, cause.shown.bridge.price)
@@ -86,7 +86,7 @@ fn beside_line(item: Cents, cause: Cause) -> Cents {
 }
 
 fn price_explanation(cause: Cause, scale: Scale) -> Text {
-  overall = comparison(cause.cents, cause.entry.bridge.item_value(), "the planned price")
+  overall = comparison(cause.exact_cents, cause.entry.bridge.item_value(), "the planned price")
   if overall.is_empty() { return "" }
   item = cause.entry.largest_item else return overall
   "{overall}, including {money.signed_text(beside_line(item.cents, cause), scale)} on {item.product}"
@@ -111,8 +111,8 @@ fn explanation(cause: Cause, scale: Scale) -> Text {
   }
 }
 
-fn description(item: Item, scale: Scale) -> List<Text> {
-  match item {
+fn description(row: CauseRow, scale: Scale) -> List<Text> {
+  match row {
     :named(cause) => [
       cause.kind.title,
       "{cause.entry.scope.quarter} {cause.entry.scope.product}",
@@ -123,10 +123,10 @@ fn description(item: Item, scale: Scale) -> List<Text> {
   }
 }
 
-fn largest_causes(items: [Item], scale: Scale) -> Text {
-  rows =
-    items.map(item => ["  {money.signed_text(item.cents(), scale)}"] + description(item, scale))
-  "Largest causes\n" + unicode.format_table(rows, [:right])
+fn largest_causes(rows: [CauseRow], scale: Scale) -> Text {
+  cells =
+    rows.map(row => ["  {money.signed_text(row.shown_cents(), scale)}"] + description(row, scale))
+  "Largest causes\n" + unicode.format_table(cells, [:right])
 }
 
 // A family's own entry is nested under the family's row, where it stands for whatever the narrower
@@ -167,9 +167,9 @@ pub fn render(entries: [Entry], shown: [Entry], missing: MissingPrices?, layout:
   notes = warnings(entries, missing) + scale_note(layout)
   opening = headline(entries, layout.currency) + notes
   var sections: List<Text> = [opening, walk(top.bridge, layout.scale)]
-  items = causes.largest(entries, shown, layout.cause_count)
-  if layout.cause_count > 0 and not items.is_empty() {
-    sections.push(largest_causes(items, layout.scale))
+  cause_rows = causes.largest(entries, shown, layout.cause_count)
+  if layout.cause_count > 0 and not cause_rows.is_empty() {
+    sections.push(largest_causes(cause_rows, layout.scale))
   }
 
   sections.push(nested_table(top, layout.product_levels, layout.scale))
