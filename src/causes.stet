@@ -1,8 +1,8 @@
 // Ranks what caused the gap.
 import ./bridge { Bridge }
 import ./budget { Scope }
-import ./ledger { Entry }
 import ./money { Cents, cents_per_thousand }
+import ./shown_entry { ShownEntry }
 
 // A line's volume and mix are ranked together, since one change in its units causes both. Apart,
 // they can be large and opposite, and would crowd out causes that moved more money. Item mix has
@@ -15,8 +15,7 @@ pub table Kind | title: Str {
   unplanned    | "Unplanned product"
 }
 
-// `exact_cents` and `entry` are exact. `shown` is the same entry as the table shows it.
-pub data Cause { kind: Kind, exact_cents: Cents, entry: read Entry, shown: read Entry }
+pub data Cause { kind: Kind, exact_cents: Cents, entry: read ShownEntry }
   where exact_cents > i128.min_value()  // Causes are ranked by `abs`.
 
 // A row in the list of the largest causes. Its amounts are the ones that are shown.
@@ -24,7 +23,7 @@ pub type CauseRow = named(Cause) | others(count: Size, cents: Cents) | rounding(
 
 spec fn shown_amount_of(row: CauseRow) -> Int {
   match row {
-    :named(cause) => effect_of(cause.shown.bridge, cause.kind)
+    :named(cause) => effect_of(cause.entry.shown, cause.kind)
     :others(_, cents) | :rounding(cents) => cents
   }
 }
@@ -33,10 +32,12 @@ pub fn CauseRow.shown_cents(self) -> Cents {
   claim result == shown_amount_of(self)
 
   match self {
-    :named(cause) => cause.kind.effect_in(cause.shown.bridge)
+    :named(cause) => cause.shown_cents()
     :others(_, cents) | :rounding(cents) => cents
   }
 }
+
+fn Cause.shown_cents(self) -> Cents { @kind.effect_in(@entry.shown) }
 
 fn Kind.effect_in(self, bridge: Bridge) -> Cents {
   claim result == effect_of(bridge, self)
@@ -50,11 +51,15 @@ fn Kind.effect_in(self, bridge: Bridge) -> Cents {
   }
 }
 
-spec fn gap_of(entries: [Entry]) -> Int {
-  entries.sum(entry => entry.bridge.actual - entry.bridge.plan)
+spec fn exact_gap(entries: [ShownEntry]) -> Int {
+  entries.sum(entry => entry.exact.bridge.actual - entry.exact.bridge.plan)
 }
 
-spec fn effect_of(bridge: Bridge, kind: Kind) -> Int {
+spec fn shown_gap(entries: [ShownEntry]) -> Int {
+  entries.sum(entry => entry.shown.actual - entry.shown.plan)
+}
+
+pub spec fn effect_of(bridge: Bridge, kind: Kind) -> Int {
   match kind {
     :price => bridge.price
     :units => bridge.volume + bridge.mix - bridge.item_mix
@@ -64,18 +69,8 @@ spec fn effect_of(bridge: Bridge, kind: Kind) -> Int {
   }
 }
 
-// Whether `shown` has the same entries in the same order, and no effect that's exactly zero shows
-// as anything else. Such an effect isn't listed, so the causes wouldn't add up.
-pub spec fn can_show(shown: [Entry], entries: [Entry]) -> Bool {
-  shown.size == entries.size and every at, entry in entries {
-    shown[at].scope == entry.scope and every kind: Kind {
-      effect_of(entry.bridge, kind) != 0 or effect_of(shown[at].bridge, kind) == 0
-    }
-  }
-}
-
 spec fn shown_total(causes: [Cause]) -> Int {
-  causes.sum(cause => effect_of(cause.shown.bridge, cause.kind))
+  causes.sum(cause => effect_of(cause.entry.shown, cause.kind))
 }
 
 spec fn size_of(cause: Cause) -> Int {
@@ -88,80 +83,74 @@ spec fn is_largest_first(causes: [Cause]) -> Bool {
   }
 }
 
-fn add_cause(edit causes: List<Cause>, kind: Kind, entry: Entry, shown: Entry) {
-  from entry, shown
-  proved require effect_of(entry.bridge, kind) != 0 or effect_of(shown.bridge, kind) == 0
+fn add_cause(edit causes: List<Cause>, kind: Kind, entry: ShownEntry) {
+  from entry
   claim causes.sum(cause => cause.exact_cents)
-    == (old causes).sum(cause => cause.exact_cents) + effect_of(entry.bridge, kind)
-  claim shown_total(causes) == shown_total(old causes) + effect_of(shown.bridge, kind)
+    == (old causes).sum(cause => cause.exact_cents) + effect_of(entry.exact.bridge, kind)
+  claim shown_total(causes) == shown_total(old causes) + effect_of(entry.shown, kind)
   claim every scope: Scope {
     every counted: Kind {
-      causes.count(cause => cause.entry.scope == scope and cause.kind == counted)
-        == (old causes).count(cause => cause.entry.scope == scope and cause.kind == counted)
-          + if entry.scope == scope and kind == counted and effect_of(entry.bridge, kind) != 0 {
-            1
-          } else {
-            0
-          }
+      causes.count(cause => cause.entry.exact.scope == scope and cause.kind == counted)
+        == (old causes).count(cause => cause.entry.exact.scope == scope and cause.kind == counted)
+          + if entry.exact.scope == scope
+              and kind == counted
+              and effect_of(entry.exact.bridge, kind) != 0 {
+                1
+              } else {
+                0
+              }
     }
   }
 
-  cents = kind.effect_in(entry.bridge)
-  if cents != 0 {
-    causes.push(Cause { kind, exact_cents: cents, entry, shown })
-  }
+  cents = kind.effect_in(entry.exact.bridge)
+  if cents != 0 { causes.push(Cause { kind, exact_cents: cents, entry }) }
 }
 
 // Returns every cause that isn't zero. The largest comes first, whether it helped or hurt.
-fn rank(entries: [Entry], shown: [Entry]) -> List<Cause> {
-  proved require can_show(shown, entries)
-  claim result.sum(cause => cause.exact_cents) == gap_of(entries)
-  claim shown_total(result) == gap_of(shown)
+fn rank(entries: [ShownEntry]) -> List<Cause> {
+  claim result.sum(cause => cause.exact_cents) == exact_gap(entries)
+  claim shown_total(result) == shown_gap(entries)
   claim is_largest_first(result)
   claim every cause in result {
     cause.exact_cents != 0
       and entries.has(cause.entry)
-      and cause.exact_cents == effect_of(cause.entry.bridge, cause.kind)
-  }
-
-  claim every cause in result {
-    shown.has(cause.shown) and cause.shown.scope == cause.entry.scope
+      and cause.exact_cents == effect_of(cause.entry.exact.bridge, cause.kind)
   }
 
   // No effect is left out, or listed twice.
   claim every scope: Scope {
     every kind: Kind {
-      result.count(cause => cause.entry.scope == scope and cause.kind == kind)
-        == entries.count(entry => entry.scope == scope and effect_of(entry.bridge, kind) != 0)
+      result.count(cause => cause.entry.exact.scope == scope and cause.kind == kind)
+        == entries.count(
+          entry => entry.exact.scope == scope and effect_of(entry.exact.bridge, kind) != 0
+        )
     }
   }
 
   var causes = List<Cause>()
   for at, entry in entries {
-    invariant causes.sum(cause => cause.exact_cents) == gap_of(entries[..at])
-    invariant shown_total(causes) == gap_of(shown[..at])
+    invariant causes.sum(cause => cause.exact_cents) == exact_gap(entries[..at])
+    invariant shown_total(causes) == shown_gap(entries[..at])
     invariant every cause in causes {
       cause.exact_cents != 0
         and entries.has(cause.entry)
-        and cause.exact_cents == effect_of(cause.entry.bridge, cause.kind)
-    }
-
-    invariant every cause in causes {
-      shown.has(cause.shown) and cause.shown.scope == cause.entry.scope
+        and cause.exact_cents == effect_of(cause.entry.exact.bridge, cause.kind)
     }
 
     invariant every scope: Scope {
       every kind: Kind {
-        causes.count(cause => cause.entry.scope == scope and cause.kind == kind)
-          == entries[..at].count(done => done.scope == scope and effect_of(done.bridge, kind) != 0)
+        causes.count(cause => cause.entry.exact.scope == scope and cause.kind == kind)
+          == entries[..at].count(
+            done => done.exact.scope == scope and effect_of(done.exact.bridge, kind) != 0
+          )
       }
     }
 
-    add_cause(edit causes, :price, entry, shown[at])
-    add_cause(edit causes, :units, entry, shown[at])
-    add_cause(edit causes, :item_mix, entry, shown[at])
-    add_cause(edit causes, :exchange, entry, shown[at])
-    add_cause(edit causes, :unplanned, entry, shown[at])
+    add_cause(edit causes, :price, entry)
+    add_cause(edit causes, :units, entry)
+    add_cause(edit causes, :item_mix, entry)
+    add_cause(edit causes, :exchange, entry)
+    add_cause(edit causes, :unplanned, entry)
   }
 
   sort_largest_first(edit causes)
@@ -177,13 +166,12 @@ fn sort_largest_first(edit causes: List<Cause>) {
 }
 
 // Names the `count` largest causes. The rest share one row, so that the list adds up to the gap.
-// They're chosen by the exact `entries`, and have their amounts from `shown`. If rounding would put
-// that row a thousand out, the difference gets a row of its own.
-pub fn largest(entries: [Entry], shown: [Entry], count: Size) -> List<CauseRow> {
-  proved require can_show(shown, entries)
-  claim result.sum(row => shown_amount_of(row)) == gap_of(shown)
+// They're chosen by their exact amounts. If rounding would put that row a thousand out, the
+// difference gets a row of its own.
+pub fn largest(entries: [ShownEntry], count: Size) -> List<CauseRow> {
+  claim result.sum(row => shown_amount_of(row)) == shown_gap(entries)
 
-  spec all = rank(entries, shown)
+  spec all = rank(entries)
   spec unnamed = all[min(all.size, count)..]
   spec unnamed_cents = unnamed.sum(cause => cause.exact_cents)
   spec is_near = -100_000 < shown_total(unnamed) - unnamed_cents < 100_000
@@ -203,7 +191,7 @@ pub fn largest(entries: [Entry], shown: [Entry], count: Size) -> List<CauseRow> 
     if row is :others(_, cents) { -100_000 < cents - unnamed_cents < 100_000 }
   }
 
-  ranked = rank(entries, shown)
+  ranked = rank(entries)
   var rows = ranked.first_items(count).map(cause => CauseRow.named(cause))
   rest = ranked[rows.size..]
   prove rows.sum(row => shown_amount_of(row)) == shown_total(ranked[..rows.size])
@@ -213,7 +201,7 @@ pub fn largest(entries: [Entry], shown: [Entry], count: Size) -> List<CauseRow> 
   for at, cause in rest {
     invariant left == shown_total(rest[..at])
 
-    left += cause.kind.effect_in(cause.shown.bridge)
+    left += cause.shown_cents()
   }
 
   exact = rest.sum(cause => cause.exact_cents)
@@ -232,5 +220,5 @@ pub fn largest(entries: [Entry], shown: [Entry], count: Size) -> List<CauseRow> 
 fn Cause.comes_before(self, other: Cause) -> Bool {
   size = @exact_cents.abs()
   other_size = other.exact_cents.abs()
-  if size != other_size { size > other_size } else { @entry.scope < other.entry.scope }
+  if size != other_size { size > other_size } else { @entry.exact.scope < other.entry.exact.scope }
 }

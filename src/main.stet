@@ -12,6 +12,7 @@ import ./rates { Currency, Rates }
 import ./renames { Renames }
 import ./report
 import ./sheet
+import ./shown_entry { ShownEntry }
 import ./text_report
 import ./thousands
 
@@ -35,6 +36,10 @@ Options is cli.Cli {
   sales as "SALES"
   currency as "--currency CODE"
   quarters as "--quarter QUARTER"
+}
+
+fn Options.scale(self) -> Scale {
+  if @thousands { :thousands } else { :cents }
 }
 
 data Failure { exit_code: u8, message: Text }
@@ -93,28 +98,30 @@ fn read_entries(options: Options) -> (List<Entry>, MissingPrices?) {
   (entries, missing)
 }
 
-fn render(entries: [Entry], missing: MissingPrices?, options: Options) -> Text {
-  proved require entries.all_distinct(entry => entry.scope)
+fn render(entries: [ShownEntry], missing: MissingPrices?, options: Options) -> Text {
+  proved require entries.all_distinct(entry => entry.exact.scope)
 
-  scale: Scale = if options.thousands { :thousands } else { :cents }
-  rounded = if options.thousands { thousands.round(entries) } else { [] }
-  shown = if options.thousands { rounded[..] } else { entries }
   if options.csv {
-    return csv_report.render(report.build(shown), options.depth, scale)
+    return csv_report.render(report.build_shown(entries), options.depth, options.scale())
   }
 
   layout = text_report.Layout {
     currency: options.currency,
     cause_count: options.top,
     product_levels: options.depth,
-    scale,
+    scale: options.scale(),
   }
 
-  text_report.render(entries, shown, missing, layout)
+  text_report.render(entries, missing, layout)
 }
 
 fn run(options: Options) {
-  (entries, missing) = read_entries(options)
+  (exact, missing) = read_entries(options)
+  entries = match options.scale() {
+    :cents => shown_entry.in_cents(exact)
+    :thousands => thousands.round(exact)
+  }
+
   output = render(entries, missing, options)
   if options.csv {
     for warning in text_report.warnings(entries, missing).lines() { io.print_error(warning) }

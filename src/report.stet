@@ -5,6 +5,7 @@ import ./bridge { Bridge, Column }
 import ./budget { Scope }
 import ./ledger { Entry }
 import ./period { Quarter }
+import ./shown_entry { ShownEntry }
 
 pub type Subject = total | quarter(Quarter) | family(Scope) | line(Scope) | unplanned(Scope)
 
@@ -148,15 +149,17 @@ fn nest(entries: [Entry], depth: Size) -> List<Row> {
   rows
 }
 
-fn in_order(entries: [Entry]) -> List<Entry> {
+fn in_order(take entries: List<Entry>) -> List<Entry> {
   claim is_permutation(result, entries)
   claim if entries.all_distinct(entry => entry.scope) { is_ascending(result) }
 
-  entries.sorted_by(entry => entry.scope)
+  var sorted = entries
+  sorted.sort_by(entry => entry.scope)
+  sorted
 }
 
 // Returns the report's top row.
-pub fn build(entries: [Entry]) -> Row {
+pub fn build(take entries: List<Entry>) -> Row {
   proved require entries.all_distinct(entry => entry.scope)
   claim result.shows(in_order(entries), 0)
 
@@ -164,6 +167,20 @@ pub fn build(entries: [Entry]) -> Row {
   claim every column: Column { result.bridge.get(column) == total_of(entries, column) }
 
   Row.of_group(:total, nest(in_order(entries), 0))
+}
+
+// Returns the top row of the report as it's shown.
+pub fn build_shown(entries: [ShownEntry]) -> Row {
+  proved require entries.all_distinct(entry => entry.exact.scope)
+  claim result.shows(
+    in_order(entries.map(entry => Entry { ..entry.exact, bridge: entry.shown })),
+    0,
+  )
+  claim every column: Column {
+    result.bridge.get(column) == entries.sum(entry => entry.shown.get(column))
+  }
+
+  build(entries.map(entry => Entry { ..entry.exact, bridge: entry.shown }))
 }
 
 // Calls `visit` with each row from the top of the report down, along with how deeply it's nested.

@@ -3,18 +3,18 @@ import printf
 import unicode
 import ./bridge { Bridge, Column }
 import ./causes { Cause, CauseRow }
-import ./ledger { Entry }
 import ./money { Cents, Scale }
 import ./period { Quarter }
 import ./prices { MissingPrices }
 import ./rates { Currency }
 import ./report { Row, Subject }
+import ./shown_entry { ShownEntry }
 
 pub data Layout { currency: Currency, cause_count: Size, product_levels: Size?, scale: Scale }
 
-fn headline(entries: [Entry], currency: Currency) -> Text {
+fn headline(entries: [ShownEntry], currency: Currency) -> Text {
   var total = Bridge.zero()
-  for entry in entries { total = total.plus(entry.bridge) }
+  for entry in entries { total = total.plus(entry.exact.bridge) }
   gap = total.gap()
   if gap == 0 {
     return "Revenue met plan exactly, at {money.text(total.actual)} {currency}.\n"
@@ -26,11 +26,11 @@ fn headline(entries: [Entry], currency: Currency) -> Text {
 }
 
 // A year's budget is often run against only the sales so far.
-fn idle_quarters_note(entries: [Entry]) -> Text {
+fn idle_quarters_note(entries: [ShownEntry]) -> Text {
   var budgeted = Set<Quarter>(), busy = Set<Quarter>()
   for entry in entries {
-    if entry.planned_units > 0 { budgeted.add(entry.scope.quarter) }
-    if entry.has_sales { busy.add(entry.scope.quarter) }
+    if entry.exact.planned_units > 0 { budgeted.add(entry.exact.scope.quarter) }
+    if entry.exact.has_sales { busy.add(entry.exact.scope.quarter) }
   }
 
   idle = budgeted.difference(busy).keys().sorted()
@@ -48,7 +48,7 @@ fn missing_prices_note(missing: MissingPrices?) -> Text {
 }
 
 // The lines that go under the headline, or to standard error if there's only a CSV.
-pub fn warnings(entries: [Entry], missing: MissingPrices?) -> Text {
+pub fn warnings(entries: [ShownEntry], missing: MissingPrices?) -> Text {
   idle_quarters_note(entries) + missing_prices_note(missing)
 }
 
@@ -77,18 +77,19 @@ fn comparison(change: Cents, base: Cents, what: Str) -> Text {
 // A line's price effect may have been rounded the other way. Its product's then stays on the same
 // side of it, so that -3 isn't said to include -4 when they're the same amount.
 fn beside_line(item: Cents, cause: Cause) -> Cents {
-  if item == cause.exact_cents { return cause.shown.bridge.price }
+  if item == cause.exact_cents { return cause.entry.shown.price }
   if item < cause.exact_cents {
-    min(item, cause.shown.bridge.price)
+    min(item, cause.entry.shown.price)
   } else {
-    max(item, cause.shown.bridge.price)
+    max(item, cause.entry.shown.price)
   }
 }
 
 fn price_explanation(cause: Cause, scale: Scale) -> Text {
-  overall = comparison(cause.exact_cents, cause.entry.bridge.item_value(), "the planned price")
+  overall =
+    comparison(cause.exact_cents, cause.entry.exact.bridge.item_value(), "the planned price")
   if overall.is_empty() { return "" }
-  item = cause.entry.largest_item else return overall
+  item = cause.entry.exact.largest_item else return overall
   "{overall}, including {money.signed_text(beside_line(item.cents, cause), scale)} on {item.product}"
 }
 
@@ -98,15 +99,16 @@ fn item_mix_explanation(item_mix: Cents, at_line_price: Cents) -> Text {
 }
 
 fn explanation(cause: Cause, scale: Scale) -> Text {
-  bridge = cause.entry.bridge
-  sold = "sold {money.units_text(cause.entry.sold_units)}"
+  exact = cause.entry.exact
+  shown = cause.entry.shown
+  sold = "sold {money.units_text(exact.sold_units)}"
   match cause.kind {
     :price => price_explanation(cause, scale)
-    :units => "{sold}, planned {money.units_text(cause.entry.planned_units)} "
-      + "(volume {money.signed_text(cause.shown.bridge.volume, scale)}, "
-      + "mix {money.signed_text(cause.shown.bridge.line_mix(), scale)})"
-    :item_mix => item_mix_explanation(bridge.item_mix, bridge.at_line_price())
-    :exchange => comparison(bridge.exchange, cause.entry.foreign_sales, "the plan's rates")
+    :units => "{sold}, planned {money.units_text(exact.planned_units)} "
+      + "(volume {money.signed_text(shown.volume, scale)}, "
+      + "mix {money.signed_text(shown.line_mix(), scale)})"
+    :item_mix => item_mix_explanation(exact.bridge.item_mix, exact.bridge.at_line_price())
+    :exchange => comparison(exact.bridge.exchange, exact.foreign_sales, "the plan's rates")
     :unplanned => "{sold}, with no budget"
   }
 }
@@ -115,7 +117,7 @@ fn description(row: CauseRow, scale: Scale) -> List<Text> {
   match row {
     :named(cause) => [
       cause.kind.title,
-      "{cause.entry.scope.quarter} {cause.entry.scope.product}",
+      "{cause.entry.exact.scope.quarter} {cause.entry.exact.scope.product}",
       explanation(cause, scale),
     ]
     :others(count, _) => [count.with_noun("other cause", "other causes")]
@@ -159,15 +161,14 @@ fn nested_table(top: Row, product_levels: Size?, scale: Scale) -> Text {
   unicode.format_table(rows, alignments)
 }
 
-// The amounts under the headline come from `shown`, and all else from the exact `entries`.
-pub fn render(entries: [Entry], shown: [Entry], missing: MissingPrices?, layout: Layout) -> Text {
-  proved require shown.all_distinct(entry => entry.scope), causes.can_show(shown, entries)
+pub fn render(entries: [ShownEntry], missing: MissingPrices?, layout: Layout) -> Text {
+  proved require entries.all_distinct(entry => entry.exact.scope)
 
-  top = report.build(shown)
+  top = report.build_shown(entries)
   notes = warnings(entries, missing) + scale_note(layout)
   opening = headline(entries, layout.currency) + notes
   var sections: List<Text> = [opening, walk(top.bridge, layout.scale)]
-  cause_rows = causes.largest(entries, shown, layout.cause_count)
+  cause_rows = causes.largest(entries, layout.cause_count)
   if layout.cause_count > 0 and not cause_rows.is_empty() {
     sections.push(largest_causes(cause_rows, layout.scale))
   }

@@ -8,6 +8,7 @@ import ./budget { Scope }
 import ./ledger { Entry }
 import ./money { Cents, cents_per_thousand, nearest_thousand }
 import ./report { Row }
+import ./shown_entry { ShownEntry }
 
 // An entry has four sums of its own, which join its columns to each other:
 //   row      plan + gap = actual
@@ -162,45 +163,44 @@ fn Sheet.rounded(self, entry: Entry) -> Bridge {
   shown
 }
 
-// Returns the entries in the same order, with every figure a whole thousand, though still in cents.
-pub fn round(entries: [Entry]) -> List<Entry> {
+// Returns the entries in the same order, with every figure shown as a whole thousand.
+pub fn round(entries: [Entry]) -> List<ShownEntry> {
   proved require entries.all_distinct(entry => entry.scope)
   claim result.size == entries.size
-  claim every at, shown in result {
-    shown == Entry { ..entries[at], bridge: shown.bridge }
-      and is_rounding(shown.bridge, entries[at].bridge)
+  claim every at, entry in result {
+    entry.exact == entries[at] and is_rounding(entry.shown, entries[at].bridge)
   }
 
   // People check these two against the books.
   claim money.is_nearest_thousand(
-    result.sum(entry => entry.bridge.plan),
+    result.sum(entry => entry.shown.plan),
     entries.sum(entry => entry.bridge.plan),
   )
   claim money.is_nearest_thousand(
-    result.sum(entry => entry.bridge.actual),
+    result.sum(entry => entry.shown.actual),
     entries.sum(entry => entry.bridge.actual),
   )
 
   // No figure in the walk misleads, however many lines went into it.
   claim every column: Column {
     -100_000
-      <= result.sum(entry => entry.bridge.get(column))
+      <= result.sum(entry => entry.shown.get(column))
         - entries.sum(entry => entry.bridge.get(column))
       <= 100_000
   }
 
   sheet = settled_sheet(report.build(entries))
-  shown = entries.map(entry => Entry { ..entry, bridge: sheet.rounded(entry) })
+  shown = entries.map(entry => ShownEntry(entry, sheet.rounded(entry)))
   plan = nearest_thousand(entries.sum(entry => entry.bridge.plan))
   actual = nearest_thousand(entries.sum(entry => entry.bridge.actual))
-  if shown.sum(entry => entry.bridge.plan) != plan
-      or shown.sum(entry => entry.bridge.actual) != actual {
+  if shown.sum(entry => entry.shown.plan) != plan
+      or shown.sum(entry => entry.shown.actual) != actual {
     panic("the ends of the walk are fixed")
   }
 
   for column in Column.all {
     error =
-      shown.sum(entry => entry.bridge.get(column)) - entries.sum(entry => entry.bridge.get(column))
+      shown.sum(entry => entry.shown.get(column)) - entries.sum(entry => entry.bridge.get(column))
     if error.abs() > cents_per_thousand { panic("the walk's figures stay within a thousand") }
   }
 
