@@ -74,23 +74,12 @@ fn comparison(change: Cents, base: Cents, what: Str) -> Text {
   "{percent} {if change < 0 { "below" } else { "above" }} {what}"
 }
 
-// A line's price effect may have been rounded the other way. Its product's then stays on the same
-// side of it, so that -3 isn't said to include -4 when they're the same amount.
-fn beside_line(item: Cents, cause: Cause) -> Cents {
-  if item == cause.exact_cents { return cause.entry.shown.price }
-  if item < cause.exact_cents {
-    min(item, cause.entry.shown.price)
-  } else {
-    max(item, cause.entry.shown.price)
-  }
-}
-
-fn price_explanation(cause: Cause, scale: Scale) -> Text {
-  overall =
-    comparison(cause.exact_cents, cause.entry.exact.bridge.item_value(), "the planned price")
+fn price_explanation(entry: ShownEntry, scale: Scale) -> Text {
+  exact = entry.exact
+  overall = comparison(exact.bridge.price, exact.bridge.item_value(), "the planned price")
   if overall.is_empty() { return "" }
-  item = cause.entry.exact.largest_item else return overall
-  "{overall}, including {money.signed_text(beside_line(item.cents, cause), scale)} on {item.product}"
+  item = exact.largest_item else return overall
+  "{overall}, including {money.signed_text(entry.shown_item_effect, scale)} on {item.product}"
 }
 
 fn item_mix_explanation(item_mix: Cents, at_line_price: Cents) -> Text {
@@ -103,7 +92,7 @@ fn explanation(cause: Cause, scale: Scale) -> Text {
   shown = cause.entry.shown
   sold = "sold {money.units_text(exact.sold_units)}"
   match cause.kind {
-    :price => price_explanation(cause, scale)
+    :price => price_explanation(cause.entry, scale)
     :units => "{sold}, planned {money.units_text(exact.planned_units)} "
       + "(volume {money.signed_text(shown.volume, scale)}, "
       + "mix {money.signed_text(shown.line_mix(), scale)})"

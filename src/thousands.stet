@@ -163,6 +163,23 @@ fn Sheet.rounded(self, entry: Entry) -> Bridge {
   shown
 }
 
+// Rounds the price effect of one of a line's products. The line's own may have been rounded the
+// other way. The product's stays on its side of that, so that -3 isn't said to include -4 when
+// they're the same amount.
+fn round_item_effect(item: Cents, exact_line: Cents, shown_line: Cents) -> Cents {
+  if item == exact_line { return shown_line }
+  nearest = nearest_thousand(item)
+  if item < exact_line { min(nearest, shown_line) } else { max(nearest, shown_line) }
+}
+
+fn show(entry: Entry, shown: Bridge) -> ShownEntry {
+  from entry
+  proved require is_rounding(shown, entry.bridge)
+
+  item = entry.largest_item else return ShownEntry(entry, shown)
+  ShownEntry(entry, shown, round_item_effect(item.cents, entry.bridge.price, shown.price))
+}
+
 // Returns the entries in the same order, with every figure shown as a whole thousand.
 pub fn round(entries: [Entry]) -> List<ShownEntry> {
   proved require entries.all_distinct(entry => entry.scope)
@@ -190,7 +207,7 @@ pub fn round(entries: [Entry]) -> List<ShownEntry> {
   }
 
   sheet = settled_sheet(report.build(entries))
-  shown = entries.map(entry => ShownEntry(entry, sheet.rounded(entry)))
+  shown = entries.map(entry => show(entry, sheet.rounded(entry)))
   plan = nearest_thousand(entries.sum(entry => entry.bridge.plan))
   actual = nearest_thousand(entries.sum(entry => entry.bridge.actual))
   if shown.sum(entry => entry.shown.plan) != plan

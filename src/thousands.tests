@@ -56,6 +56,13 @@ test "the errors of many small lines don't pile up" {
   expect Column.all.map(column => total.get(column) / 100_000) == [700, 200, -150, 0, 4, 0, 754]
 }
 
+test "a product's effect is rounded by itself, but never past its line's figure" {
+  expect round_item_effect(-160_000, -360_000, -300_000) == -200_000
+  expect round_item_effect(each(-360_000, -355_000), -360_000, -300_000) == -300_000
+  expect round_item_effect(-370_000, -360_000, -300_000) == -400_000
+  expect round_item_effect(-345_000, -340_000, -400_000) == -400_000
+}
+
 // Quarters of a thousand make zeros, ties and whole thousands common.
 type Quarters = Int where -6 <= it <= 6
 data Amount { quarters: Quarters, dollars: i8? }
