@@ -7,47 +7,45 @@ import ./bridge { Bridge, Column }
 import ./budget { Scope }
 import ./ledger { Entry }
 import ./money { Cents, cents_per_thousand, nearest_thousand }
-import ./report { Row }
+import ./report { Row, Subject }
 import ./shown_entry { ShownEntry }
 
-// An entry has four sums of its own, which join its columns to each other:
-//   row      plan + gap = actual
-//   effects  price + units + item mix + exchange + unplanned = gap
-//   units    volume + line mix = units, which is the cause "Volume and mix"
-//   mix      mix = line mix + item mix
-// Any other row has one for each column, which joins it to the rows under it.
-type Sum = row | effects | units | mix
-
-table sum_of(column: Column) -> Sum {
-  :plan or :actual                  => :row
-  :price or :exchange or :unplanned => :effects
-  :volume                           => :units
-  :mix                              => :mix
+// The report's figures, in the form that balance.stet settles: each is a flow between two of the
+// sums that have to add up. A sum is known by its number, and a figure by its position.
+type Flows {
+  figures: List<Figure> = [],
+  sum_count: Size = 0,
+  positions: Map<Scope, EntryPositions> = Map(),
 }
 
-// An entry's figures that aren't columns.
-table Inner | from: Sum | to: Sum {
-  gap       | :effects  | :row
-  units     | :units    | :effects
-  line_mix  | :mix      | :units
-  item_mix  | :mix      | :effects
+// A number for each Column, in that order.
+type ByColumn = [Size; 7]
+
+// Where the figures are that an entry's bridge is rebuilt from.
+data EntryPositions { columns: ByColumn, item_mix: Size }
+
+// The sums that join an entry's columns to each other.
+data EntrySums {
+  row: Size,      // plan + gap = actual
+  effects: Size,  // price + volume and mix + item mix + exchange + unplanned = gap
+  units: Size,    // volume + line mix = volume and mix
+  mix: Size,      // mix = line mix + item mix
 }
 
-fn Inner.of_bridge(self, bridge: Bridge) -> Cents {
-  match self {
-    :gap => bridge.gap()
-    :units => bridge.volume_and_mix()
-    :line_mix => bridge.line_mix()
-    :item_mix => bridge.item_mix
+fn EntrySums.holding(self, column: Column) -> Size {
+  match column {
+    :plan | :actual => @row
+    :price | :exchange | :unplanned => @effects
+    :volume => @units
+    :mix => @mix
   }
 }
 
-// `entries` has the position of each entry's first figure. Its columns come first, and then the
-// inner figures.
-type Sheet {
-  figures: List<Figure> = [],
-  sum_count: Size = 1,  // The first sum is the walk.
-  entries: Map<Scope, Size> = Map(),
+// The total's figures are the walk. Its ends are the nearest thousands, and its effects go last.
+table group_freedom(subject: Subject, column: Column) -> Freedom {
+  :total | :plan or :actual => :fixed
+  :total | _                => :last
+  _      | _                => :usual
 }
 
 // A figure of zero stays zero, so that nothing is blamed that didn't change.
@@ -55,64 +53,76 @@ fn entry_freedom(exact: Cents) -> Freedom {
   if exact == 0 { :fixed } else { :usual }
 }
 
-// `above` is the first of the sums that the row's parent has, and is none for the total.
-fn Sheet.add(edit self, row: Row, above: Size?) {
-  exact = row.bridge
-  first = @sum_count
-  scope: Scope? = match row.subject {
-    :line(own) | :unplanned(own) => own
-    :total | :quarter(_) | :family(_) => none
+fn Flows.new_sum(edit self) -> Size {
+  @sum_count += 1
+  @sum_count - 1
+}
+
+// Returns the figure's position.
+fn Flows.add(edit self, figure: Figure) -> Size {
+  @figures.push(figure)
+  @figures.size - 1
+}
+
+// A column's figure starts at its nearest thousand. It flows from a sum of the row above into one
+// of its own row's, apart from actual revenue, which carries all the others back up.
+fn column_figure(column: Column, exact: Cents, above: Size, own: Size, freedom: Freedom) -> Figure {
+  (from, to) = if column == :actual { (own, above) } else { (above, own) }
+  Figure { from, to, error: Int(nearest_thousand(exact) - exact), freedom }
+}
+
+// A figure that joins two of an entry's own sums, and starts at the amount `start`.
+fn inner_figure(exact: Cents, start: Cents, from: Size, to: Size) -> Figure {
+  Figure { from, to, error: Int(start - exact), freedom: entry_freedom(exact) }
+}
+
+// The total, a quarter or a family has a sum for each column, which joins it to the rows under it.
+fn Flows.add_group(edit self, row: Row, above: ByColumn) {
+  var sums: ByColumn = [0; 7]
+  for at, column in Column.all {
+    sums[at] = @new_sum()
+    freedom = group_freedom(row.subject, column)
+    _ = @add(column_figure(column, row.bridge.get(column), above[at], sums[at], freedom))
   }
 
-  if scope is some(own) { @entries[own] = @figures.size }
-  @sum_count += if scope is none { Column.all.size } else { Sum.all.size }
-  for column in Column.all {
+  for child in row.children {
+    match child.subject {
+      :line(scope) | :unplanned(scope) => @add_entry(scope, child.bridge, sums)
+      :total | :quarter(_) | :family(_) => @add_group(child, sums)
+    }
+  }
+}
+
+fn Flows.add_entry(edit self, scope: Scope, exact: Bridge, above: ByColumn) {
+  sums = EntrySums { row: @new_sum(), effects: @new_sum(), units: @new_sum(), mix: @new_sum() }
+  var columns: ByColumn = [0; 7]
+  for at, column in Column.all {
     cents = exact.get(column)
-    outer = above.map(sum => sum + Int(column)) else 0
-    inner = first + if scope is none { Int(column) } else { Int(sum_of(column)) }
-    (from, to) = if column == :actual { (inner, outer) } else { (outer, inner) }
-    freedom: Freedom = if above is none {
-      if column is :plan | :actual { :fixed } else { :last }
-    } else if scope is none {
-      :usual
-    } else {
-      entry_freedom(cents)
-    }
-
-    error = Int(nearest_thousand(cents) - cents)
-    @figures.push(Figure { from, to, error, freedom })
+    columns[at] =
+      @add(column_figure(column, cents, above[at], sums.holding(column), entry_freedom(cents)))
   }
 
-  if scope is not none { @add_inner_figures(exact, first) }
-  for child in row.children { @add(child, first) }
-}
-
-// These start as what the rounded columns make them, so a table that adds up is left as it is.
-fn Sheet.add_inner_figures(edit self, exact: Bridge, first_sum: Size) {
+  // The rest start as what the rounded columns make them, so a table that adds up is left as it is.
+  gap = nearest_thousand(exact.actual) - nearest_thousand(exact.plan)
   line_mix = nearest_thousand(exact.line_mix())
-  for inner in Inner.all {
-    cents = inner.of_bridge(exact)
-    start = match inner {
-      :gap => nearest_thousand(exact.actual) - nearest_thousand(exact.plan)
-      :units => nearest_thousand(exact.volume) + line_mix
-      :line_mix => line_mix
-      :item_mix => nearest_thousand(exact.mix) - line_mix
-    }
-
-    @figures.push(Figure {
-      from: first_sum + Int(inner.from),
-      to: first_sum + Int(inner.to),
-      error: Int(start - cents),
-      freedom: entry_freedom(cents),
-    })
-  }
+  volume_and_mix = nearest_thousand(exact.volume) + line_mix
+  item_mix = nearest_thousand(exact.mix) - line_mix
+  _ = @add(inner_figure(exact.gap(), gap, from: sums.effects, to: sums.row))
+  _ = @add(inner_figure(exact.volume_and_mix(), volume_and_mix, from: sums.units, to: sums.effects))
+  _ = @add(inner_figure(exact.line_mix(), line_mix, from: sums.mix, to: sums.units))
+  item_mix_at = @add(inner_figure(exact.item_mix, item_mix, from: sums.mix, to: sums.effects))
+  @positions[scope] = EntryPositions { columns, item_mix: item_mix_at }
 }
 
-fn settled_sheet(top: Row) -> Sheet {
-  var sheet = Sheet {}
-  sheet.add(top, none)
-  sheet.figures = balance.settle(replace(edit sheet.figures, []), sheet.sum_count)
-  sheet
+// The figures of a whole report, moved so that every sum adds up.
+fn Flows.settled(top: Row) -> Flows {
+  var flows = Flows {}
+
+  // Above the total is just one sum, in which the plan and the effects come to actual revenue.
+  walk = flows.new_sum()
+  flows.add_group(top, [walk; 7])
+  flows.figures = balance.settle(replace(edit flows.figures, []), flows.sum_count)
+  flows
 }
 
 // Whether `shown` is a whole thousand within a thousand of `exact`, which makes up no gain or loss.
@@ -149,17 +159,21 @@ fn check_figure(shown: Cents, exact: Cents) {
 }
 
 // Settling isn't proved, so what it gives is checked.
-fn Sheet.rounded(self, entry: Entry) -> Bridge {
+fn Flows.rounded(self, entry: Entry) -> Bridge {
   claim is_rounding(result, entry.bridge)
 
   exact = entry.bridge
-  first = @entries.get(entry.scope) else panic("every entry has a row")
-  item_mix = exact.item_mix + @figures[first + Column.all.size + Int(Inner.item_mix)].error
-  shown =
-    Bridge.restated(column => exact.get(column) + @figures[first + Int(column)].error, item_mix)
+  positions = @positions.get(entry.scope) else panic("every entry has a row")
+  shown = Bridge.restated(
+    column => exact.get(column) + @figures[positions.columns[Int(column)]].error,
+    item_mix: exact.item_mix + @figures[positions.item_mix].error,
+  )
 
   for column in Column.all { check_figure(shown.get(column), exact.get(column)) }
-  for inner in Inner.all { check_figure(inner.of_bridge(shown), inner.of_bridge(exact)) }
+  check_figure(shown.gap(), exact.gap())
+  check_figure(shown.volume_and_mix(), exact.volume_and_mix())
+  check_figure(shown.line_mix(), exact.line_mix())
+  check_figure(shown.item_mix, exact.item_mix)
   shown
 }
 
@@ -206,8 +220,8 @@ pub fn round(entries: [Entry]) -> List<ShownEntry> {
       <= 100_000
   }
 
-  sheet = settled_sheet(report.build(entries))
-  shown = entries.map(entry => show(entry, sheet.rounded(entry)))
+  flows = Flows.settled(report.build(entries))
+  shown = entries.map(entry => show(entry, flows.rounded(entry)))
   plan = nearest_thousand(entries.sum(entry => entry.bridge.plan))
   actual = nearest_thousand(entries.sum(entry => entry.bridge.actual))
   if shown.sum(entry => entry.shown.plan) != plan
