@@ -123,13 +123,21 @@ fn Network.move_within(edit self, tolerance: Tolerance) {
   while not @is_balanced() and @move_along_shortest_paths(tolerance) {}
 }
 
+// A figure that leaves its nearest thousand ends up between half a thousand and a thousand out.
+// That range is opened in steps, so this is the largest error that's under 550.00, then 600.00, and
+// so on up to 1,000.00.
+fn error_limits() -> List<Int> {
+  step_count = 10
+  half = cents_per_thousand / 2
+  List.filled_by(step_count, step => half + half * (step + 1) / step_count - 1)
+}
+
 // Returns the figures in the same order, moved so that every sum adds up. If they already do, none
 // moves. The tolerance is raised a little at a time, so that those nearest a half move first.
 pub fn settle(take figures: List<Figure>, sum_count: Size) -> List<Figure> {
   var network = Network.new(figures, sum_count)
-  bands = List.filled_by(10, band => 54_999 + 5000 * band)
-  for error in bands { network.move_within(Tolerance { usual: error, last: 0 }) }
-  for error in bands {
+  for error in error_limits() { network.move_within(Tolerance { usual: error, last: 0 }) }
+  for error in error_limits() {
     network.move_within(Tolerance { usual: cents_per_thousand - 1, last: error })
   }
 

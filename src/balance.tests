@@ -9,6 +9,9 @@ fn settled(total: (Int, Freedom), parts: [(Int, Freedom)]) -> List<Int> {
   settle(figures, 2).map(figure => figure.error / 100)
 }
 
+expect error_limits()
+  == [54_999, 59_999, 64_999, 69_999, 74_999, 79_999, 84_999, 89_999, 94_999, 99_999]
+
 test "figures that add up are left alone" {
   expect settled((-10, :usual), [(490, :usual), (-500, :usual)]) == [-10, 490, -500]
 }

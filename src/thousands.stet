@@ -2,6 +2,8 @@
 //
 // Only the entries are returned. The rows above them are added up from those as usual, but they
 // take part in the rounding, or the errors of many entries would pile up in the totals.
+part thousands_checks
+
 import ./balance { Figure, Freedom }
 import ./bridge { Bridge, Column }
 import ./budget { Scope }
@@ -125,40 +127,6 @@ fn Flows.settled(top: Row) -> Flows {
   flows
 }
 
-// Whether `shown` is a whole thousand within a thousand of `exact`, which makes up no gain or loss.
-spec fn stands_for(shown: Int, exact: Int) -> Bool {
-  shown % 100_000 == 0
-    and -100_000 <= shown - exact <= 100_000
-    and (shown <= 0 or exact > 0)
-    and (shown >= 0 or exact < 0)
-}
-
-spec fn is_rounding(shown: Bridge, exact: Bridge) -> Bool {
-  stands_for(shown.plan, exact.plan)
-    and stands_for(shown.price, exact.price)
-    and stands_for(shown.volume, exact.volume)
-    and stands_for(shown.mix, exact.mix)
-    and stands_for(shown.item_mix, exact.item_mix)
-    and stands_for(shown.mix - shown.item_mix, exact.mix - exact.item_mix)
-    and stands_for(
-      shown.volume + shown.mix - shown.item_mix,
-      exact.volume + exact.mix - exact.item_mix,
-    )
-    and stands_for(shown.exchange, exact.exchange)
-    and stands_for(shown.unplanned, exact.unplanned)
-    and stands_for(shown.actual, exact.actual)
-}
-
-fn check_figure(shown: Cents, exact: Cents) {
-  claim stands_for(shown, exact)
-
-  is_near = shown % cents_per_thousand == 0 and (shown - exact).abs() <= cents_per_thousand
-  if not is_near or (shown != 0 and shown.sign() != exact.sign()) {
-    panic("an entry's figures stay within a thousand, and its zeros are fixed")
-  }
-}
-
-// Settling isn't proved, so what it gives is checked.
 fn Flows.rounded(self, entry: Entry) -> Bridge {
   claim is_rounding(result, entry.bridge)
 
@@ -169,11 +137,7 @@ fn Flows.rounded(self, entry: Entry) -> Bridge {
     item_mix: exact.item_mix + @figures[positions.item_mix].error,
   )
 
-  for column in Column.all { check_figure(shown.get(column), exact.get(column)) }
-  check_figure(shown.gap(), exact.gap())
-  check_figure(shown.volume_and_mix(), exact.volume_and_mix())
-  check_figure(shown.line_mix(), exact.line_mix())
-  check_figure(shown.item_mix, exact.item_mix)
+  check_entry(shown, exact)
   shown
 }
 
@@ -202,38 +166,14 @@ pub fn round(entries: [Entry]) -> List<ShownEntry> {
     entry.exact == entries[at] and is_rounding(entry.shown, entries[at].bridge)
   }
 
-  // People check these two against the books.
-  claim money.is_nearest_thousand(
-    result.sum(entry => entry.shown.plan),
-    entries.sum(entry => entry.bridge.plan),
-  )
-  claim money.is_nearest_thousand(
-    result.sum(entry => entry.shown.actual),
-    entries.sum(entry => entry.bridge.actual),
-  )
+  // People check planned and actual revenue against the books.
+  claim walk_ends_are_nearest(result, entries)
 
   // No figure in the walk misleads, however many lines went into it.
-  claim every column: Column {
-    -100_000
-      <= result.sum(entry => entry.shown.get(column))
-        - entries.sum(entry => entry.bridge.get(column))
-      <= 100_000
-  }
+  claim walk_is_within_a_thousand(result, entries)
 
   flows = Flows.settled(report.build(entries))
   shown = entries.map(entry => show(entry, flows.rounded(entry)))
-  plan = nearest_thousand(entries.sum(entry => entry.bridge.plan))
-  actual = nearest_thousand(entries.sum(entry => entry.bridge.actual))
-  if shown.sum(entry => entry.shown.plan) != plan
-      or shown.sum(entry => entry.shown.actual) != actual {
-    panic("the ends of the walk are fixed")
-  }
-
-  for column in Column.all {
-    error =
-      shown.sum(entry => entry.shown.get(column)) - entries.sum(entry => entry.bridge.get(column))
-    if error.abs() > cents_per_thousand { panic("the walk's figures stay within a thousand") }
-  }
-
+  check_walk(shown, entries)
   shown
 }
