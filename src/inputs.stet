@@ -6,11 +6,12 @@ import ./budget { Budget, Scope }
 import ./ledger { Ledger }
 import ./money { Amount, Price, Rate, Units }
 import ./period { Period, Quarter }
-import ./prices { MissingPrices, Prices }
+import ./prices { Prices }
 import ./product { Product }
 import ./rates { Currency, Rates }
 import ./renames { Renames }
 import ./sheet { Refusal }
+import ./warnings { MissingPrices }
 
 data BudgetRow {
   quarter: Quarter,
@@ -177,14 +178,14 @@ fn SaleRow.sold_with_price(self, price: Price, rates: Rates) -> Sold {
   }
 }
 
-// Returns the sales that `prices` should have had a price for, if there are any.
+// Returns the sales that `prices` should have had a price for.
 pub fn post_sales(
   edit ledger: Ledger,
   contents: [u8],
   lookups: Lookups,
   prices: Prices? = none,
-) -> MissingPrices? {
-  var missing: MissingPrices? = none
+) -> MissingPrices {
+  var missing = MissingPrices.new()
   sheet.each_row<SaleRow>(contents, (row, line) => {
     quarter = Quarter.containing(row.date)
     if not lookups.wants(quarter) { return }
@@ -196,12 +197,7 @@ pub fn post_sales(
       ledger.post(scope, row.sold(lookups.rates))
     }
 
-    if found is not some(:missing) { return }
-    if edit missing is some(earlier) {
-      earlier.count += 1
-    } else {
-      missing = MissingPrices { count: 1, line, product: scope.product, currency: row.currency }
-    }
+    if found is some(:missing) { missing.add(line, scope.product, row.currency) }
   })
 
   missing

@@ -7,7 +7,6 @@ import ./inputs
 import ./ledger { Entry, Ledger }
 import ./money { Scale }
 import ./period { Quarter }
-import ./prices { MissingPrices }
 import ./rates { Currency, Rates }
 import ./renames { Renames }
 import ./report
@@ -15,6 +14,7 @@ import ./sheet
 import ./shown_entry { ShownEntry }
 import ./text_report
 import ./thousands
+import ./warnings { MissingPrices }
 
 // Explains the gap between planned and actual revenue.
 data Options {
@@ -72,7 +72,7 @@ fn read_lookups(options: Options) -> inputs.Lookups {
   }
 }
 
-fn read_ledger(options: Options) -> (Ledger, MissingPrices?) {
+fn read_ledger(options: Options) -> (Ledger, MissingPrices) {
   lookups = read_lookups(options)
   budget = read_file(options.budget, contents => inputs.read_budget(contents, lookups))
   prices =
@@ -83,7 +83,7 @@ fn read_ledger(options: Options) -> (Ledger, MissingPrices?) {
   (ledger, missing)
 }
 
-fn read_entries(options: Options) -> (List<Entry>, MissingPrices?) {
+fn read_entries(options: Options) -> (List<Entry>, MissingPrices) {
   (ledger, missing) = read_ledger(options)
   entries = ledger.entries() catch money.TooLarge(_) {
     fail Failure { exit_code: bad_data, message: "a figure is too large to report" }
@@ -98,7 +98,7 @@ fn read_entries(options: Options) -> (List<Entry>, MissingPrices?) {
   (entries, missing)
 }
 
-fn render(entries: [ShownEntry], missing: MissingPrices?, options: Options) -> Text {
+fn render(entries: [ShownEntry], notes: [Text], options: Options) -> Text {
   proved require entries.all_distinct(entry => entry.exact.scope)
 
   if options.csv {
@@ -112,7 +112,7 @@ fn render(entries: [ShownEntry], missing: MissingPrices?, options: Options) -> T
     scale: options.scale(),
   }
 
-  text_report.render(entries, missing, layout)
+  text_report.render(entries, notes, layout)
 }
 
 fn run(options: Options) {
@@ -122,9 +122,10 @@ fn run(options: Options) {
     :thousands => thousands.round(exact)
   }
 
-  output = render(entries, missing, options)
+  notes = warnings.about(exact, missing)
+  output = render(entries, notes, options)
   if options.csv {
-    for warning in text_report.warnings(entries, missing).lines() { io.print_error(warning) }
+    for note in notes { io.print_error(note) }
   }
 
   io.with_stdout(print => print(output)) catch e {

@@ -14,9 +14,6 @@ pub data ItemPrice { product: Product, price: Price }
 // `not_needed` is for a sale that's unplanned, or whose own product is its budget line.
 pub type Match = listed(ItemPrice) | missing | not_needed
 
-// How many sales were missing an item price, and the first of them, with its line in the file.
-pub data MissingPrices { count: Int, line: Int, product: Product, currency: Currency }
-
 pub fn Prices.new() -> Prices {
   claim result.listed.is_empty()
 

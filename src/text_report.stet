@@ -1,11 +1,8 @@
 // Writes the report for a person to read.
-import printf
 import unicode
 import ./bridge { Bridge, Column }
 import ./causes { Cause, CauseRow }
 import ./money { Cents, Scale }
-import ./period { Quarter }
-import ./prices { MissingPrices }
 import ./rates { Currency }
 import ./report { Row, Subject }
 import ./shown_entry { ShownEntry }
@@ -23,33 +20,6 @@ fn headline(entries: [ShownEntry], currency: Currency) -> Text {
   verb = if gap < 0 { "missed" } else { "beat" }
   percent = money.percent_text(gap, total.plan).map(text => " ({text})") else ""
   "Revenue {verb} plan by {money.text(gap.abs())} {currency}{percent}.\n"
-}
-
-// A year's budget is often run against only the sales so far.
-fn idle_quarters_note(entries: [ShownEntry]) -> Text {
-  var budgeted = Set<Quarter>(), busy = Set<Quarter>()
-  for entry in entries {
-    if entry.exact.planned_units > 0 { budgeted.add(entry.exact.scope.quarter) }
-    if entry.exact.has_sales { busy.add(entry.exact.scope.quarter) }
-  }
-
-  idle = budgeted.difference(busy).keys().sorted()
-  if idle.is_empty() { return "" }
-  names = idle.map(quarter => "{quarter}").join(", ")
-  "Nothing was sold in {names}. --quarter chooses the quarters to report on.\n"
-}
-
-// A sale with no item price is valued at its line's, which turns mix back into price.
-fn missing_prices_note(missing: MissingPrices?) -> Text {
-  MissingPrices { count, line, product, currency } = missing else return ""
-  name = printf.replace_control_chars("{product}")
-  "Sales with no item price: {count.with_commas()}. "
-    + "The first is on line {line}: {name} in {currency}.\n"
-}
-
-// The lines that go under the headline, or to standard error if there's only a CSV.
-pub fn warnings(entries: [ShownEntry], missing: MissingPrices?) -> Text {
-  idle_quarters_note(entries) + missing_prices_note(missing)
 }
 
 fn scale_note(layout: Layout) -> Text {
@@ -150,11 +120,11 @@ fn nested_table(top: Row, product_levels: Size?, scale: Scale) -> Text {
   unicode.format_table(rows, alignments)
 }
 
-pub fn render(entries: [ShownEntry], missing: MissingPrices?, layout: Layout) -> Text {
+pub fn render(entries: [ShownEntry], warnings: [Text], layout: Layout) -> Text {
   proved require entries.all_distinct(entry => entry.exact.scope)
 
   top = report.build_shown(entries)
-  notes = warnings(entries, missing) + scale_note(layout)
+  notes = warnings.map(warning => "{warning}\n").join("") + scale_note(layout)
   opening = headline(entries, layout.currency) + notes
   var sections: List<Text> = [opening, walk(top.bridge, layout.scale)]
   cause_rows = causes.largest(entries, layout.cause_count)
