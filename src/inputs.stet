@@ -1,15 +1,16 @@
 // The input files: their columns, and what makes a row acceptable.
 import csv
 import time
-import ./bridge { Plan, Sold }
+import ./bridge { Plan }
 import ./budget { Budget, Scope }
 import ./ledger { Ledger }
 import ./money { Amount, Price, Rate, Units }
 import ./period { Period, Quarter }
 import ./prices { Prices }
 import ./product { Product }
-import ./rates { Currency, Rates }
+import ./rates { Currency, Rates, convert }
 import ./renames { Renames }
+import ./sale { Sale }
 import ./sheet { Refusal }
 import ./warnings { MissingPrices }
 
@@ -75,12 +76,6 @@ fn BudgetRow.check(self) {
   }
 }
 
-fn convert(amount: Amount, rate: Rate) -> money.Exact {
-  money.convert(amount, rate) catch money.TooLarge(_) {
-    fail Refusal { reason: "revenue is too large to convert" }
-  }
-}
-
 // A line may have a row for each currency that it's planned in.
 pub fn read_budget(contents: [u8], lookups: Lookups) -> Budget {
   var budget = Budget.new(), first_lines = Map<(Scope, Currency), Int>()
@@ -112,72 +107,6 @@ pub fn read_prices(contents: [u8], lookups: Lookups) -> Prices {
   prices
 }
 
-fn SaleRow.sold(self, rates: Rates) -> Sold {
-  claim if succeeds {
-    result.has_sales
-      and result.units == @units.units
-      and rates.plan_rate(@currency, Quarter.containing(@date)) returns plan_rate
-      and result.at_plan_rate == @revenue.units * plan_rate.units
-      and rates.actual_rate(@currency, @date) returns actual_rate
-      and result.actual == @revenue.units * actual_rate.units
-  }
-
-  claim if succeeds {
-    result.listed_units == 0 and result.at_item_prices.value() == 0
-  }
-
-  // Only the move in its rate is put down to the currency.
-  claim if succeeds {
-    rates.plan_rate(@currency, Quarter.containing(@date)) returns plan_rate
-      and rates.actual_rate(@currency, @date) returns actual_rate
-      and result.currency_gain() == @revenue.units * (actual_rate.units - plan_rate.units)
-  }
-
-  // The base of the percentage for Exchange rate has every sale that a rate can move, and no other.
-  claim if succeeds and @currency == rates.home {
-    result.foreign_at_plan_rate == 0 and result.currency_gain() == 0
-  }
-
-  claim if succeeds and @currency != rates.home {
-    result.foreign_at_plan_rate == result.at_plan_rate
-  }
-
-  at_plan_rate = convert(@revenue, rates.plan_rate(@currency, Quarter.containing(@date)))
-  actual = convert(@revenue, rates.actual_rate(@currency, @date))
-  foreign_at_plan_rate = if @currency == rates.home { 0 } else { at_plan_rate }
-  Sold { has_sales: true, units: @units.units, at_plan_rate, foreign_at_plan_rate, actual }
-}
-
-fn SaleRow.sold_with_price(self, price: Price, rates: Rates) -> Sold {
-  claim if succeeds {
-    result.listed_units == @units.units
-      and rates.plan_rate(@currency, Quarter.containing(@date)) returns plan_rate
-      and result.at_item_prices.value() == @units.units * price.units * plan_rate.units
-  }
-
-  // The price changes none of the sale's own figures.
-  claim if succeeds {
-    @sold(rates) returns plain
-      and result.has_sales
-      and result.units == plain.units
-      and result.at_plan_rate == plain.at_plan_rate
-      and result.foreign_at_plan_rate == plain.foreign_at_plan_rate
-      and result.actual == plain.actual
-  }
-
-  // Thousandths of a unit at hundredths of a cent come to 100,000 to the cent, whatever the rate.
-  claim if succeeds and @units.units * price.units == @revenue.units * 100_000 {
-    result.is_at_item_prices()
-  }
-
-  plan_rate = rates.plan_rate(@currency, Quarter.containing(@date))
-  Sold {
-    ..@sold(rates),
-    listed_units: @units.units,
-    at_item_prices: money.value_at(@units, price, plan_rate),
-  }
-}
-
 // Returns the sales that `prices` should have had a price for.
 pub fn post_sales(
   edit ledger: Ledger,
@@ -190,14 +119,10 @@ pub fn post_sales(
     quarter = Quarter.containing(row.date)
     if not lookups.wants(quarter) { return }
     scope = Scope { quarter, product: lookups.renames.current_name(row.product) }
-    found = prices.map(list => list.find(scope, row.currency, ledger.line_for(scope)))
-    if found is some(:listed(item)) {
-      ledger.post(scope, row.sold_with_price(item.price, lookups.rates), item.product)
-    } else {
-      ledger.post(scope, row.sold(lookups.rates))
-    }
-
-    if found is some(:missing) { missing.add(line, scope.product, row.currency) }
+    sale = Sale { date: row.date, units: row.units, revenue: row.revenue, currency: row.currency }
+    found = sale.find_price(scope, prices, ledger)
+    sale.post(edit ledger, scope, found, lookups.rates)
+    if found is :missing { missing.add(line, scope.product, row.currency) }
   })
 
   missing

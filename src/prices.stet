@@ -11,7 +11,8 @@ pub type Prices { listed: Map<(Scope, Currency), Price> = Map() }
 // The price that a sale takes, and the product or family that it's listed for.
 pub data ItemPrice { product: Product, price: Price }
 
-// `not_needed` is for a sale that's unplanned, or whose own product is its budget line.
+// `not_needed` is for a sale that's unplanned, or whose own product is its budget line. It's also
+// for every sale when no prices are given.
 pub type Match = listed(ItemPrice) | missing | not_needed
 
 pub fn Prices.new() -> Prices {

@@ -1,6 +1,6 @@
 // Exchange rates, each of which is what one unit of a currency is worth in the report's currency.
 import time
-import ./money { Rate }
+import ./money { Amount, Exact, Rate }
 import ./period { Period, Quarter }
 import ./sheet { Refusal }
 
@@ -119,4 +119,11 @@ pub fn Rates.actual_rate(self, currency: Currency, date: time.Date) -> Rate {
   }
 
   fail Refusal { reason: "--rates has no actual rate from {currency} to {@home} for {date}" }
+}
+
+// Converts the revenue of a row in the budget or the sales.
+pub fn convert(amount: Amount, rate: Rate) -> Exact {
+  money.convert(amount, rate) catch money.TooLarge(_) {
+    fail Refusal { reason: "revenue is too large to convert" }
+  }
 }
