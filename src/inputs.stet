@@ -1,4 +1,5 @@
-// The input files: their columns, and what makes a row acceptable.
+// Reads the input files. It has their columns and what makes a row acceptable, and hands each row
+// that's wanted to the module that keeps it.
 import csv
 import time
 import ./bridge { Plan }
@@ -44,8 +45,14 @@ RateRow is csv.Csv
 // wanted.
 pub data Lookups { renames: Renames, rates: Rates, quarters: List<Quarter> = [] }
 
-// Other quarters' rows are left out before they're converted, so they need no rates.
 fn Lookups.wants(self, quarter: Quarter) -> Bool { @quarters.is_empty() or @quarters.has(quarter) }
+
+// A row's quarter and its product's current name, or none if the quarter isn't wanted. Such rows
+// are left out before they're converted, so they need no rates.
+fn Lookups.wanted_scope(self, quarter: Quarter, product: Product) -> Scope? {
+  if not @wants(quarter) { return none }
+  Scope { quarter, product: @renames.current_name(product) }
+}
 
 pub fn read_rates(contents: [u8], home: Currency) -> Rates {
   var rates = Rates.new(home)
@@ -80,9 +87,9 @@ fn BudgetRow.check(self) {
 pub fn read_budget(contents: [u8], lookups: Lookups) -> Budget {
   var budget = Budget.new(), first_lines = Map<(Scope, Currency), Int>()
   sheet.each_row<BudgetRow>(contents, (row, line) => {
-    if not lookups.wants(row.quarter) { return }
-    row.check()
-    scope = Scope { quarter: row.quarter, product: lookups.renames.current_name(row.product) }
+    // A mistake in the figures is reported before one in following the name.
+    if lookups.wants(row.quarter) { row.check() }
+    scope = lookups.wanted_scope(row.quarter, row.product) else return
     if first_lines.get((scope, row.currency)) is some(earlier) {
       fail Refusal { reason: "line {earlier} already budgets {scope.product} in {scope.quarter}" }
     }
@@ -99,8 +106,7 @@ pub fn read_budget(contents: [u8], lookups: Lookups) -> Budget {
 pub fn read_prices(contents: [u8], lookups: Lookups) -> Prices {
   var prices = Prices.new()
   sheet.each_row<PriceRow>(contents, (row, _) => {
-    if not lookups.wants(row.quarter) { return }
-    scope = Scope { quarter: row.quarter, product: lookups.renames.current_name(row.product) }
+    scope = lookups.wanted_scope(row.quarter, row.product) else return
     prices.add(scope, row.currency, row.price)
   })
 
@@ -116,9 +122,7 @@ pub fn post_sales(
 ) -> MissingPrices {
   var missing = MissingPrices.new()
   sheet.each_row<SaleRow>(contents, (row, line) => {
-    quarter = Quarter.containing(row.date)
-    if not lookups.wants(quarter) { return }
-    scope = Scope { quarter, product: lookups.renames.current_name(row.product) }
+    scope = lookups.wanted_scope(Quarter.containing(row.date), row.product) else return
     sale = Sale { date: row.date, units: row.units, revenue: row.revenue, currency: row.currency }
     found = sale.find_price(scope, prices, ledger)
     sale.post(edit ledger, scope, found, lookups.rates)
