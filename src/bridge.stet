@@ -246,12 +246,6 @@ pub spec fn Bridge.blames_only_changes(self, line: Plan, sold: Sold) -> Bool {
 // over.
 pub fn Bridge.of_line(line: Plan, quarter: Plan, sold: Sold) -> Bridge {
   require line.units >= 1, quarter.units >= 1
-  claim if succeeds {
-    money.is_nearest(result.plan, line.revenue, 1, 1)
-      and money.is_nearest(result.actual, sold.actual, 1, 1)
-      and result.unplanned == 0
-  }
-
   claim if succeeds { result.follows_formulas(line, quarter, sold) }
   claim if succeeds { result.blames_only_changes(line, sold) }
 

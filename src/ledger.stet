@@ -188,31 +188,15 @@ pub fn Ledger.entries(self) -> List<Entry> {
       <= result.size * exact_per_cent
   }
 
-  claim if succeeds {
-    every entry in result {
-      @accounts.get(entry.scope) is some(sold)
-        and entry.bridge.actual == money.nearest(sold.actual, 1, 1)
-        and (entry.planned_units > 0) == is_planned(@budget, entry.scope)
-    }
-  }
-
-  // All the revenue of a product with no budget is unplanned, and none of a budget line's is.
-  claim if succeeds {
-    every entry in result {
-      if is_planned(@budget, entry.scope) {
-        entry.bridge.unplanned == 0
-      } else {
-        entry.bridge.unplanned == entry.bridge.actual and entry.bridge.price == 0
-      }
-    }
-  }
-
+  // A budget line's effects follow the formulas. All the revenue of a product with no budget is
+  // unplanned, so it has no price effect.
   claim if succeeds {
     every entry in result {
       @accounts.get(entry.scope) is some(sold) and entry.is_worked_from(@budget, sold)
     }
   }
 
+  // The product that's named for a price effect is the one that added most to it.
   claim if succeeds {
     every entry in result {
       items.is_largest(entry.largest_item, @items.get(entry.scope) else Map(), entry.bridge.price)

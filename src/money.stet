@@ -47,12 +47,6 @@ pub fn to_fine(exact: Exact) -> Fine {
   big.Integer.from_i128(exact).mul_int(fine_per_exact)
 }
 
-// Whether `cents` is within half a cent of `exact * numerator / denominator`.
-pub spec fn is_nearest(cents: Int, exact: Int, numerator: Int, denominator: Int) -> Bool {
-  divisor = denominator * exact_per_cent
-  -divisor <= 2 * (cents * divisor - exact * numerator) <= divisor
-}
-
 // Whether `cents` is the whole number nearest to `top / divisor`, with a tie going away from zero.
 spec fn is_rounded(cents: Int, top: Int, divisor: Int) -> Bool {
   excess = 2 * (cents * divisor - top)
@@ -79,7 +73,6 @@ pub spec fn nearest(exact: Int, numerator: Int, denominator: Int) -> Int {
 // a refund undoes its sale.
 pub fn share(exact: Exact, numerator: i128, denominator: i128) -> Cents {
   require denominator >= 1
-  claim if succeeds { is_nearest(result, exact, numerator, denominator) }
   claim if succeeds { result == nearest(exact, numerator, denominator) }
 
   cents = exact.mul_div(numerator, denominator * exact_per_cent, :half_up) else fail TooLarge {}
