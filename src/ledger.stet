@@ -31,16 +31,19 @@ pub spec fn planned_in_all(budget: Budget) -> Int {
   budget.lines.entry_list().sum(line => money.nearest(line.value.revenue, 1, 1))
 }
 
-// `planned_units` is zero for a product with no budget.
+// One budget line, or one product that was sold with no budget, in one quarter.
 pub data Entry {
   scope: Scope,
   planned_units: MilliUnits,
   sold_units: MilliUnits,
   has_sales: Bool,
   bridge: Bridge,
-  foreign_sales: Cents = 0,          // A line's sales in foreign currencies, at the plan's rates.
+  foreign_sales: Cents = 0,          // Its sales in foreign currencies, at the plan's rates.
   largest_item: ItemEffect? = none,  // The listed product that adds most to the price effect.
 }
+
+// A budget line always has units, and a product with no budget has none.
+pub fn Entry.has_budget(self) -> Bool { @planned_units > 0 }
 
 // A line of zero has no price to compare with, so it's the same as no budget.
 fn is_planned(budget: Budget, scope: Scope) -> Bool {
@@ -156,22 +159,17 @@ fn entry_for(budget: Budget, scope: Scope, sold: Sold, listed: Items) -> Entry {
     items.is_largest(result.largest_item, listed, result.bridge.price)
   }
 
-  if not is_planned(budget, scope) {
-    return Entry {
-      scope,
-      planned_units: 0,
-      sold_units: sold.units,
-      has_sales: sold.has_sales,
-      bridge: Bridge.of_unplanned(sold),
-    }
+  (planned_units, bridge) = if is_planned(budget, scope) {
+    line = budget.lines[scope]
+    quarter = budget.total(scope.quarter) else panic("a quarter with a line has a total")
+    (line.units, Bridge.of_line(line, quarter, sold))
+  } else {
+    (0, Bridge.of_unplanned(sold))
   }
 
-  line = budget.lines[scope]
-  quarter = budget.total(scope.quarter) else panic("a quarter with a line has a total")
-  bridge = Bridge.of_line(line, quarter, sold)
   Entry {
     scope,
-    planned_units: line.units,
+    planned_units,
     sold_units: sold.units,
     has_sales: sold.has_sales,
     bridge,

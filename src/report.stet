@@ -70,12 +70,7 @@ spec fn share_out(rows: [Row], entries: [Entry]) -> Bool {
 }
 
 fn Row.of_entry(entry: Entry) -> Row {
-  subject: Subject = if entry.planned_units > 0 {
-    :line(entry.scope)
-  } else {
-    :unplanned(entry.scope)
-  }
-
+  subject: Subject = if entry.has_budget() { :line(entry.scope) } else { :unplanned(entry.scope) }
   Row { subject, bridge: entry.bridge, children: [] }
 }
 

@@ -23,7 +23,7 @@ pub fn MissingPrices.add(edit self, line: Int, product: Product, currency: Curre
 fn about_idle_quarters(entries: [Entry]) -> Text? {
   var budgeted = Set<Quarter>(), busy = Set<Quarter>()
   for entry in entries {
-    if entry.planned_units > 0 { budgeted.add(entry.scope.quarter) }
+    if entry.has_budget() { budgeted.add(entry.scope.quarter) }
     if entry.has_sales { busy.add(entry.scope.quarter) }
   }
 
