@@ -102,7 +102,7 @@ fn render(entries: [ShownEntry], notes: [Text], options: Options) -> Text {
   proved require entries.all_distinct(entry => entry.exact.scope)
 
   if options.csv {
-    return csv_report.render(report.build_shown(entries), options.depth, options.scale())
+    return csv_report.render(report.build(entries), options.depth, options.scale())
   }
 
   layout = text_report.Layout {

@@ -3,7 +3,6 @@ part proofs/report
 
 import ./bridge { Bridge, Column }
 import ./budget { Scope }
-import ./ledger { Entry }
 import ./period { Quarter }
 import ./shown_entry { ShownEntry }
 
@@ -22,8 +21,8 @@ spec fn total_of_rows(rows: [Row], column: Column) -> Int {
   rows.sum(row => row.bridge.get(column))
 }
 
-spec fn total_of(entries: [Entry], column: Column) -> Int {
-  entries.sum(entry => entry.bridge.get(column))
+spec fn total_of(entries: [ShownEntry], column: Column) -> Int {
+  entries.sum(entry => entry.shown.get(column))
 }
 
 // Whether a row with this subject has to count the entry for `scope`.
@@ -36,8 +35,8 @@ spec fn Subject.includes(self, scope: Scope) -> Bool {
   }
 }
 
-spec fn entries_in(subject: Subject, entries: [Entry]) -> [Entry] {
-  entries.filter(entry => subject.includes(entry.scope))
+spec fn entries_in(subject: Subject, entries: [ShownEntry]) -> [ShownEntry] {
+  entries.filter(entry => subject.includes(entry.exact.scope))
 }
 
 // How far below the total a row may be. An entry is one level deeper inside its own family's row.
@@ -51,12 +50,12 @@ spec fn Subject.can_be_at(self, level: Int) -> Bool {
 }
 
 // Whether this row, and every row below it, has the right label and figures for these entries.
-spec fn Row.shows(self, entries: [Entry], level: Int) -> Bool {
+spec fn Row.shows(self, entries: [ShownEntry], level: Int) -> Bool {
   @subject.can_be_at(level) and match @subject {
     :line(scope) | :unplanned(scope) => entries.size == 1
-      and entries[0].scope == scope
-      and entries[0].bridge == @bridge
-      and (entries[0].planned_units > 0) == (@subject is :line(_))
+      and entries[0].exact.scope == scope
+      and entries[0].shown == @bridge
+      and (entries[0].exact.planned_units > 0) == (@subject is :line(_))
       and @children.is_empty()
     else => (every column: Column { @bridge.get(column) == total_of(entries, column) })
       and share_out(@children, entries)
@@ -65,13 +64,18 @@ spec fn Row.shows(self, entries: [Entry], level: Int) -> Bool {
 }
 
 // Whether each entry is in just one of the rows, in order.
-spec fn share_out(rows: [Row], entries: [Entry]) -> Bool {
+spec fn share_out(rows: [Row], entries: [ShownEntry]) -> Bool {
   rows.flat_map(row => entries_in(row.subject, entries)) == entries
 }
 
-fn Row.of_entry(entry: Entry) -> Row {
-  subject: Subject = if entry.has_budget() { :line(entry.scope) } else { :unplanned(entry.scope) }
-  Row { subject, bridge: entry.bridge, children: [] }
+fn Row.of_entry(entry: ShownEntry) -> Row {
+  subject: Subject = if entry.exact.has_budget() {
+    :line(entry.exact.scope)
+  } else {
+    :unplanned(entry.exact.scope)
+  }
+
+  Row { subject, bridge: entry.shown, children: [] }
 }
 
 fn Row.of_group(take subject: Subject, take children: List<Row>) -> Row {
@@ -86,18 +90,18 @@ fn Row.of_group(take subject: Subject, take children: List<Row>) -> Row {
 
 // The row at `depth` that an entry is nested under, where quarters are at depth 0. It's none if the
 // entry's own row is less deep than that.
-fn heading(entry: Entry, depth: Size) -> Subject? {
-  claim (result is none) == (depth > entry.scope.product.path.size)
-  claim if result is some(subject) { is_heading(subject, entry.scope, depth) }
+fn heading(entry: ShownEntry, depth: Size) -> Subject? {
+  claim (result is none) == (depth > entry.exact.scope.product.path.size)
+  claim if result is some(subject) { is_heading(subject, entry.exact.scope, depth) }
 
-  Scope { quarter, product } = entry.scope
+  Scope { quarter, product } = entry.exact.scope
   if depth == 0 { return :quarter(quarter) }
   if depth > product.path.size { return none }
   :family(Scope { quarter, product: product.family(depth) })
 }
 
 // Returns the rows at `depth` for sorted entries that are all under one row.
-fn nest(entries: [Entry], depth: Size) -> List<Row> {
+fn nest(entries: [ShownEntry], depth: Size) -> List<Row> {
   proved require can_be_nested(entries, depth)
   claim every column: Column { total_of_rows(result, column) == total_of(entries, column) }
   claim share_out(result, entries)
@@ -119,7 +123,8 @@ fn nest(entries: [Entry], depth: Size) -> List<Row> {
     var end = start + 1
     while end < entries.size and heading(entries[end], depth) == subject {
       invariant start < end <= entries.size
-      invariant end == start + 1 or are_together(first.scope, entries[end - 1].scope, depth)
+      invariant end == start + 1
+        or are_together(first.exact.scope, entries[end - 1].exact.scope, depth)
 
       proof later_entry_is_deeper(entries, start, end, depth)
       end += 1
@@ -129,7 +134,7 @@ fn nest(entries: [Entry], depth: Size) -> List<Row> {
       if end < entries.size { later_entry_is_deeper(entries, start, end, depth) }
     }
 
-    is_alone = end == start + 1 and first.scope.product.path.size == depth
+    is_alone = end == start + 1 and first.exact.scope.product.path.size == depth
     if subject is some(group) and not is_alone {
       proof run_is_a_group(entries, start, end, depth, group)
       rows.push(Row.of_group(group, nest(entries[start..end], depth + 1)))
@@ -144,38 +149,22 @@ fn nest(entries: [Entry], depth: Size) -> List<Row> {
   rows
 }
 
-fn in_order(take entries: List<Entry>) -> List<Entry> {
+fn in_order(entries: [ShownEntry]) -> List<ShownEntry> {
   claim is_permutation(result, entries)
-  claim if entries.all_distinct(entry => entry.scope) { is_ascending(result) }
+  claim if entries.all_distinct(entry => entry.exact.scope) { is_ascending(result) }
 
-  var sorted = entries
-  sorted.sort_by(entry => entry.scope)
-  sorted
+  entries.sorted_by(entry => entry.exact.scope)
 }
 
-// Returns the report's top row.
-pub fn build(take entries: List<Entry>) -> Row {
-  proved require entries.all_distinct(entry => entry.scope)
+// Returns the report's top row. Its figures, and those below it, are the ones that are shown.
+pub fn build(entries: [ShownEntry]) -> Row {
+  proved require entries.all_distinct(entry => entry.exact.scope)
   claim result.shows(in_order(entries), 0)
 
   // Every entry is counted once.
   claim every column: Column { result.bridge.get(column) == total_of(entries, column) }
 
   Row.of_group(:total, nest(in_order(entries), 0))
-}
-
-// Returns the top row of the report as it's shown.
-pub fn build_shown(entries: [ShownEntry]) -> Row {
-  proved require entries.all_distinct(entry => entry.exact.scope)
-  claim result.shows(
-    in_order(entries.map(entry => Entry { ..entry.exact, bridge: entry.shown })),
-    0,
-  )
-  claim every column: Column {
-    result.bridge.get(column) == entries.sum(entry => entry.shown.get(column))
-  }
-
-  build(entries.map(entry => Entry { ..entry.exact, bridge: entry.shown }))
 }
 
 // Calls `visit` with each row from the top of the report down, along with how deeply it's nested.

@@ -123,7 +123,7 @@ fn nested_table(top: Row, product_levels: Size?, scale: Scale) -> Text {
 pub fn render(entries: [ShownEntry], warnings: [Text], layout: Layout) -> Text {
   proved require entries.all_distinct(entry => entry.exact.scope)
 
-  top = report.build_shown(entries)
+  top = report.build(entries)
   notes = warnings.map(warning => "{warning}\n").join("") + scale_note(layout)
   opening = headline(entries, layout.currency) + notes
   var sections: List<Text> = [opening, walk(top.bridge, layout.scale)]

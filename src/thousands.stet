@@ -172,7 +172,7 @@ pub fn round(entries: [Entry]) -> List<ShownEntry> {
   // No figure in the walk misleads, however many lines went into it.
   claim walk_is_within_a_thousand(result, entries)
 
-  flows = Flows.settled(report.build(entries))
+  flows = Flows.settled(report.build(shown_entry.in_cents(entries)))
   shown = entries.map(entry => show(entry, flows.rounded(entry)))
   check_walk(shown, entries)
   shown

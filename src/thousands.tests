@@ -34,7 +34,7 @@ test "the walk keeps its nearest thousands if a line can give way instead" {
 
 test "the walk's price and mix go last with item prices too" {
   entries = [entry(1, "A", [0, 220, 0, -220], -220), entry(1, "B", [0, 300, 0, -300], -300)]
-  total = report.build_shown(round(entries)).bridge
+  total = report.build(round(entries)).bridge
   expect (total.price / 100_000, total.mix / 100_000) == (1, -1)
 }
 
@@ -52,7 +52,7 @@ test "halves that round apart move an effect by a whole thousand" {
 
 test "the errors of many small lines don't pile up" {
   entries = List.filled_by(500, at => entry(at % 4 + 1, "F{at % 7}/P{at}", [1400, 400, -300, 0, 7]))
-  total = report.build_shown(round(entries)).bridge
+  total = report.build(round(entries)).bridge
   expect Column.all.map(column => total.get(column) / 100_000) == [700, 200, -150, 0, 4, 0, 754]
 }
 
@@ -100,16 +100,16 @@ fn entries_of(lines: [Line], has_item_prices: Bool) -> List<Entry> {
   entries.values()
 }
 
-fn bridges_of(top: Row) -> List<Bridge> {
+fn bridges_of(entries: [ShownEntry]) -> List<Bridge> {
   var bridges = List<Bridge>()
-  top.each(none, (row, _) => bridges.push(row.bridge))
+  report.build(entries).each(none, (row, _) => bridges.push(row.bridge))
   bridges
 }
 
 test "every row is rounded up or down, and the walk's ends to the nearest" (lines: List<Line>) {
   entries = entries_of(lines, has_item_prices: each(true, false))
-  exact = bridges_of(report.build(entries))
-  shown = bridges_of(report.build_shown(round(entries)))
+  exact = bridges_of(shown_entry.in_cents(entries))
+  shown = bridges_of(round(entries))
   expect shown[0].plan == nearest_thousand(exact[0].plan)
   expect shown[0].actual == nearest_thousand(exact[0].actual)
 
@@ -149,7 +149,7 @@ test "price and mix stay near their amounts, even where another column must roun
     entry(1, "P{at.zero_pad(2)}", [1000, 500 - item_mix, 0, item_mix], item_mix)
   })
 
-  total = report.build_shown(round(entries)).bridge
+  total = report.build(round(entries)).bridge
   expect (total.price / 100_000, total.mix / 100_000) == (5, 5)
 }
 
@@ -160,6 +160,6 @@ test "price and mix don't drift apart over 600 lines, half of which sold at thei
     entry(1, "L{at}", [10_000, change - item_mix, -2000, item_mix], item_mix)
   })
 
-  total = report.build_shown(round(entries)).bridge
+  total = report.build(round(entries)).bridge
   expect (total.price / 100_000, total.mix / 100_000) == (-44, 44)
 }
