@@ -100,6 +100,13 @@ fn heading(entry: ShownEntry, depth: Size) -> Subject? {
   :family(Scope { quarter, product: product.family(depth) })
 }
 
+// Whether both are nested under one row at `depth`. It's quicker than making their headings.
+fn share_heading(a: Scope, b: Scope, depth: Size) -> Bool {
+  a.quarter == b.quarter
+    and depth <= min(a.product.path.size, b.product.path.size)
+    and a.product.path[..depth] == b.product.path[..depth]
+}
+
 // Returns the rows at `depth` for sorted entries that are all under one row.
 fn nest(entries: [ShownEntry], depth: Size) -> List<Row> {
   proved require can_be_nested(entries, depth)
@@ -121,7 +128,7 @@ fn nest(entries: [ShownEntry], depth: Size) -> List<Row> {
     first = entries[start]
     subject = heading(first, depth)
     var end = start + 1
-    while end < entries.size and heading(entries[end], depth) == subject {
+    while end < entries.size and share_heading(first.exact.scope, entries[end].exact.scope, depth) {
       invariant start < end <= entries.size
       invariant end == start + 1
         or are_together(first.exact.scope, entries[end - 1].exact.scope, depth)

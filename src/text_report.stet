@@ -109,14 +109,17 @@ fn label(subject: Subject, depth: Size) -> Text {
 fn nested_table(top: Row, product_levels: Size?, scale: Scale) -> Text {
   header: List<Text> = [""]
   var rows: List<List<Text>> = [header + Column.all.map(column => Text(column.heading)) + ["Gap"]]
+  width = rows[0].size
   top.each(product_levels, (row, depth) => {
-    var cells: List<Text> = ["  ".repeat(depth) + label(row.subject, depth)]
+    var cells = List<Text>()
+    cells.reserve(width)
+    cells.push("  ".repeat(depth) + label(row.subject, depth))
     for column in Column.all { cells.push(money.text(row.bridge.get(column), scale)) }
     cells.push(money.text(row.bridge.gap(), scale))
     rows.push(cells)
   })
 
-  alignments = List.filled_by(rows[0].size, at => if at == 0 { unicode.Align.left } else { :right })
+  alignments = List.filled_by(width, at => if at == 0 { unicode.Align.left } else { :right })
   unicode.format_table(rows, alignments)
 }
 
