@@ -1,5 +1,5 @@
 #!/bin/sh
-# Runs the built program, $PROGRAM, on README.md's example, and checks each exit code.
+# Runs the built program, $PROGRAM, on README.md's examples, and checks each exit code.
 set -eu
 project=$(dirname "$0")/..
 example=$project/example
@@ -20,8 +20,12 @@ run_example() {
     --renames "$example/renames.csv" --rates "$example/rates.csv" "$@"
 }
 
+readme_block() { sed -n '/^```'"$1"'$/,/^```$/p' "$project/README.md" | sed '1d;$d'; }
+
 expect_exit 0 run_example
-sed -n '/^```text$/,/^```$/p' "$project/README.md" | sed '1d;$d' | diff - out
+readme_block text | diff - out
+expect_exit 0 run_example --csv --depth 1
+readme_block csv | diff - out
 
 expect_exit 0 "$PROGRAM" --help
 expect_exit 1 "$PROGRAM" "$example/sales.csv" "$example/budget.csv"
