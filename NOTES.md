@@ -17,12 +17,11 @@ None.
 6. A renamed product is one product, whichever of its names a file uses.
 7. A row that can't be understood stops the report. It's never skipped or guessed at.
 8. Item prices only move money between a line's price and its mix. The other columns stay the same
-   to the cent, and without `--prices` there's no item mix. This is about exact amounts only, so in
-   thousands, adding `--prices` may change which way another column is rounded.
-9. With `--thousands`, planned and actual revenue in the walk are the exact totals to the nearest
-   thousand, with halves going away from zero. Rules 1 to 7 hold for the figures as they're shown.
-10. In thousands, every effect in the walk, the causes and the table is at most a thousand from its
-    exact amount, with or without `--prices`, and so are the other causes.
+   to the cent, and without `--prices` there's no item mix.
+9. With `--thousands`, rules 1 to 7 hold for the figures as they're shown. Planned and actual revenue
+   in the walk are the exact totals to the nearest thousand, with halves going away from zero. Every
+   effect and cause, including the other causes, is at most a thousand from its exact amount.
+   Rule 8 is about exact amounts, so adding `--prices` may change which way any column is rounded.
 
 ## Other rules
 - Names are compared exactly, including their case, apart from spaces around each part and whether
@@ -32,8 +31,6 @@ None.
   added together. A second row in the same currency is refused, even if it only has the same name
   after renaming.
 - A budget can't be negative, or have revenue with no units.
-- A budget line of zero is no budget. The sales that it covers are unplanned, and don't go to a
-  wider line.
 - Units are compared across families, since the average price is that of all the quarter's lines.
   Where bikes and socks share a budget, volume and mix can be large and opposite.
 - A different price for the same quarter, product and currency is refused with its line, even if the
@@ -42,20 +39,19 @@ None.
   difference is price. So 1,000 sales of one bolt for 0.12, against 0.1221, have a price effect of
   -2.10.
 - A price that no sale uses changes nothing, and needs no rate.
-- Returns and rebates take their item price as any sale does, and are counted if they lack one.
 - A shift between the currencies that a line sells in shows as price, unless its sales have item
   prices.
-- A sale with revenue and no units, such as a rebate, is a price effect on its budget line.
-- A product's own rename comes before its family's. Two new names for one product are refused. So is
-  a loop, which is any chain that uses one rename twice.
-- A row that renames a product to itself is ignored. It isn't a second new name or a loop, and
-  doesn't keep the product out of its family's rename.
+- A sale with revenue and no units, such as a rebate, is a price effect on its budget line. Rebates
+  and returns take an item price, and are counted in the warning if they lack one.
+- Two new names for one product are refused. So is a loop, which is any chain that uses one rename
+  twice. A row that renames a product to itself is neither. It's ignored, and doesn't keep the product
+  out of its family's rename.
 - A rename has no date, and applies to every row of the budget, the sales and the prices. So a name
   can't be used again, and renaming `A` to `A/Classic` is a loop.
 - A product that moves to another family only takes its budget along if it has its own line. If
   `A/x` is renamed to `B/x` and only `A` is budgeted, its sales count against `B` or are unplanned.
-- A product's own rename doesn't apply under its family's new name. Given `A` to `B` and `A/x` to
-  `C`, a sale of `B/x` stays `B/x`.
+- A product's own rename comes before its family's, but doesn't apply under the family's new name.
+  Given `A` to `B` and `A/x` to `C`, a sale of `B/x` stays `B/x`.
 - An unplanned sale in a foreign currency needs a plan rate too, though it changes no figure.
 - A rate that isn't above zero, or is given twice, is refused even outside `--quarter`. The report's
   own currency can only have the rate 1.
@@ -65,37 +61,12 @@ None.
 - Rounding can move up to two cents a line between volume and mix, which adds up over many lines.
 - A converted amount, a line's value at its planned, average or item prices, or a listed product's
   price effect, is refused above about 92 quadrillion.
-- Causes are ranked by size, whether they helped or hurt, for each line in each quarter. A line's
-  volume and mix are one cause, without its item mix, which is another. Within a line, ties go
-  Price, Volume and mix, Item mix, Exchange rate.
-- The percentage for Price is of the line's item value, and the one for Item mix is of units sold ×
-  the line's planned price. The one for Exchange rate is of the line's sales in foreign currencies
-  alone, at the plan's rates, summed exactly and rounded once to the cent. Any currency but the
-  report's is foreign, even at a rate of 1. A cause has no explanation if its base isn't above zero.
-- A Price cause names the listed product with the largest price effect of the same sign, if any has
-  one. That effect covers the sales that took the product's price, in every currency. It's worked
-  out exactly, and then rounded once. Ties in those cents go by name, in the table's order.
-- "Other Bikes" in the table is the entry for `Bikes` itself, when narrower rows stand beside it.
-- A budgeted quarter with no row in the sales file counts as missed, and the report says so.
-- With `--prices`, the report counts the sales that are narrower than their budget line and have no
-  item price, and names the first. Unplanned sales aren't counted.
-- With `--csv`, those two notes go to standard error before the table is printed, word for word, in
-  the same order and with no prefix. The line about thousands isn't written.
+- A line's volume and mix are one cause, without its item mix, which is another. Within a line, causes
+  of the same size go Price, Volume and mix, Item mix, Exchange rate.
+- The effect of the product that a Price cause names covers the sales that took that product's price,
+  in every currency. It's worked out exactly, and then rounded once. Ties in those cents go by name,
+  in the table's order.
 - A `--quarter` with no budget and no sales is refused. Rows of the budget, the sales and the prices
   outside `--quarter` must still be readable, but need no rates, and aren't refused for being negative
   or given twice.
-- Ditto marks are refused in the header too, and in rows outside `--quarter`. A CR by itself counts as
-  a line break for that. If the marks also make their row unreadable, the message is about the marks.
 - A control character in a name is printed as `�`, in the text and in the CSV.
-- With `--thousands`, the table has the nearest thousands if those add up. Otherwise some figures
-  are rounded the other way. Those near a half go first, and the walk's effects go last.
-- In thousands, an amount is the same in the walk, the causes and the table, whatever `--depth` and
-  `--top` are. So a row that's hidden can decide which way a visible one is rounded.
-- In thousands, a line's cause that's exactly zero shows as `0`, and none has the wrong sign. The
-  product that a Price cause names is rounded by itself, but never past its line's figure.
-- In thousands, a row's plan and actual are at most a thousand from their exact amounts, and so is
-  the gap of a line or the total. The gap of a quarter or a family is whatever those leave, so it can
-  be further (under two thousand), and can show with the wrong sign if it's small.
-- In thousands, the "other causes" are what the named ones leave of the shown gap, if that's under a
-  thousand from their exact sum. Otherwise they're that sum's nearest thousand, with halves going
-  away from zero, and the difference is on a last line, titled `Rounding`.
