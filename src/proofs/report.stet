@@ -65,30 +65,16 @@ proof fn run_is_a_group(entries: [ShownEntry], start: Int, end: Int, depth: Size
   claim can_be_nested(entries[start..end], depth + 1)
 
   // A member outside the run would pull the entry just past that boundary into the family too.
+  spec first = entries[start].exact.scope
   prove every at, entry in entries {
-    are_together(entries[start].exact.scope, entry.exact.scope, depth) == (start <= at < end)
+    are_together(first, entry.exact.scope, depth) == (start <= at < end)
   } by {
     if at < start {
-      between_is_together(
-        entry.exact.scope,
-        entries[start - 1].exact.scope,
-        entries[start].exact.scope,
-        depth,
-      )
+      between_is_together(entry.exact.scope, entries[start - 1].exact.scope, first, depth)
     } else if at < end {
-      between_is_together(
-        entries[start].exact.scope,
-        entry.exact.scope,
-        entries[end - 1].exact.scope,
-        depth,
-      )
+      between_is_together(first, entry.exact.scope, entries[end - 1].exact.scope, depth)
     } else {
-      between_is_together(
-        entries[start].exact.scope,
-        entries[end].exact.scope,
-        entry.exact.scope,
-        depth,
-      )
+      between_is_together(first, entries[end].exact.scope, entry.exact.scope, depth)
     }
   }
 
